@@ -1,0 +1,104 @@
+// The picture of the room, seen from above.
+import extra/tui { Frame, Style }
+import ./room { Color, Furniture, Obstacle, Spot }
+
+const square_width = 5
+const square_height = 2
+
+// These include the walls.
+pub const width = room.columns * square_width + 2
+pub const height = room.rows * square_height + 2
+
+const lava = Style { color: :numbered(208), background: :numbered(124) }
+const rug = Style { color: :numbered(131), background: :numbered(52) }
+const wall = Style { color: :numbered(137) }
+
+table ink(color: Color?) -> tui.Color {
+  some(:blue)   => :numbered(75)
+  some(:green)  => :numbered(77)
+  some(:yellow) => :numbered(221)
+  none          => :numbered(253)
+}
+
+// Whatever can be stood on is in reverse video, so that it stands out even without colors.
+pub fn solid(color: Color?) -> Style {
+  Style { color: ink(color), background: :numbered(16), reverse: true }
+}
+
+table furniture_label(furniture: Furniture) -> Str {
+  :sofa         => "sofa "
+  :chair        => "chair"
+  :toy_box      => "toys "
+  :coffee_table => "table"
+  :piano        => "piano"
+  :pouf         => "pouf "
+  :stairs       => "stair"
+}
+
+table obstacle_art(obstacle: Obstacle) -> [Str; 2] {
+  :wall or :doorpost => [" ▐█▌ ", " ▐█▌ "]
+  :cat               => [`/\_/\`, "(-.-)"]
+  :plant             => [` \|/ `, ` \_/ `]
+  :television        => ["┌TV─┐", "└───┘"]
+}
+
+// Each beat moves the bubbles in the lava along.
+pub fn draw(beat: Size) -> Frame {
+  var frame = Frame.new((width, height))
+  draw_walls(edit frame)
+  for row in 0..room.rows {
+    for column in 0..room.columns { draw_tile(edit frame, Spot { column, row }, beat) }
+  }
+
+  frame
+}
+
+fn draw_walls(edit frame: Frame) {
+  frame.put(0, 0, "▗" + "▄".repeat(width - 2) + "▖", wall)
+  frame.put(0, height - 1, "▝" + "▀".repeat(width - 2) + "▘", wall)
+  for row in 1..height - 1 {
+    frame.put(0, row, "▐", wall)
+    frame.put(width - 1, row, "▌", wall)
+  }
+}
+
+fn draw_tile(edit frame: Frame, spot: Spot, beat: Size) {
+  match spot.tile() {
+    :floor => paint(edit frame, spot, [bubble(spot, beat), "  ·  "], lava)
+    :rug => paint(edit frame, spot, ["░░░░░", "░░·░░"], rug)
+    :furniture(furniture) =>
+      draw_perch(edit frame, spot, furniture_label(furniture), furniture.color)
+    :obstacle(obstacle) =>
+      paint(edit frame, spot, obstacle_art(obstacle), Style { ..lava, color: :numbered(255) })
+  }
+}
+
+// Each square bubbles for a few beats in a long cycle, out of step with its neighbors.
+fn bubble(spot: Spot, beat: Size) -> Str {
+  match (beat + spot.column * 7 + spot.row * spot.row * 5) % 23 {
+    0 => " .   "
+    1 => " o   "
+    2 => " O   "
+    11 | 12 => "   ~ "
+    else => "     "
+  }
+}
+
+// The color's initial is there for those who can't see the color.
+fn draw_perch(edit frame: Frame, spot: Spot, label: Str, color: Color?) {
+  base = if color is some(known) { "{known.name[..1]}    " } else { "▁▂▄▆█" }
+  paint(edit frame, spot, [label, base[..]], solid(color))
+}
+
+fn paint(edit frame: Frame, spot: Spot, lines: [Str; 2], style: Style) {
+  for line, text in lines { put(edit frame, spot, 0, line, text, style) }
+}
+
+fn put(edit frame: Frame, spot: Spot, indent: Int, line: Int, text: Str, style: Style) {
+  frame.put(
+    1 + spot.column * square_width + indent,
+    1 + spot.row * square_height + line,
+    text,
+    style,
+  )
+}
