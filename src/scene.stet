@@ -1,0 +1,135 @@
+// What the boy is able to do, whether or not his sister allows it.
+import ./room { Color, Direction, Furniture, Obstacle, Spot }
+
+pub type Trick = toss | scoot | swing | ride
+
+// `go` hops onto whatever is next to him. If there's only lava, it moves what he's standing on.
+// `toss` throws the cushion of that color onto the next square, and hops after it.
+pub type Move = go(Direction) | toss(Color, Direction)
+
+pub fn Move.direction(self) -> Direction {
+  match self {
+    :go(direction) | :toss(_, direction) => direction
+  }
+}
+
+// Something to stand on. There's one cushion of each color.
+pub type Perch = furniture(Furniture) | cushion(Color) | stool | basket | door
+
+pub fn Perch.color(self) -> Color? {
+  match self {
+    :furniture(furniture) => furniture.color
+    :cushion(color) => color
+    :stool => :blue
+    :basket => :green
+    :door => :yellow
+  }
+}
+
+// The door turns about its post, a quarter turn at a time, and he hangs from its handle.
+pub table Door | handle: Spot               | panel: Spot {
+  left         | Spot { column: 3, row: 0 } | Spot { column: 4, row: 0 }
+  middle       | Spot { column: 5, row: 2 } | Spot { column: 5, row: 1 }
+  right        | Spot { column: 7, row: 0 } | Spot { column: 6, row: 0 }
+}
+
+table swung(door: Door, direction: Direction) -> Door? {
+  :left   | :right => :middle
+  :middle | :right => :right
+  :middle | :left  => :left
+  :right  | :left  => :middle
+  _       | _      => none
+}
+
+// Everything that changes during a crossing. It's all put back for the next one.
+pub data Scene {
+  boy: Spot = Spot { column: 0, row: 3 },
+  stool: Spot = Spot { column: 1, row: 3 },
+  basket: Spot = Spot { column: 4, row: 5 },
+  door: Door = :left,
+  cushions: [Spot?; 3] = [none; 3],  // By color. He's carrying those that have no spot.
+}
+
+// A move that was made. `trick` is none for a plain hop.
+pub data Step { before: Scene, move: Move, trick: Trick?, after: Scene }
+
+// Why a move can't be made.
+pub type Hitch = lava | obstacle(Obstacle) | in_the_way | rug | hinge | already_tossed | arrived
+
+pub type Attempt = made(Step) | blocked(Hitch)
+
+pub fn Scene.perch_at(self, spot: Spot) -> Perch? {
+  if spot == @stool { return :stool }
+  if spot == @basket { return :basket }
+  if spot == @door.handle { return :door }
+  if spot.tile() is :furniture(furniture) { return :furniture(furniture) }
+  if @cushion(:blue) == spot { return :cushion(:blue) }
+  if @cushion(:green) == spot { return :cushion(:green) }
+  if @cushion(:yellow) == spot { return :cushion(:yellow) }
+  none
+}
+
+pub fn Scene.cushion(self, color: Color) -> Spot? { @cushions[Int(color)] }
+
+pub fn Scene.underfoot(self) -> Perch? { @perch_at(@boy) }
+
+pub fn Scene.has_arrived(self) -> Bool { @boy.tile() == :furniture(:stairs) }
+
+// Returns what stops a thing from being put on this square, or none if it's open lava.
+fn Scene.hitch_at(self, spot: Spot) -> Hitch? {
+  if spot.tile() is :obstacle(obstacle) { return :obstacle(obstacle) }
+  if spot == @door.panel or @perch_at(spot) is not none { :in_the_way } else { none }
+}
+
+pub fn Scene.attempt(self, move: Move) -> Attempt {
+  if @has_arrived() { return :blocked(:arrived) }
+  (trick, after) = @outcome(move) catch hitch { return :blocked(hitch) }
+  :made(Step { before: self, move, trick, after })
+}
+
+fn Scene.outcome(self, move: Move) -> (Trick?, Scene) {
+  direction = move.direction()
+  target = @boy.next(direction)
+  if move is :toss(color, _) { return (:toss, @after_toss(color, target)) }
+  if @perch_at(target) is not none { return (none, Scene { ..self, boy: target }) }
+
+  match @underfoot() {
+    some(:stool) => (:scoot, @after_scoot(target))
+    some(:basket) => (:ride, @after_ride(direction))
+    some(:door) => (:swing, @after_swing(direction))
+    else => fail (@hitch_at(target) else Hitch.lava)
+  }
+}
+
+fn Scene.after_toss(self, color: Color, target: Spot) -> Scene {
+  if @cushion(color) is not none { fail Hitch.already_tossed }
+  if @hitch_at(target) is some(hitch) { fail hitch }
+  var after = Scene { ..self, boy: target }
+  after.cushions[Int(color)] = target
+  after
+}
+
+fn Scene.after_scoot(self, target: Spot) -> Scene {
+  if @hitch_at(target) is some(hitch) { fail hitch }
+  if target.tile() is :rug { fail Hitch.rug }
+  Scene { ..self, boy: target, stool: target }
+}
+
+// The basket slides until it bumps into something.
+fn Scene.after_ride(self, direction: Direction) -> Scene {
+  var end = @boy.next(direction)
+  if @hitch_at(end) is some(hitch) { fail hitch }
+  while @hitch_at(end.next(direction)) is none { end = end.next(direction) }
+  Scene { ..self, boy: end, basket: end }
+}
+
+fn Scene.after_swing(self, direction: Direction) -> Scene {
+  door = swung(@door, direction) else fail Hitch.hinge
+  if (@hitch_at(door.handle) else @hitch_at(door.panel)) is some(hitch) { fail hitch }
+  Scene { ..self, boy: door.handle, door }
+}
+
+// How many squares the step covered. A swing covers two.
+pub fn Step.distance(self) -> Int {
+  max((@after.boy.column - @before.boy.column).abs(), (@after.boy.row - @before.boy.row).abs())
+}
