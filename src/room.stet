@@ -48,6 +48,8 @@ const plan: [Str; 7] = [
   "V...~~~.*..",
 ]
 
+pub const cat = Spot { column: 10, row: 5 }
+
 table tile_for(symbol: u8) -> Tile {
   '.'  => :floor
   '~'  => :rug
@@ -75,6 +77,7 @@ pub fn Spot.next(self, direction: Direction) -> Spot {
 }
 
 expect plan.all(line => line.size == columns)
+expect cat.tile() == :obstacle(:cat)
 expect Spot { column: 0, row: 3 }.tile() == :furniture(:sofa)
 expect Spot { column: 0, row: 3 }.next(:right).tile() == :floor
 expect Spot { column: 0, row: 3 }.next(:left).tile() == :obstacle(:wall)

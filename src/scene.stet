@@ -1,7 +1,12 @@
 // What the boy is able to do, whether or not his sister allows it.
 import ./room { Color, Direction, Furniture, Obstacle, Spot }
 
-pub type Trick = toss | scoot | swing | ride
+pub table Trick | plural: Str | doing: Str | done: Str {
+  toss          | "tosses"    | "tossing"  | "tossed"
+  scoot         | "scoots"    | "scooting" | "scooted"
+  swing         | "swings"    | "swinging" | "swung"
+  ride          | "rides"     | "riding"   | "ridden"
+}
 
 // `go` hops onto whatever is next to him. If there's only lava, it moves what he's standing on.
 // `toss` throws the cushion of that color onto the next square, and hops after it.
@@ -41,6 +46,13 @@ table swung(door: Door, direction: Direction) -> Door? {
   _       | _      => none
 }
 
+// What his sister remembers of the crossing so far.
+pub data Past {
+  uses: [Size; 4] = [0; 4],          // By trick.
+  stood_on: [Bool; 7] = [false; 7],  // By furniture.
+  last: (Trick, Direction)? = none,  // This is none after a plain hop.
+}
+
 // Everything that changes during a crossing. It's all put back for the next one.
 pub data Scene {
   boy: Spot = Spot { column: 0, row: 3 },
@@ -48,6 +60,7 @@ pub data Scene {
   basket: Spot = Spot { column: 4, row: 5 },
   door: Door = :left,
   cushions: [Spot?; 3] = [none; 3],  // By color. He's carrying those that have no spot.
+  past: Past = Past {},
 }
 
 // A move that was made. `trick` is none for a plain hop.
@@ -83,8 +96,16 @@ fn Scene.hitch_at(self, spot: Spot) -> Hitch? {
 
 pub fn Scene.attempt(self, move: Move) -> Attempt {
   if @has_arrived() { return :blocked(:arrived) }
-  (trick, after) = @outcome(move) catch hitch { return :blocked(hitch) }
+  (trick, moved) = @outcome(move) catch hitch { return :blocked(hitch) }
+  after = Scene { ..moved, past: @past.noting(trick, move.direction(), moved.boy) }
   :made(Step { before: self, move, trick, after })
+}
+
+fn Past.noting(self, trick: Trick?, direction: Direction, landing: Spot) -> Past {
+  var past = Past { ..self, last: trick.map(used => (used, direction)) }
+  if trick is some(used) { past.uses[Int(used)] += 1 }
+  if landing.tile() is :furniture(furniture) { past.stood_on[Int(furniture)] = true }
+  past
 }
 
 fn Scene.outcome(self, move: Move) -> (Trick?, Scene) {

@@ -1,0 +1,100 @@
+// The rules that the sister can make: what each forbids, and how she words it.
+import ./room { Color, Direction, Furniture, Spot }
+import ./scene { Step, Trick }
+
+pub type Zone = rug | walls | cat
+
+pub type Rule =
+  | colors(Color, Color)       // No going from a thing of the first color to one of the second.
+  | limit(Trick, u8)           // The trick may be used only so many times in a crossing.
+  | heading(Trick, Direction)  // The trick may not go this way.
+  | zigzag(Trick)              // The trick may not go the same way on two steps running.
+  | keep_out(Trick, Zone)      // The trick may not end in the zone.
+  | not_after(Trick, Trick)    // The first trick may not be used once the second has been.
+  | ticket(Trick, Furniture)   // The trick may not be used until he has stood there.
+  | speed_limit(u8)            // A ride may cover only so many squares.
+
+fn Zone.has(self, spot: Spot) -> Bool {
+  match self {
+    :rug => spot.tile() is :rug
+    :walls => spot.column == 0
+      or spot.column == room.columns - 1
+      or spot.row == 0
+      or spot.row == room.rows - 1
+    :cat => (spot.column - room.cat.column).abs() <= 1 and (spot.row - room.cat.row).abs() <= 1
+  }
+}
+
+pub fn Rule.forbids(self, step: Step) -> Bool {
+  past = step.before.past
+  direction = step.move.direction()
+  match self {
+    :colors(first, second) => color_change(step) == (first, second)
+    :limit(trick, most) => step.trick == trick and past.uses[Int(trick)] >= most
+    :heading(trick, banned) => step.trick == trick and direction == banned
+    :zigzag(trick) => step.trick == trick and past.last == (trick, direction)
+    :keep_out(trick, zone) => step.trick == trick and zone.has(step.after.boy)
+    :not_after(trick, earlier) => step.trick == trick and past.uses[Int(earlier)] > 0
+    :ticket(trick, booth) => step.trick == trick and not past.stood_on[Int(booth)]
+    :speed_limit(most) => step.trick == Trick.ride and step.distance() > most
+  }
+}
+
+// Staying on one thing, as when he scoots or walks along the sofa, is no change.
+fn color_change(step: Step) -> (Color, Color)? {
+  left = try step.before.underfoot()
+  reached = try step.after.underfoot()
+  if left == reached { none } else { (try left.color(), try reached.color()) }
+}
+
+// Returns the position of every rule that forbids the step.
+pub fn broken_by(rules: [Rule], step: Step) -> List<Size> {
+  var broken = List<Size>()
+  for at, rule in rules {
+    if rule.forbids(step) { broken.push(at) }
+  }
+
+  broken
+}
+
+pub fn Rule.text(self) -> Text {
+  match self {
+    :colors(first, second) if first == second => "No {first.name} things twice running"
+    :colors(first, second) => "No {second.name} things right after {first.name}"
+    :limit(trick, 0) => "No {trick.doing} at all"
+    :limit(trick, most) => "Only {Int(most).with_noun(trick.name, trick.plural)} per crossing"
+    :heading(trick, direction) => "No {trick.doing} {direction.name}"
+    :zigzag(trick) => "No {trick.doing} the same way twice running"
+    :keep_out(trick, :rug) => "No {trick.doing} onto the rug"
+    :keep_out(trick, :walls) => "No {trick.doing} to a square by a wall"
+    :keep_out(trick, :cat) => "No {trick.doing} to a square by the cat"
+    :not_after(trick, earlier) => "No {trick.doing} once you've {earlier.done}"
+    :ticket(trick, booth) => "No {trick.doing} till you visit the {booth.title}"
+    :speed_limit(most) => "No rides longer than {most} squares"
+  }
+}
+
+// Every rule that she could think of. Many of them never come up, since nothing breaks them.
+pub fn catalog() -> List<Rule> {
+  var rules = List<Rule>()
+  for first in Color.all {
+    for second in Color.all { rules.push(:colors(first, second)) }
+  }
+
+  for trick in Trick.all {
+    for most in 0..=5 { rules.push(:limit(trick, u8(most))) }
+    for direction in Direction.all { rules.push(:heading(trick, direction)) }
+    rules.push(:zigzag(trick))
+    for zone in Zone.all { rules.push(:keep_out(trick, zone)) }
+    for earlier in Trick.all {
+      if earlier != trick { rules.push(:not_after(trick, earlier)) }
+    }
+
+    for booth in Furniture.all {
+      if booth is not :sofa | :stairs { rules.push(:ticket(trick, booth)) }
+    }
+  }
+
+  for most in 2..=5 { rules.push(:speed_limit(u8(most))) }
+  rules
+}

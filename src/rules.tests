@@ -1,0 +1,115 @@
+import ./helpers { moves, steps }
+import ./scene { Move, Scene }
+
+// The numbers, from 1, of the script's steps that the rule forbids.
+fn forbidden(rule: Rule, script: Str) -> List<Int> {
+  var found = List<Int>()
+  for at, step in steps(script) {
+    if rule.forbids(step) { found.push(at + 1) }
+  }
+
+  found
+}
+
+// A hop, three scoots, two hops, two swings, a hop, a toss and a hop.
+const by_door = ">^^^>> >>> b>>"
+
+// A hop, two scoots, a hop, a toss, a hop and two rides.
+const by_basket = ">v>v b>> >^"
+
+test "no blue things twice running" {
+  rule = Rule.colors(:blue, :blue)
+  expect rule.text() == "No blue things twice running"
+  expect forbidden(rule, ">") == [1] and forbidden(rule, "^ b>") == [2]
+  expect forbidden(rule, "^ g> v>") == []
+  expect forbidden(rule, "^vv^") == []  // The sofa is all one thing.
+}
+
+test "a rule about two colors works one way round" {
+  expect forbidden(:colors(:blue, :green), "^ g> <>") == [2, 4]
+  expect Rule.colors(:blue, :green).text() == "No green things right after blue"
+}
+
+test "a limit allows that many, and no more" {
+  expect forbidden(:limit(:scoot, 2), by_door) == [4]
+    and forbidden(:limit(:scoot, 3), by_door) == []
+  expect forbidden(:limit(:swing, 0), by_door) == [7, 8]
+  expect Rule.limit(:toss, 1).text() == "Only 1 toss per crossing"
+  expect Rule.limit(:toss, 2).text() == "Only 2 tosses per crossing"
+}
+
+test "headings and zigzags" {
+  expect forbidden(:heading(:ride, :up), by_basket) == [8]
+  expect forbidden(:zigzag(:scoot), by_door) == [3, 4]
+    and forbidden(:zigzag(:scoot), by_basket) == []
+}
+
+test "a zone counts where the trick ends" {
+  expect forbidden(:keep_out(:toss, :rug), by_basket) == [5]
+  expect forbidden(:keep_out(:ride, :rug), by_basket) == []
+  expect forbidden(:keep_out(:ride, :cat), by_basket) == [7, 8]
+  expect forbidden(:keep_out(:scoot, :walls), by_door) == [4]
+}
+
+test "orders, tickets and speed limits" {
+  expect forbidden(:not_after(:toss, :swing), by_door) == [10]
+  expect forbidden(:not_after(:swing, :toss), by_door) == []
+  expect forbidden(:ticket(:swing, :chair), by_door) == []
+  expect forbidden(:ticket(:swing, :piano), by_door) == [7, 8]
+  expect forbidden(:speed_limit(4), by_basket) == [7]
+    and forbidden(:speed_limit(5), by_basket) == []
+}
+
+test "no two rules are worded alike" {
+  expect Set.of(catalog().map(rule => rule.text())).size == catalog().size
+}
+
+test "every broken rule is reported" {
+  rules: List<Rule> = [:limit(:toss, 0), :limit(:ride, 0), :colors(:blue, :blue)]
+  expect broken_by(rules, steps("^ b>")[1]) == [0, 2] and broken_by(rules, steps("^")[0]) == []
+}
+
+// Judges a step from the rule's words and the whole route, without the scene's own memory.
+fn model_forbids(rule: Rule, earlier: [Step], step: Step) -> Bool {
+  (from, to) = (step.before.boy, step.after.boy)
+  match rule {
+    :colors(first, second) => step.trick is none | some(:toss)
+      and not (from.tile() is :furniture(_) and from.tile() == to.tile())
+      and step.after.perch_at(from)?.color() == first
+      and step.after.perch_at(to)?.color() == second
+    :limit(trick, most) => step.trick == trick and earlier.count(it => it.trick == trick) + 1 > most
+    :heading(trick, direction) => step.trick == trick and step.move.direction() == direction
+    :zigzag(trick) => step.trick == trick
+      and earlier.last() is some(previous)
+      and previous.trick == trick
+      and previous.move.direction() == step.move.direction()
+    :keep_out(trick, zone) => step.trick == trick and match zone {
+      :rug => to.tile() is :rug
+      :walls => Direction.all.any(way => to.next(way).tile() == :obstacle(:wall))
+      :cat => [-1, 0, 1].any(
+        right => [-1, 0, 1].any(
+          down => Spot { column: to.column + right, row: to.row + down }.tile() == :obstacle(:cat)
+        )
+      )
+    }
+    :not_after(trick, other) => step.trick == trick and earlier.any(it => it.trick == other)
+    :ticket(trick, booth) =>
+      step.trick == trick and earlier.all(it => it.after.underfoot() != :furniture(booth))
+    :speed_limit(most) => step.trick == Trick.ride
+      and (to.column - from.column).abs() + (to.row - from.row).abs() > most
+  }
+}
+
+test "every rule does what its words say" (tried: List<Move>) {
+  var route = List<Step>(), now = Scene {}
+  all_rules = catalog()
+  for move in moves(each("", ">^^^>>>", ">^^^>>>>>", ">v>v b>>", by_basket)) + tried {
+    :made(step) = now.attempt(move) else continue
+    for rule in all_rules {
+      expect rule.forbids(step) == model_forbids(rule, route, step)
+    }
+
+    route.push(step)
+    now = step.after
+  }
+}
