@@ -1,6 +1,12 @@
 import ./room { Color, Direction }
 import ./scene { Move, Scene, Step }
 
+// A hop, three scoots, two hops, two swings, a hop, a toss and a hop.
+pub const by_door = ">^^^>> >>> b>>"
+
+// A hop, two scoots, a hop, a toss, a hop and two rides.
+pub const by_basket = ">v>v b>> >^"
+
 table direction_for(symbol: u8) -> Direction? {
   '>'  => :right
   '<'  => :left

@@ -1,4 +1,4 @@
-import ./helpers { moves, steps }
+import ./helpers { by_basket, by_door, moves, steps }
 import ./scene { Move, Scene }
 
 // The numbers, from 1, of the script's steps that the rule forbids.
@@ -10,12 +10,6 @@ fn forbidden(rule: Rule, script: Str) -> List<Int> {
 
   found
 }
-
-// A hop, three scoots, two hops, two swings, a hop, a toss and a hop.
-const by_door = ">^^^>> >>> b>>"
-
-// A hop, two scoots, a hop, a toss, a hop and two rides.
-const by_basket = ">v>v b>> >^"
 
 test "no blue things twice running" {
   rule = Rule.colors(:blue, :blue)

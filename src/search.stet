@@ -1,0 +1,103 @@
+// A bounded, breadth-first search for a way to the stairs.
+import arrays
+import ./room { Color, Direction, Spot }
+import ./route { end_of, is_crossing }
+import ./rules { Rule }
+import ./scene { Door, Move, Past, Perch, Scene, Step }
+
+// The search gives up when it has reached this many positions.
+pub const max_positions = 20_000
+
+const all_moves: List<Move> = Direction.all.map(way => Move.go(way))
+  + Color.all.flat_map(color => Direction.all.map(way => Move.toss(color, way)))
+
+// A step, and the node that it follows, if it isn't the search's first step.
+type Node { step: Step, parent: Size? }
+
+// Scenes with the same position are explored only once. A position leaves out just where he left
+// the things behind him, which seldom matters. So the search may miss a way, but can't invent one.
+type Position {
+  boy: Spot,
+  underfoot: Perch?,
+  door: Door,
+  is_stool_moved: Bool,
+  is_basket_moved: Bool,
+  tossed: [Bool; 3],
+  past: Past,
+}
+
+fn position(scene: Scene, rules: [Rule]) -> Position {
+  Position {
+    boy: scene.boy,
+    underfoot: scene.underfoot(),
+    door: scene.door,
+    is_stool_moved: scene.stool != Scene {}.stool,
+    is_basket_moved: scene.basket != Scene {}.basket,
+    tossed: arrays.map(scene.cushions, spot => spot is not none),
+    past: relevant_past(scene.past, rules),
+  }
+}
+
+// Returns just the part of the past that these rules ask about.
+fn relevant_past(past: Past, rules: [Rule]) -> Past {
+  var kept = Past {}
+  for rule in rules {
+    match rule {
+      :limit(trick, _) => kept.uses[Int(trick)] = past.uses[Int(trick)]
+      :not_after(_, earlier) => if past.uses[Int(earlier)] > 0 and kept.uses[Int(earlier)] == 0 {
+        kept.uses[Int(earlier)] = 1
+      }
+      :ticket(_, booth) => kept.stood_on[Int(booth)] = past.stood_on[Int(booth)]
+      :zigzag(trick) => if past.last is some((used, _)) and used == trick { kept.last = past.last }
+      :colors(_, _) | :heading(_, _) | :keep_out(_, _) | :speed_limit(_) => {}
+    }
+  }
+
+  kept
+}
+
+// Returns a whole crossing that begins with `start`, or none if it doesn't find one in time.
+// `start` has to obey the rules, and not yet be at the stairs.
+pub fn find_crossing(
+  rules: [Rule],
+  start: [Step] = [],
+  bound: Size = max_positions,
+) -> List<Step>? {
+  claim if result is some(found) { is_crossing(found, rules) }
+
+  found = start + try explore(rules, end_of(start), bound)
+  if not is_crossing(found, rules) { panic("the search's route isn't a legal crossing") }
+  found
+}
+
+fn explore(rules: [Rule], start: Scene, bound: Size) -> List<Step>? {
+  var nodes = List<Node>(), seen = Set.of([position(start, rules)])
+  var scene = start, parent: Size? = none, next = 0
+  loop {
+    for move in all_moves {
+      :made(step) = scene.attempt(move) else continue
+      if rules.any(rule => rule.forbids(step)) { continue }
+      if step.after.has_arrived() { return steps_to(nodes, Node { step, parent }) }
+
+      reached = position(step.after, rules)
+      if seen.has(reached) { continue }
+      if seen.size >= bound { return none }
+      seen.add(reached)
+      nodes.push(Node { step, parent })
+    }
+
+    scene = (try nodes.get(next)).step.after
+    parent = next
+    next += 1
+  }
+}
+
+fn steps_to(nodes: [Node], last: Node) -> List<Step> {
+  var steps: List<Step> = [last.step], parent = last.parent
+  while parent is some(at) {
+    steps.push(nodes[at].step)
+    parent = nodes[at].parent
+  }
+
+  steps.reversed()
+}
