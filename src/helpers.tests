@@ -1,8 +1,8 @@
 import ./room { Color, Direction }
 import ./scene { Move, Scene, Step }
 
-// A hop, three scoots, two hops, two swings, a hop, a toss and a hop.
-pub const by_door = ">^^^>> >>> b>>"
+// A hop, three scoots, two hops, two swings, two hops, two tosses and a hop.
+pub const by_door = ">^^^>> >>>v bv g>>"
 
 // A hop, two scoots, a hop, a toss, a hop and two rides.
 pub const by_basket = ">v>v b>> >^"

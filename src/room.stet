@@ -39,10 +39,10 @@ pub table Obstacle | title: Str {
 pub type Tile = floor | rug | furniture(Furniture) | obstacle(Obstacle)
 
 const plan: [Str; 7] = [
-  "*.C..|..P.E",
-  "....~~~...E",
-  "S..~~~~~...",
-  "S..~~T~~.O.",
+  "*.C..|..P..",
+  "....~~~.P*.",
+  "S..~~~~~..E",
+  "S..~TTT~O.E",
   "S..~~~~~...",
   "..B~~~~~..@",
   "V...~~~.*..",

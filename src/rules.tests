@@ -41,12 +41,12 @@ test "headings and zigzags" {
 test "a zone counts where the trick ends" {
   expect forbidden(:keep_out(:toss, :rug), by_basket) == [5]
   expect forbidden(:keep_out(:ride, :rug), by_basket) == []
-  expect forbidden(:keep_out(:ride, :cat), by_basket) == [7, 8]
+  expect forbidden(:keep_out(:ride, :cat), by_basket) == [7]
   expect forbidden(:keep_out(:scoot, :walls), by_door) == [4]
 }
 
 test "orders, tickets and speed limits" {
-  expect forbidden(:not_after(:toss, :swing), by_door) == [10]
+  expect forbidden(:not_after(:toss, :swing), by_door) == [11, 12]
   expect forbidden(:not_after(:swing, :toss), by_door) == []
   expect forbidden(:ticket(:swing, :chair), by_door) == []
   expect forbidden(:ticket(:swing, :piano), by_door) == [7, 8]

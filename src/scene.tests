@@ -47,11 +47,11 @@ test "the basket slides until it bumps into something" {
   step = last_step("{to_basket}>")
   expect step.trick == :ride and step.after.basket == at(9, 5) and step.distance() == 5
   expect hitch("{to_basket}>", ">") == :obstacle(:cat)
-  expect last_step("{to_basket}>^").after.boy == at(9, 4)
+  expect last_step("{to_basket}>^").after.boy == at(9, 2)
 }
 
 test "a crossing ends at the stairs" {
-  script = "{to_door}>>> b>>"
+  script = "{to_door}>>>v bv g>>"
   expect last_step(script).after.has_arrived() and hitch(script, "<") == :arrived
 }
 

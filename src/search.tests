@@ -12,7 +12,8 @@ test "there's no way across on cushions alone" {
 }
 
 test "it makes the detour that a ticket needs" {
-  found = find_crossing([:limit(:swing, 0), :ticket(:ride, :chair)]) else panic("no way")
+  found = find_crossing([:limit(:swing, 0), :limit(:toss, 2), :ticket(:ride, :chair)])
+    else panic("no way")
   expect found.any(step => step.after.underfoot() == :furniture(:chair))
 }
 

@@ -1,0 +1,91 @@
+// How the sister studies a route, and picks her next rule.
+import random { Rng }
+import ./rules { Rule }
+import ./scene { Perch, Step, Trick }
+import ./search
+
+// She stops thinking once she has this many fair rules to choose from.
+const shortlist_size = 3
+
+// A new rule, the trick that it's aimed at, and a crossing that shows that it's fair.
+pub data Ruling { rule: Rule, target: Trick, way: List<Step> }
+
+// How many squares of lava the route crossed by this trick.
+pub fn reliance(route: [Step], trick: Trick) -> Int {
+  route.sum(step => if step.trick == trick { step.distance() } else { 0 })
+}
+
+// The tricks that the route used, from the most relied on. A tie goes to the one used later.
+pub fn favorites(route: [Step]) -> List<Trick> {
+  used = Trick.all.filter(trick => reliance(route, trick) > 0)
+  used.sorted_by(trick => {
+    last_use = route.find_last_where(step => step.trick == trick) else panic("it wasn't used")
+    (-reliance(route, trick), -last_use)
+  })
+}
+
+table trick_for(perch: Perch?) -> Trick? {
+  some(:cushion(_))           => :toss
+  some(:stool)                => :scoot
+  some(:door)                 => :swing
+  some(:basket)               => :ride
+  some(:furniture(_)) or none => none
+}
+
+// Hopping on or off the stool is part of scooting, and likewise for the other tricks.
+fn is_part_of(step: Step, trick: Trick) -> Bool {
+  if step.trick is some(used) { return used == trick }
+  trick_for(step.before.underfoot()) == trick or trick_for(step.after.underfoot()) == trick
+}
+
+pub fn is_against(rule: Rule, trick: Trick, route: [Step]) -> Bool {
+  route.any(step => rule.forbids(step) and is_part_of(step, trick))
+}
+
+// Returns a rule to add to those in force, or none if she's stumped. `traded` has the rules that
+// were bargained away.
+pub fn study(route: [Step], in_force: [Rule], traded: [Rule], edit rng: Rng) -> Ruling? {
+  for target in favorites(route) {
+    var ideas =
+      rules.catalog().filter(rule => is_against(rule, target, route) and not traded.has(rule))
+    rng.shuffle(edit ideas)
+    ideas.sort_by(rule => dullness(rule, in_force))
+    if best_fair_rule(ideas, in_force) is some((rule, way)) { return Ruling { rule, target, way } }
+  }
+
+  none
+}
+
+// She'd rather try a new kind of rule. An outright ban comes last, as it leaves the least to play
+// with.
+fn dullness(rule: Rule, in_force: [Rule]) -> (Bool, Int) {
+  (is_ban(rule), in_force.count(other => kind(other) == kind(rule)))
+}
+
+fn is_ban(rule: Rule) -> Bool { rule is :limit(_, 0) }
+
+type Kind = colors | amount | direction | place | order | ticket
+
+table kind(rule: Rule) -> Kind {
+  :colors(_, _)                   => :colors
+  :limit(_, _) or :speed_limit(_) => :amount
+  :heading(_, _) or :zigzag(_)    => :direction
+  :keep_out(_, _)                 => :place
+  :not_after(_, _)                => :order
+  :ticket(_, _)                   => :ticket
+}
+
+// Shortlists the first few ideas of different kinds that leave a way across. Of those, it returns
+// the one whose way is nearest to a length that grows with each rule, so the game gets harder by
+// degrees.
+fn best_fair_rule(ideas: [Rule], in_force: [Rule]) -> (Rule, List<Step>)? {
+  var shortlist = List<(Rule, List<Step>)>()
+  for rule in ideas {
+    if shortlist.size == shortlist_size or (is_ban(rule) and not shortlist.is_empty()) { break }
+    if shortlist.any(((listed, _)) => kind(listed) == kind(rule)) { continue }
+    if search.find_crossing(in_force + [rule]) is some(way) { shortlist.push((rule, way)) }
+  }
+
+  ideal_steps = 10 + 2 * in_force.size
+  shortlist.min_by(((_, way)) => (way.size - ideal_steps).abs())
+}

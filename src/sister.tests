@@ -1,0 +1,52 @@
+import ./helpers { by_basket, by_door, steps }
+import ./route { is_crossing }
+
+const by_table = ">> b> >>> g> > y> >"
+
+fn ruling_on(script: Str, in_force: [Rule], traded: [Rule], seed: Int) -> Ruling? {
+  var rng = random.new(seed)
+  study(steps(script), in_force, traded, edit rng)
+}
+
+test "reliance is counted in squares of lava" {
+  expect Trick.all.map(trick => reliance(steps(by_door), trick)) == [2, 3, 4, 0]
+  expect favorites(steps(by_door)) == [:swing, :scoot, :toss]
+  expect favorites(steps(by_basket)) == [:ride, :scoot, :toss]
+  expect favorites([]) == []
+}
+
+test "a tie goes to the trick that was used later" {
+  expect favorites(steps(">> b^")) == [:toss, :scoot]
+  expect favorites(steps("^ b> v>")) == [:scoot, :toss]
+}
+
+test "a rule about colors is against the trick whose prop it's about" {
+  expect is_against(:colors(:blue, :blue), :scoot, steps(by_door))
+  expect not is_against(:colors(:blue, :blue), :swing, steps(by_door))
+}
+
+test "she goes after the favorite trick, with a rule that bites and is fair" {
+  (script, favorite) = each((by_door, Trick.swing), (by_basket, Trick.ride), (by_table, Trick.toss))
+  ruling = ruling_on(script, [], [], each(0..8)) else panic("she was stumped")
+  expect ruling.target == favorite and not is_ban(ruling.rule)
+  expect steps(script).any(step => ruling.rule.forbids(step))
+  expect is_crossing(ruling.way, [ruling.rule])
+}
+
+test "she moves on to the next trick when no rule against the favorite is left" {
+  traded = rules.catalog().filter(rule => is_against(rule, :swing, steps(by_door)))
+  ruling = ruling_on(by_door, [], traded, 1) else panic("she was stumped")
+  expect ruling.target == :scoot and not traded.has(ruling.rule)
+}
+
+test "she drops a rule that's fair alone, but not with the others" {
+  only_idea = Rule.limit(:swing, 0)
+  traded = rules.catalog().filter(rule => rule != only_idea)
+  expect ruling_on(by_door, [], traded, 1)?.rule == only_idea
+  expect ruling_on(by_door, [:limit(:ride, 0), :limit(:toss, 2)], traded, 1) is none
+}
+
+test "different seeds give different rules" {
+  expect Set.of([1, 2, 3, 4, 5, 6, 7, 8].map(seed => ruling_on(by_door, [], [], seed)?.rule)).size
+    >= 3
+}
