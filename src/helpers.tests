@@ -4,8 +4,8 @@ import ./scene { Move, Scene, Step }
 // A hop, three scoots, two hops, two swings, two hops, two tosses and a hop.
 pub const by_door = ">^^^>> >>>v bv g>>"
 
-// A hop, two scoots, a hop, a toss, a hop and two rides.
-pub const by_basket = ">v>v b>> >^"
+// A hop, two scoots, a hop, a toss, a hop, two rides and a hop.
+pub const by_basket = ">v>v b>> >^>"
 
 table direction_for(symbol: u8) -> Direction? {
   '>'  => :right

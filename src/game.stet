@@ -1,0 +1,71 @@
+// One game: the crossing in progress, the rules so far, and the animals that are safe.
+import random { Rng }
+import ./route { end_of }
+import ./rules { Rule }
+import ./scene { Hitch, Move, Scene, Step, Trick }
+import ./search
+import ./sister
+
+pub const animals: [Str; 8] = [
+  "Teddy",
+  "Bunny",
+  "Mr. Moose",
+  "Octavia",
+  "Pickle the Pig",
+  "Sir Penguin",
+  "One-Eyed Lion",
+  "Big Whale",
+]
+
+pub type Game {
+  pub readonly rules: List<Rule> = [],
+  pub readonly route: List<Step> = [],
+  pub readonly rescued: Size = 0,
+  way: List<Step>,  // A crossing that obeys all of the rules.
+  rng: Rng,
+}
+
+// `breaks` has the positions of the rules that the step would break.
+pub type Outcome = moved | blocked(Hitch) | breaks(List<Size>)
+
+// What the sister says after a rescue.
+pub type Verdict = new_rule(Rule, target: Trick) | stumped | beaten
+
+pub fn Game.new(seed: Int) -> Game {
+  way = search.find_crossing([]) else panic("the room can't be crossed")
+  Game { way, rng: random.new(seed) }
+}
+
+pub fn Game.scene(self) -> Scene { end_of(@route) }
+
+pub fn Game.is_won(self) -> Bool { @rescued >= animals.size }
+
+pub fn Game.play(edit self, move: Move) -> Outcome {
+  step = match @scene().attempt(move) {
+    :made(made) => made
+    :blocked(hitch) => return :blocked(hitch)
+  }
+
+  broken = rules.broken_by(@rules, step)
+  if not broken.is_empty() { return :breaks(broken) }
+  @route.push(step)
+  :moved
+}
+
+// Returns false if there's no step to take back.
+pub fn Game.undo(edit self) -> Bool { @route.pop() is not none }
+
+pub fn Game.restart_crossing(edit self) { @route.clear() }
+
+// Leaves the animal on the stairs, and puts everything back for the next crossing.
+pub fn Game.rescue(edit self) -> Verdict {
+  require @scene().has_arrived(), not @is_won()
+
+  taken = replace(edit @route, [])
+  @rescued += 1
+  if @is_won() { return :beaten }
+  ruling = sister.study(taken, @rules, [], edit @rng) else return :stumped
+  @rules.push(ruling.rule)
+  @way = ruling.way
+  :new_rule(ruling.rule, ruling.target)
+}
