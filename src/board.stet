@@ -1,6 +1,7 @@
 // The picture of the room, seen from above.
 import extra/tui { Frame, Style }
 import ./room { Color, Furniture, Obstacle, Spot }
+import ./scene { Door, Perch, Scene, Step }
 
 const square_width = 5
 const square_height = 2
@@ -12,6 +13,9 @@ pub const height = room.rows * square_height + 2
 const lava = Style { color: :numbered(208), background: :numbered(124) }
 const rug = Style { color: :numbered(131), background: :numbered(52) }
 const wall = Style { color: :numbered(137) }
+const boy = Style { color: :numbered(231), background: :numbered(16), bold: true }
+const footprint = boy
+const sister = Style { color: :numbered(231), background: :numbered(163), bold: true }
 
 table ink(color: Color?) -> tui.Color {
   some(:blue)   => :numbered(75)
@@ -43,14 +47,51 @@ table obstacle_art(obstacle: Obstacle) -> [Str; 2] {
 }
 
 // Each beat moves the bubbles in the lava along.
-pub fn draw(beat: Size) -> Frame {
+pub fn draw(scene: Scene, beat: Size) -> Frame {
   var frame = Frame.new((width, height))
   draw_walls(edit frame)
   for row in 0..room.rows {
     for column in 0..room.columns { draw_tile(edit frame, Spot { column, row }, beat) }
   }
 
+  draw_props(edit frame, scene)
+  put(edit frame, scene.boy, 1, 1, `\o/`, boy)
   frame
+}
+
+fn draw_props(edit frame: Frame, scene: Scene) {
+  // The other places that the door can swing to are marked on the floor.
+  for door in Door.all {
+    style = if door.handle.tile() is :rug { rug } else { lava }
+    put(edit frame, door.handle, 1, 1, "(·)", Style { ..style, color: ink(Perch.door.color()) })
+  }
+
+  for color in Color.all {
+    if scene.cushion(color) is some(spot) { draw_perch(edit frame, spot, "(~~~)", color) }
+  }
+
+  draw_perch(edit frame, scene.stool, "stool", Perch.stool.color())
+  draw_perch(edit frame, scene.basket, "#####", Perch.basket.color())
+  draw_perch(edit frame, scene.door.handle, "door ", Perch.door.color())
+  (art, floor) = if scene.door is :middle {
+    (["  █  ", "  █  "], rug)
+  } else {
+    (["▄▄▄▄▄", "▀▀▀▀▀"], lava)
+  }
+
+  paint(edit frame, scene.door.panel, art, Style { ..floor, color: ink(Perch.door.color()) })
+}
+
+// Leaves an arrow on each square that a step set out from.
+pub fn draw_footprints(edit frame: Frame, route: [Step]) {
+  for step in route {
+    put(edit frame, step.before.boy, 2, 1, step.move.direction().arrow, footprint)
+  }
+}
+
+// Marks the square that a forbidden step lands on.
+pub fn cross_out(edit frame: Frame, step: Step) {
+  put(edit frame, step.after.boy, 1, 1, "NO!", sister)
 }
 
 fn draw_walls(edit frame: Frame) {

@@ -6,11 +6,11 @@ pub const rows = 7
 // A square of the room, counted from the top left. It may be outside the walls.
 pub data Spot { column: Int, row: Int }
 
-pub table Direction | columns: Int | rows: Int {
-  right             | 1            | 0
-  up                | 0            | -1
-  down              | 0            | 1
-  left              | -1           | 0
+pub table Direction | columns: Int | rows: Int | arrow: Str {
+  right             | 1            | 0         | "→"
+  up                | 0            | -1        | "↑"
+  down              | 0            | 1         | "↓"
+  left              | -1           | 0         | "←"
 }
 
 pub type Color = blue | green | yellow
