@@ -26,7 +26,7 @@ pub type Game {
 }
 
 // `breaks` has the positions of the rules that the step would break.
-pub type Outcome = moved | blocked(Hitch) | breaks(List<Size>)
+pub type Outcome = moved | blocked(Hitch) | breaks(Step, List<Size>)
 
 // What the sister says after a rescue.
 pub type Verdict = new_rule(Rule, target: Trick) | stumped | beaten
@@ -47,7 +47,7 @@ pub fn Game.play(edit self, move: Move) -> Outcome {
   }
 
   broken = rules.broken_by(@rules, step)
-  if not broken.is_empty() { return :breaks(broken) }
+  if not broken.is_empty() { return :breaks(step, broken) }
   @route.push(step)
   :moved
 }

@@ -13,9 +13,9 @@ fn game_with(in_force: List<Rule>) -> Game {
 test "a refused step names each rule that it breaks, and changes nothing" {
   var game = game_with([:colors(:blue, :blue), :limit(:ride, 1), :heading(:toss, :up)])
   game.play_all("^")
-  expect game.play(:toss(:blue, :right)) == :breaks([0])
-  expect game.play(:toss(:green, :up)) == :breaks([2])
-  expect game.play(:toss(:blue, :up)) == :breaks([0, 2])
+  expect game.play(:toss(:blue, :right)) is :breaks(_, [0])
+  expect game.play(:toss(:green, :up)) is :breaks(_, [2])
+  expect game.play(:toss(:blue, :up)) is :breaks(_, [0, 2])
   expect game.play(:go(:up)) == :blocked(:lava)
   expect game.route == steps("^")
 }
@@ -23,7 +23,7 @@ test "a refused step names each rule that it breaks, and changes nothing" {
 test "undoing a step gives back its cushion, and its share of a limit" {
   var game = game_with([:limit(:toss, 1)])
   game.play_all("^ b>")
-  expect game.play(:toss(:green, :right)) == :breaks([0])
+  expect game.play(:toss(:green, :right)) is :breaks(_, [0])
   expect game.undo()
   game.play_all("b^")
   game.restart_crossing()
@@ -36,7 +36,8 @@ test "after a rescue the room is put back, and the same route no longer works" {
   game.play_all(script)
   :new_rule(rule, _) = game.rescue() else panic("she made no rule")
   expect game.rescued == 1 and game.rules == [rule] and game.scene() == Scene {}
-  expect moves(script).map(move => game.play(move)).first_where(it => it != :moved) == :breaks([0])
+  expect moves(script).map(move => game.play(move)).first_where(it => it != :moved)
+    is some(:breaks(_, [0]))
 }
 
 test "a whole game can be won, with the rules piling up" {

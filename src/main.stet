@@ -6,16 +6,21 @@ import io
 import screen_io { ScreenIo }
 import terminal
 import extra/term_ui as ui
+import ./app { App }
 import ./view
 
 // Cross the living room without touching the floor, or breaking your sister's rules.
-data Options is cli.Cli {}
+data Options {
+  seed: Int?,  // the same seed and the same moves get the same rules
+}
+
+Options is cli.Cli { seed as "--seed N" }
 
 // How long the program has to finish after a signal such as SIGTERM.
 const time_to_stop = 5s
 
 // Takes over the terminal, runs the view until it ends, and then puts the terminal back.
-fn run_on_screen(edit app: Size) -> ui.Ending {
+fn run_on_screen(edit app: App) -> ui.Ending {
   (ending, received) = terminal.full_screen(time_to_stop, screen => with ScreenIo = screen.io() {
     ui.run(edit app, (edit draft, edit provider) => with ui.View = edit provider {
       view.show(edit draft)
@@ -28,8 +33,8 @@ fn run_on_screen(edit app: Size) -> ui.Ending {
 }
 
 fn main() -> u8 {
-  _ = cli.read<Options>("lava") catch e { return cli.report(e) }
-  var app = Size(0)
+  options = cli.read<Options>("lava") catch e { return cli.report(e) }
+  var app = App.new(options.seed else Random.below(1_000_000))
   ending = run_on_screen(edit app) catch e {
     return io.report(1, "lava: can't use the terminal: {e}")
   }

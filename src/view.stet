@@ -1,13 +1,174 @@
-// What the screen shows, and what each key does.
+// Lays out the screen, and passes the keys to the app.
 import extra/term_ui as ui
+import extra/tui { Frame, Run, Style }
+import ./app { App }
 import ./board
-import ./scene { Scene }
+import ./game { animals }
+import ./room { Color }
+import ./route
+import ./scene { Step, Trick }
+import ./sister
+import ./speech { speech }
 
+const width = 80
+const height = 24
 const beat = 400ms
 
+const status_row = board.height + 1
+const speech_row = status_row + 2
+const rules_column = board.width + 1
+
+const plain = Style {}
+const faint = Style { dim: true }
+const strong = Style { bold: true }
+const hers = Style { color: :magenta, bold: true }
+
 // This runs again after every key or timer, so change the state only inside a handler.
-pub fn show(edit beats: Size) {
-  if ui.every("lava", beat) { beats += 1 }
-  ui.canvas((edit frame) => frame.put_frame(0, 0, board.draw(Scene {}, beats)))
+pub fn show(edit app: App) {
   if ui.is_pressed(:char('q')) { ui.quit() }
+  ui.on_event(event => {
+    :key(key, :plain) = event else return false
+    app.press(key)
+    true
+  })
+
+  // The timer's only job is to make the view run again, so that the lava bubbles.
+  _ = ui.every("lava", beat)
+  beats = ui.elapsed().ms() / beat.ms()
+  ui.canvas((edit frame) => {
+    if frame.columns < width or frame.rows < height {
+      _ = put_wrapped(
+        edit frame,
+        0,
+        0,
+        frame.columns,
+        "Please make the window at least {width} by {height}.",
+        plain,
+      )
+    } else {
+      frame.put_frame((frame.columns - width) / 2, (frame.rows - height) / 2, draw(app, beats))
+    }
+  })
+}
+
+fn draw(app: App, beats: Size) -> Frame {
+  var frame = Frame.new((width, height))
+  draw_header(edit frame, app)
+  frame.put_frame(0, 1, draw_room(app, beats))
+  draw_cushions(edit frame, app)
+  draw_reliance(edit frame, shown_route(app))
+  draw_speech(edit frame, app)
+  draw_rules(edit frame, app)
+  frame.put(1, height - 1, key_help(app), faint)
+  frame
+}
+
+fn shown_route(app: App) -> [Step] {
+  if app.mode is :reviewing(taken, _) { taken } else { app.game.route }
+}
+
+fn draw_header(edit frame: Frame, app: App) {
+  rescued = app.game.rescued
+  frame.put(1, 0, "LITTLE SISTER'S LAVA  ", Style { color: :red, bold: true })
+  frame.append("●".repeat(rescued) + "○".repeat(animals.size - rescued), plain)
+  if app.mode is :reviewing(_, _) {
+    frame.append("  {animals[rescued - 1]} is safe!", strong)
+  } else {
+    frame.append("  Carrying {animals[rescued]}", plain)
+  }
+}
+
+fn draw_room(app: App, beats: Size) -> Frame {
+  taken = shown_route(app)
+  var picture = board.draw(route.end_of(taken), beats)
+  if app.notice is some(:refused(step, _)) { board.cross_out(edit picture, step) }
+  if app.mode is :reviewing(_, verdict) {
+    board.draw_footprints(edit picture, taken)
+    for step in taken {
+      if verdict is :new_rule(rule, _) and rule.forbids(step) {
+        board.cross_out(edit picture, step)
+      }
+    }
+  }
+
+  picture
+}
+
+fn draw_cushions(edit frame: Frame, app: App) {
+  frame.put(1, status_row, "Cushions", plain)
+  for number, color in Color.all {
+    is_held = route.end_of(shown_route(app)).cushion(color) is none
+    frame.append(if app.mode == :aiming(color) { " ▶" } else { "  " }, strong)
+    frame.append(
+      " {number + 1} {color.name} ",
+      if is_held { board.solid(color) } else { Style { ..faint, strike: true } },
+    )
+  }
+}
+
+// Shows which trick she'll go after, if the crossing ends now.
+fn draw_reliance(edit frame: Frame, taken: [Step]) {
+  favorite = sister.favorites(taken).first()
+  frame.put(1, status_row + 1, "She counts", plain)
+  for trick in Trick.all {
+    tally = "{trick.name} {sister.reliance(taken, trick)}"
+    if trick == favorite {
+      frame.append(" [{tally}]", hers)
+    } else {
+      frame.append("  {tally} ", faint)
+    }
+  }
+}
+
+fn draw_speech(edit frame: Frame, app: App) {
+  said = speech(app)
+  (text, style) = if said.is_hers { ("“{said.text}”", hers) } else { (said.text, plain) }
+  _ = put_wrapped(edit frame, 1, speech_row + 1, board.width - 2, text, style)
+}
+
+fn draw_rules(edit frame: Frame, app: App) {
+  frame.put(rules_column, 0, "HER RULES", hers)
+  if app.game.rules.is_empty() { frame.put(rules_column, 2, "None. Yet.", faint) }
+  var row = 2
+  for at, rule in app.game.rules {
+    style = if is_lit(app, at) { Style { ..hers, reverse: true } } else { plain }
+    frame.put(rules_column, row, "{at + 1}", hers)
+    row += put_wrapped(
+      edit frame,
+      rules_column + 2,
+      row,
+      width - rules_column - 2,
+      rule.text(),
+      style,
+    )
+  }
+}
+
+// Whether the rule at this position is the one being talked about.
+fn is_lit(app: App, at: Size) -> Bool {
+  if app.notice is some(:refused(_, broken)) { return broken.has(at) }
+  app.mode is :reviewing(_, :new_rule(rule, _)) and app.game.rules[at] == rule
+}
+
+fn key_help(app: App) -> Str {
+  match app.mode {
+    :crossing => "←↑↓→ move  1 2 3 toss  u undo  r restart  q quit"
+    :aiming(_) => "←↑↓→ toss it  Esc keep it"
+    :reviewing(_, :beaten) => "q quit"
+    :reviewing(_, _) => "Enter fetch the next animal  q quit"
+  }
+}
+
+// Returns how many rows the text took.
+fn put_wrapped(
+  edit frame: Frame,
+  column: Int,
+  row: Int,
+  columns: Size,
+  text: Str,
+  style: Style,
+) -> Size {
+  lines = tui.wrap([Run { text, style }], columns)
+  for at, line in lines { frame.put_row(column, row + at, line) }
+  lines.size
 }

@@ -1,0 +1,78 @@
+// The state of the interface, and what each key does to it.
+import extra/tui { Key }
+import ./game { Game, Verdict }
+import ./room { Color, Direction }
+import ./scene { Hitch, Move, Step }
+
+pub type Mode =
+  | crossing
+  | aiming(Color)                          // He has picked a cushion, and the next arrow tosses it.
+  | reviewing(route: List<Step>, Verdict)  // She's going over the crossing that he just made.
+
+// What came of the last key, which is shown until the next one.
+pub type Notice = blocked(Hitch) | refused(Step, broken: List<Size>)
+
+pub data App { game: Game, mode: Mode = :crossing, notice: Notice? = none }
+
+pub fn App.new(seed: Int) -> App { App { game: Game.new(seed) } }
+
+table direction_for(key: Key) -> Direction? {
+  :left or :char('h')  => :left
+  :down or :char('j')  => :down
+  :up or :char('k')    => :up
+  :right or :char('l') => :right
+  else                 => none
+}
+
+table cushion_for(key: Key) -> Color? {
+  :char('1') or :char('b') => :blue
+  :char('2') or :char('g') => :green
+  :char('3') or :char('y') => :yellow
+  else                     => none
+}
+
+pub fn App.press(edit self, key: Key) {
+  @notice = none
+  match @mode {
+    :crossing => @press_while_crossing(key)
+    :aiming(color) => @press_while_aiming(key, color)
+    // An arrow that's still held down mustn't skip what she has to say.
+    :reviewing(_, _) => if key is :enter | :char(' ') and not @game.is_won() { @mode = :crossing }
+  }
+}
+
+fn App.press_while_crossing(edit self, key: Key) {
+  if direction_for(key) is some(direction) { return @play(:go(direction)) }
+  if cushion_for(key) is some(color) { return @aim(color) }
+  match key {
+    :char('u') | :backspace => _ = @game.undo()
+    :char('r') => @game.restart_crossing()
+    else => {}
+  }
+}
+
+// Any key but an arrow or another cushion's puts the cushion down again.
+fn App.press_while_aiming(edit self, key: Key, color: Color) {
+  @mode = :crossing
+  if direction_for(key) is some(direction) { return @play(:toss(color, direction)) }
+  if cushion_for(key) is some(other) and other != color { @aim(other) }
+}
+
+fn App.aim(edit self, color: Color) {
+  if @game.scene().cushion(color) is none {
+    @mode = :aiming(color)
+  } else {
+    @notice = :blocked(:already_tossed)
+  }
+}
+
+fn App.play(edit self, move: Move) {
+  match @game.play(move) {
+    :blocked(hitch) => @notice = :blocked(hitch)
+    :breaks(step, broken) => @notice = :refused(step, broken)
+    :moved => if @game.scene().has_arrived() {
+      taken = @game.route
+      @mode = :reviewing(taken, @game.rescue())
+    }
+  }
+}

@@ -1,0 +1,78 @@
+// The words under the picture of the room.
+import ./app { App }
+import ./game { Game, Verdict, animals }
+import ./scene { Hitch, Perch, Step, Trick }
+import ./sister
+
+// `is_hers` says whether it's the sister who is speaking.
+pub data Speech { text: Text, is_hers: Bool = false }
+
+pub fn speech(app: App) -> Speech {
+  match app.notice {
+    some(:blocked(hitch)) => Speech { text: hitch_text(hitch) }
+    some(:refused(_, broken)) => Speech { text: refusal(app.game, broken), is_hers: true }
+    none => match app.mode {
+      :crossing => Speech { text: advice(app.game.scene().underfoot() else panic("he's in lava")) }
+      :aiming(color) => Speech {
+        text: "Toss the {color.name} cushion which way? You'll hop onto it.",
+      }
+      :reviewing(route, verdict) => Speech { text: review(app.game, route, verdict), is_hers: true }
+    }
+  }
+}
+
+fn hitch_text(hitch: Hitch) -> Text {
+  match hitch {
+    :lava => "That's lava! To toss a cushion there, press 1, 2 or 3 and then the arrow."
+    :obstacle(:cat) => "The cat opens one eye. Better not."
+    :obstacle(obstacle) => "The {obstacle.title} is in the way."
+    :in_the_way => "Something's in the way."
+    :rug => "The stool's legs catch on the rug."
+    :hinge => "The door doesn't swing that way."
+    :already_tossed => "You've already tossed that cushion. Press u to take back a step."
+    :arrived => "You're already on the stairs."
+  }
+}
+
+fn advice(perch: Perch) -> Text {
+  match perch {
+    :furniture(furniture) =>
+      "You're on the {furniture.title}. Hop to something next to you, or toss a cushion."
+    :cushion(color) => "You're wobbling on the {color.name} cushion."
+    :stool => "You're on the stool. It scoots a square at a time, but not onto the rug."
+    :basket => "You're in the laundry basket. It slides until it bumps into something."
+    :door => "You're hanging from the door. It swings left and right, between the (·) marks."
+  }
+}
+
+// The first rule is quoted. Any others are given by number, and lit up in the list of rules.
+fn refusal(game: Game, broken: [Size]) -> Text {
+  var text = "Nuh-uh! Rule {broken[0] + 1}: {game.rules[broken[0]].text()}!"
+  for at in broken[1..] { text.add(" And rule {at + 1}!") }
+  text
+}
+
+table complaint(trick: Trick) -> Str {
+  :toss  => "you and those cushions"
+  :scoot => "you love that stool"
+  :swing => "you're not a monkey"
+  :ride  => "that basket is not a boat"
+}
+
+fn review(game: Game, route: [Step], verdict: Verdict) -> Text {
+  saved = "Fine, {animals[game.rescued - 1]} is safe."
+  match verdict {
+    :new_rule(rule, target) => {
+      favorite = sister.favorites(route)[0]
+      reason = if target == favorite {
+        "But {complaint(target)}."
+      } else {
+        "I can't think how to stop the {favorite.doing}, but I saw you {target.doing} too."
+      }
+
+      "{saved} {reason} NEW RULE: {rule.text()}!"
+    }
+    :stumped => "{saved} And the new rule is... um... Ugh! I can't think of a fair one."
+    :beaten => "{saved} That's all of them. You win. Tomorrow the CEILING is lava."
+  }
+}

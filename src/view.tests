@@ -1,0 +1,78 @@
+// A Session runs the view with no terminal.
+import ./rules
+
+// These scripts use the keys h, j, k and l, and b, g and y.
+const by_door = "lkkklllll j bj gl l"
+
+fn screen_of(edit app: App, keys: Str, size: (Int, Int) = (80, 24)) -> Frame {
+  var session = ui.Session.new(size)
+  session.send_keys(keys.replace(" ", ""), uses_alt: false)
+  session.render((edit provider) => with ui.View = edit provider { show(edit app) })
+}
+
+fn screen_after(keys: Str) -> Text {
+  var app = App.new(1)
+  screen_of(edit app, keys).text()
+}
+
+// The words under the room, on one line.
+fn words(screen: Str) -> Text {
+  lines = screen.lines()[speech_row..height - 1]
+  lines.flat_map(line => line.words().list()).join(" ")
+}
+
+test "arrows move him, and the screen says what he's on" {
+  expect words(screen_after("")).starts_with("You're on the sofa.")
+  expect words(screen_after("\x1b[C")).starts_with("You're on the stool.")
+  expect words(screen_after("kk")).starts_with("That's lava!")
+}
+
+test "a cushion is picked, and then tossed or kept" {
+  expect words(screen_after("k2")).starts_with("Toss the green cushion which way?")
+  expect words(screen_after("k2l")) == "You're wobbling on the green cushion."
+  expect words(screen_after("k23l")) == "You're wobbling on the yellow cushion."
+  expect words(screen_after("k22l")).starts_with("That's lava!")
+  expect words(screen_after("k2l2")).starts_with("You've already tossed that cushion.")
+}
+
+test "u takes back a step, and r the whole crossing" {
+  expect screen_after("llu") == screen_after("l") and screen_after("llr") == screen_after("")
+}
+
+test "the tally marks the trick that he's relying on" {
+  expect screen_after("lkk").contains("toss 0  [scoot 2]  swing 0")
+}
+
+test "after a rescue she announces a rule, shows what it forbids, and waits for Enter" {
+  var app = App.new(1)
+  screen = screen_of(edit app, "{by_door} lll").text()
+  expect words(screen)
+    == "“Fine, Teddy is safe. But you're not a monkey. NEW RULE: {app.game.rules[0].text()}!”"
+  expect screen.contains("NO!") and screen.contains("●○○○○○○○")
+  expect screen_of(edit app, "\r").text().contains("Carrying Bunny")
+}
+
+test "a refused step is answered with its rule, which is lit up in the list" {
+  var app = App.new(1)
+  _ = screen_of(edit app, "{by_door}\r")
+  for key in by_door.replace(" ", "").chars {
+    if app.notice is none { app.press(:char(key)) }
+  }
+
+  frame = screen_of(edit app, "")
+  rule = app.game.rules[0].text()
+  expect words(frame.text()) == "“Nuh-uh! Rule 1: {rule}!”"
+  expect ui.highlighted_text(frame).contains(rule.first_bytes(10))
+}
+
+test "any seven rules fit beside the room" {
+  for rule in rules.catalog() {
+    expect tui.wrap([Run { text: rule.text() }], width - rules_column - 2).size <= 3
+  }
+}
+
+test "a small window asks to be made larger" {
+  var app = App.new(1)
+  expect screen_of(edit app, "", (60, 20)).text().contains("at least 80 by 24")
+  expect screen_of(edit app, "", (1, 1)).rows == 1
+}
