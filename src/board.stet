@@ -40,7 +40,7 @@ table furniture_label(furniture: Furniture) -> Str {
 }
 
 table obstacle_art(obstacle: Obstacle) -> [Str; 2] {
-  :wall or :doorpost => [" ▐█▌ ", " ▐█▌ "]
+  :wall or :doorpost => [" ┌╥┐ ", " └╨┘ "]
   :cat               => [`/\_/\`, "(-.-)"]
   :plant             => [` \|/ `, ` \_/ `]
   :television        => ["┌TV─┐", "└───┘"]
@@ -71,7 +71,7 @@ fn draw_props(edit frame: Frame, scene: Scene) {
   }
 
   draw_perch(edit frame, scene.stool, "stool", Perch.stool.color())
-  draw_perch(edit frame, scene.basket, "#####", Perch.basket.color())
+  draw_perch(edit frame, scene.basket, `\###/`, Perch.basket.color())
   draw_perch(edit frame, scene.door.handle, "door ", Perch.door.color())
   (art, floor) = if scene.door is :middle {
     (["  █  ", "  █  "], rug)
@@ -107,11 +107,21 @@ fn draw_tile(edit frame: Frame, spot: Spot, beat: Size) {
   match spot.tile() {
     :floor => paint(edit frame, spot, [bubble(spot, beat), "  ·  "], lava)
     :rug => paint(edit frame, spot, ["░░░░░", "░░·░░"], rug)
-    :furniture(furniture) =>
-      draw_perch(edit frame, spot, furniture_label(furniture), furniture.color)
+    :furniture(furniture) => draw_furniture(edit frame, spot, furniture)
     :obstacle(obstacle) =>
       paint(edit frame, spot, obstacle_art(obstacle), Style { ..lava, color: :numbered(255) })
   }
+}
+
+// A piece that covers several squares is named only on the first.
+fn draw_furniture(edit frame: Frame, spot: Spot, furniture: Furniture) {
+  is_first = spot.next(:left).tile() != spot.tile() and spot.next(:up).tile() != spot.tile()
+  draw_perch(
+    edit frame,
+    spot,
+    if is_first { furniture_label(furniture) } else { "     " },
+    furniture.color,
+  )
 }
 
 // Each square bubbles for a few beats in a long cycle, out of step with its neighbors.

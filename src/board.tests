@@ -15,5 +15,5 @@ test "the boy is drawn on what he's standing on, with his footprints behind him"
   draw_footprints(edit frame, route)
   lines = frame.text().lines().map(line => Text(line))
   expect lines[5].starts_with("▐sofa (~~~)") and lines[6].starts_with(`▐b →  g\o/ `)
-  expect lines[7].starts_with("▐sofa stool") and lines[8].starts_with("▐b ↑  b    ")
+  expect lines[7].starts_with("▐     stool") and lines[8].starts_with("▐b ↑  b    ")
 }

@@ -63,7 +63,8 @@ pub fn Rule.text(self) -> Text {
     :colors(first, second) => "No {second.name} things right after {first.name}"
     :limit(trick, 0) => "No {trick.doing} at all"
     :limit(trick, most) => "Only {Int(most).with_noun(trick.name, trick.plural)} per crossing"
-    :heading(trick, direction) => "No {trick.doing} {direction.name}"
+    :heading(trick, way) if way is :up | :down => "No {trick.doing} {way.name}ward"
+    :heading(trick, way) => "No {trick.doing} to the {way.name}"
     :zigzag(trick) => "No {trick.doing} the same way twice running"
     :keep_out(trick, :rug) => "No {trick.doing} onto the rug"
     :keep_out(trick, :walls) => "No {trick.doing} to a square by a wall"

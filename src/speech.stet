@@ -70,7 +70,7 @@ fn review(game: Game, route: [Step], verdict: Verdict) -> Text {
         "I can't think how to stop the {favorite.doing}, but I saw you {target.doing} too."
       }
 
-      "{saved} {reason} NEW RULE: {rule.text()}!"
+      "{saved} {reason}\nNEW RULE: {rule.text()}!"
     }
     :stumped => "{saved} And the new rule is... um... Ugh! I can't think of a fair one."
     :beaten => "{saved} That's all of them. You win. Tomorrow the CEILING is lava."
