@@ -7,10 +7,11 @@ import ./scene { Hitch, Move, Step }
 pub type Mode =
   | crossing
   | aiming(Color)                          // He has picked a cushion, and the next arrow tosses it.
+  | bargaining                             // The next key is the number of the rule to buy off.
   | reviewing(route: List<Step>, Verdict)  // She's going over the crossing that he just made.
 
 // What came of the last key, which is shown until the next one.
-pub type Notice = blocked(Hitch) | refused(Step, broken: List<Size>)
+pub type Notice = blocked(Hitch) | refused(Step, broken: List<Size>) | traded | no_snacks | no_rules
 
 pub data App { game: Game, mode: Mode = :crossing, notice: Notice? = none }
 
@@ -36,6 +37,7 @@ pub fn App.press(edit self, key: Key) {
   match @mode {
     :crossing => @press_while_crossing(key)
     :aiming(color) => @press_while_aiming(key, color)
+    :bargaining => @press_while_bargaining(key)
     // An arrow that's still held down mustn't skip what she has to say.
     :reviewing(_, _) => if key is :enter | :char(' ') and not @game.is_won() { @mode = :crossing }
   }
@@ -47,6 +49,7 @@ fn App.press_while_crossing(edit self, key: Key) {
   match key {
     :char('u') | :backspace => _ = @game.undo()
     :char('r') => @game.restart_crossing()
+    :char('s') => @offer_snack()
     else => {}
   }
 }
@@ -64,6 +67,24 @@ fn App.aim(edit self, color: Color) {
   } else {
     @notice = :blocked(:already_tossed)
   }
+}
+
+fn App.offer_snack(edit self) {
+  if @game.snacks_left() == 0 {
+    @notice = :no_snacks
+  } else if @game.rules.is_empty() {
+    @notice = :no_rules
+  } else {
+    @mode = :bargaining
+  }
+}
+
+// Any key but a rule's number calls the bargain off.
+fn App.press_while_bargaining(edit self, key: Key) {
+  @mode = :crossing
+  :char(typed) = key else return
+  number = typed.to_digit(10) else return
+  if number >= 1 and @game.bargain(number - 1) { @notice = :traded }
 }
 
 fn App.play(edit self, move: Move) {

@@ -17,8 +17,11 @@ pub const animals: [Str; 8] = [
   "Big Whale",
 ]
 
+pub const snacks: [Str; 3] = ["cheese stick", "juice box", "last cookie"]
+
 pub type Game {
   pub readonly rules: List<Rule> = [],
+  pub readonly traded: List<Rule> = [],  // The rules that he bargained away, one for each snack.
   pub readonly route: List<Step> = [],
   pub readonly rescued: Size = 0,
   way: List<Step>,  // A crossing that obeys all of the rules.
@@ -57,6 +60,16 @@ pub fn Game.undo(edit self) -> Bool { @route.pop() is not none }
 
 pub fn Game.restart_crossing(edit self) { @route.clear() }
 
+pub fn Game.snacks_left(self) -> Int { snacks.size - @traded.size }
+
+// Gives up a snack to be rid of the rule at this position. Returns false if there's no snack, or no
+// such rule.
+pub fn Game.bargain(edit self, at: Size) -> Bool {
+  if @snacks_left() == 0 or at >= @rules.size { return false }
+  @traded.push(@rules.remove(at))
+  true
+}
+
 // Leaves the animal on the stairs, and puts everything back for the next crossing.
 pub fn Game.rescue(edit self) -> Verdict {
   require @scene().has_arrived(), not @is_won()
@@ -64,7 +77,7 @@ pub fn Game.rescue(edit self) -> Verdict {
   taken = replace(edit @route, [])
   @rescued += 1
   if @is_won() { return :beaten }
-  ruling = sister.study(taken, @rules, [], edit @rng) else return :stumped
+  ruling = sister.study(taken, @rules, @traded, edit @rng) else return :stumped
   @rules.push(ruling.rule)
   @way = ruling.way
   :new_rule(ruling.rule, ruling.target)

@@ -56,3 +56,28 @@ test "a whole game can be won, with the rules piling up" {
 
   expect game.rules.size >= 6
 }
+
+test "a snack buys off the chosen rule, even in the middle of a crossing" {
+  var game = game_with([:limit(:ride, 1), :colors(:blue, :blue), :heading(:toss, :up)])
+  game.play_all("^")
+  expect game.bargain(1)
+  expect game.rules == [:limit(:ride, 1), :heading(:toss, :up)] and game.snacks_left() == 2
+  game.play_all("b>")
+}
+
+test "there's no bargain without a snack, or without the rule" {
+  var game = game_with([:limit(:ride, 2), :limit(:ride, 3), :limit(:ride, 4), :limit(:ride, 5)])
+  expect not game.bargain(4) and game.snacks_left() == 3
+  for _ in 0..3 { expect game.bargain(0) }
+  expect not game.bargain(0) and game.rules == [:limit(:ride, 5)]
+}
+
+test "a rule that was bargained away never comes back, even against the same route" {
+  var game = Game.new(each(0..6))
+  for _ in 0..3 {
+    game.play_all(by_door)
+    expect game.rescue() is :new_rule(_, :swing) and game.bargain(0)
+  }
+
+  expect Set.of(game.traded).size == 3
+}

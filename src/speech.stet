@@ -1,6 +1,6 @@
 // The words under the picture of the room.
 import ./app { App }
-import ./game { Game, Verdict, animals }
+import ./game { Game, Verdict, animals, snacks }
 import ./scene { Hitch, Perch, Step, Trick }
 import ./sister
 
@@ -11,10 +11,17 @@ pub fn speech(app: App) -> Speech {
   match app.notice {
     some(:blocked(hitch)) => Speech { text: hitch_text(hitch) }
     some(:refused(_, broken)) => Speech { text: refusal(app.game, broken), is_hers: true }
+    some(:traded) => Speech { text: deal(app.game), is_hers: true }
+    some(:no_snacks) => Speech { text: "No snack, no deal.", is_hers: true }
+    some(:no_rules) => Speech { text: "I haven't even made any rules. Yet.", is_hers: true }
     none => match app.mode {
       :crossing => Speech { text: advice(app.game.scene().underfoot() else panic("he's in lava")) }
       :aiming(color) => Speech {
         text: "Toss the {color.name} cushion which way? You'll hop onto it.",
+      }
+      :bargaining => Speech {
+        text: "Give me your {snacks[app.game.traded.size]}, and I'll drop one rule. Which number?",
+        is_hers: true,
       }
       :reviewing(route, verdict) => Speech { text: review(app.game, route, verdict), is_hers: true }
     }
@@ -50,6 +57,11 @@ fn refusal(game: Game, broken: [Size]) -> Text {
   var text = "Nuh-uh! Rule {broken[0] + 1}: {game.rules[broken[0]].text()}!"
   for at in broken[1..] { text.add(" And rule {at + 1}!") }
   text
+}
+
+fn deal(game: Game) -> Text {
+  latest = game.traded.size - 1
+  "Mmm, your {snacks[latest]}. Deal. You can forget this one:\n{game.traded[latest].text()}."
 }
 
 table complaint(trick: Trick) -> Str {

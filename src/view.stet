@@ -56,6 +56,7 @@ fn draw(app: App, beats: Size) -> Frame {
   draw_header(edit frame, app)
   frame.put_frame(0, 1, draw_room(app, beats))
   draw_cushions(edit frame, app)
+  frame.append("   Snacks {app.game.snacks_left()}", plain)
   draw_reliance(edit frame, shown_route(app))
   draw_speech(edit frame, app)
   draw_rules(edit frame, app)
@@ -152,8 +153,9 @@ fn is_lit(app: App, at: Size) -> Bool {
 
 fn key_help(app: App) -> Str {
   match app.mode {
-    :crossing => "←↑↓→ move  1 2 3 toss  u undo  r restart  q quit"
+    :crossing => "←↑↓→ move  1 2 3 toss  u undo  r restart  s bargain  q quit"
     :aiming(_) => "←↑↓→ toss it  Esc keep it"
+    :bargaining => "1-9 the rule to buy off  Esc keep the snack"
     :reviewing(_, :beaten) => "q quit"
     :reviewing(_, _) => "Enter fetch the next animal  q quit"
   }

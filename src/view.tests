@@ -65,6 +65,20 @@ test "a refused step is answered with its rule, which is lit up in the list" {
   expect ui.highlighted_text(frame).contains(rule.first_bytes(10))
 }
 
+test "s and a rule's number trade a snack for it" {
+  expect words(screen_after("s")) == "“I haven't even made any rules. Yet.”"
+  expect words(screen_after("{by_door}\r s")).starts_with("“Give me your cheese stick")
+  screen = screen_after("{by_door}\r s1")
+  expect words(screen).contains("Deal.")
+    and screen.contains("Snacks 2")
+    and screen.contains("None.")
+  expect words(screen_after("{by_door}\r s1".repeat(3) + "s")) == "“No snack, no deal.”"
+}
+
+test "any other key keeps the snack" {
+  expect screen_after("{by_door}\r s{each("0", "2", "l", "\x1b")}") == screen_after("{by_door}\r")
+}
+
 test "any seven rules fit beside the room" {
   for rule in rules.catalog() {
     expect tui.wrap([Run { text: rule.text() }], width - rules_column - 2).size <= 3
