@@ -1,6 +1,6 @@
 // The state of the interface, and what each key does to it.
 import extra/tui { Key }
-import ./game { Game, Verdict }
+import ./game { Game, Hint, Verdict }
 import ./room { Color, Direction }
 import ./scene { Hitch, Move, Step }
 
@@ -11,7 +11,13 @@ pub type Mode =
   | reviewing(route: List<Step>, Verdict)  // She's going over the crossing that he just made.
 
 // What came of the last key, which is shown until the next one.
-pub type Notice = blocked(Hitch) | refused(Step, broken: List<Size>) | traded | no_snacks | no_rules
+pub type Notice =
+  | blocked(Hitch)
+  | refused(Step, broken: List<Size>)
+  | hint(Hint)
+  | traded
+  | no_snacks
+  | no_rules
 
 pub data App { game: Game, mode: Mode = :crossing, notice: Notice? = none }
 
@@ -50,6 +56,7 @@ fn App.press_while_crossing(edit self, key: Key) {
     :char('u') | :backspace => _ = @game.undo()
     :char('r') => @game.restart_crossing()
     :char('s') => @offer_snack()
+    :char('t') => @notice = :hint(@game.hint())
     else => {}
   }
 }

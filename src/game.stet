@@ -24,6 +24,7 @@ pub type Game {
   pub readonly traded: List<Rule> = [],  // The rules that he bargained away, one for each snack.
   pub readonly route: List<Step> = [],
   pub readonly rescued: Size = 0,
+  pub readonly hints: Size = 0,
   way: List<Step>,  // A crossing that obeys all of the rules.
   rng: Rng,
 }
@@ -33,6 +34,9 @@ pub type Outcome = moved | blocked(Hitch) | breaks(Step, List<Size>)
 
 // What the sister says after a rescue.
 pub type Verdict = new_rule(Rule, target: Trick) | stumped | beaten
+
+// The step to take next, or how many steps to take back first.
+pub type Hint = next(Step) | back_up(Size)
 
 pub fn Game.new(seed: Int) -> Game {
   way = search.find_crossing([]) else panic("the room can't be crossed")
@@ -59,6 +63,26 @@ pub fn Game.play(edit self, move: Move) -> Outcome {
 pub fn Game.undo(edit self) -> Bool { @route.pop() is not none }
 
 pub fn Game.restart_crossing(edit self) { @route.clear() }
+
+// The way that's found is kept, so that one hint after another leads to the stairs.
+pub fn Game.hint(edit self) -> Hint {
+  require not @scene().has_arrived()
+
+  @hints += 1
+  if steps_in_common(@route, @way) < @route.size
+      and search.find_crossing(@rules, @route) is some(found) {
+    @way = found
+  }
+
+  shared = steps_in_common(@route, @way)
+  if shared == @route.size { :next(@way[shared]) } else { :back_up(@route.size - shared) }
+}
+
+fn steps_in_common(a: [Step], b: [Step]) -> Size {
+  var shared = 0
+  while shared < a.size and shared < b.size and a[shared] == b[shared] { shared += 1 }
+  shared
+}
 
 pub fn Game.snacks_left(self) -> Int { snacks.size - @traded.size }
 

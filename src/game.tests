@@ -81,3 +81,25 @@ test "a rule that was bargained away never comes back, even against the same rou
 
   expect Set.of(game.traded).size == 3
 }
+
+test "a hint carries on from where he is, or says how far to back up" {
+  var game = Game.new(1)
+  game.play_all(">^^^>>>")
+  expect game.hint() is :next(step) and step.before == game.scene()
+
+  game = game_with([:limit(:scoot, 1)])
+  game.play_all("^ b^ g> y>")
+  expect game.hint() == :back_up(4)
+}
+
+test "following the hints reaches the stairs, wherever he has wandered" (wandering: List<Move>) {
+  var game = game_with([:limit(:scoot, 3), :colors(:green, :yellow)])
+  for move in wandering { _ = game.play(move) }
+  while not game.scene().has_arrived() {
+    expect game.hints < 100
+    match game.hint() {
+      :next(step) => expect game.play(step.move) == :moved
+      :back_up(count) => for _ in 0..count { expect game.undo() }
+    }
+  }
+}

@@ -1,6 +1,6 @@
 // The words under the picture of the room.
 import ./app { App }
-import ./game { Game, Verdict, animals, snacks }
+import ./game { Game, Hint, Verdict, animals, snacks }
 import ./scene { Hitch, Perch, Step, Trick }
 import ./sister
 
@@ -11,6 +11,7 @@ pub fn speech(app: App) -> Speech {
   match app.notice {
     some(:blocked(hitch)) => Speech { text: hitch_text(hitch) }
     some(:refused(_, broken)) => Speech { text: refusal(app.game, broken), is_hers: true }
+    some(:hint(hint)) => Speech { text: "{animals[app.game.rescued]} whispers: {hint_text(hint)}" }
     some(:traded) => Speech { text: deal(app.game), is_hers: true }
     some(:no_snacks) => Speech { text: "No snack, no deal.", is_hers: true }
     some(:no_rules) => Speech { text: "I haven't even made any rules. Yet.", is_hers: true }
@@ -57,6 +58,21 @@ fn refusal(game: Game, broken: [Size]) -> Text {
   var text = "Nuh-uh! Rule {broken[0] + 1}: {game.rules[broken[0]].text()}!"
   for at in broken[1..] { text.add(" And rule {at + 1}!") }
   text
+}
+
+fn hint_text(hint: Hint) -> Text {
+  step = match hint {
+    :next(next) => next
+    :back_up(count) =>
+      return "I can't see a way from here. Take back {count.with_noun("step", "steps")}."
+  }
+
+  way = step.move.direction()
+  if step.move is :toss(color, _) {
+    return "toss the {color.name} cushion {way.name}. ({Int(color) + 1} then {way.arrow})"
+  }
+
+  "{step.trick?.name else "hop"} {way.name}. ({way.arrow})"
 }
 
 fn deal(game: Game) -> Text {

@@ -153,7 +153,7 @@ fn is_lit(app: App, at: Size) -> Bool {
 
 fn key_help(app: App) -> Str {
   match app.mode {
-    :crossing => "←↑↓→ move  1 2 3 toss  u undo  r restart  s bargain  q quit"
+    :crossing => "←↑↓→ move  1 2 3 toss  u undo  r restart  s bargain  t hint  q quit"
     :aiming(_) => "←↑↓→ toss it  Esc keep it"
     :bargaining => "1-9 the rule to buy off  Esc keep the snack"
     :reviewing(_, :beaten) => "q quit"

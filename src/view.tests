@@ -79,6 +79,12 @@ test "any other key keeps the snack" {
   expect screen_after("{by_door}\r s{each("0", "2", "l", "\x1b")}") == screen_after("{by_door}\r")
 }
 
+test "t asks the animal for a hint" {
+  expect words(screen_after("t")) == "Teddy whispers: hop right. (→)"
+  expect words(screen_after("ljljt")) == "Teddy whispers: toss the blue cushion right. (1 then →)"
+  expect words(screen_after("k bk gl yl t")).ends_with("Take back 4 steps.")
+}
+
 test "any seven rules fit beside the room" {
   for rule in rules.catalog() {
     expect tui.wrap([Run { text: rule.text() }], width - rules_column - 2).size <= 3
