@@ -19,7 +19,14 @@ pub type Notice =
   | no_snacks
   | no_rules
 
-pub data App { game: Game, mode: Mode = :crossing, notice: Notice? = none }
+pub data App {
+  game: Game,
+  mode: Mode = :crossing,
+  notice: Notice? = none,
+  is_reading_help: Bool = true,
+  is_asked_to_quit: Bool = false,
+  has_quit: Bool = false,
+}
 
 pub fn App.new(seed: Int) -> App { App { game: Game.new(seed) } }
 
@@ -40,12 +47,29 @@ table cushion_for(key: Key) -> Color? {
 
 pub fn App.press(edit self, key: Key) {
   @notice = none
+  if replace(edit @is_asked_to_quit, false) {
+    @has_quit = key == :char('q')
+  } else if key == :char('q') {
+    // Nothing is saved, and q is close to the cushions' keys, so it asks if there's much to lose.
+    @has_quit = @game.rescued == 0 or @game.is_won()
+    @is_asked_to_quit = not @has_quit
+  } else if @is_reading_help or key == :char('?') {
+    @is_reading_help = not @is_reading_help
+  } else {
+    @press_in_game(key)
+  }
+}
+
+fn App.press_in_game(edit self, key: Key) {
   match @mode {
     :crossing => @press_while_crossing(key)
     :aiming(color) => @press_while_aiming(key, color)
     :bargaining => @press_while_bargaining(key)
     // An arrow that's still held down mustn't skip what she has to say.
-    :reviewing(_, _) => if key is :enter | :char(' ') and not @game.is_won() { @mode = :crossing }
+    :reviewing(_, _) => if key is :enter | :char(' ') {
+      if @game.is_won() { @game = @game.rematch() }
+      @mode = :crossing
+    }
   }
 }
 

@@ -43,6 +43,9 @@ pub fn Game.new(seed: Int) -> Game {
   Game { way, rng: random.new(seed) }
 }
 
+// A new game, whose seed follows from this one's.
+pub fn Game.rematch(edit self) -> Game { Game.new(@rng.below(Int.max_value())) }
+
 pub fn Game.scene(self) -> Scene { end_of(@route) }
 
 pub fn Game.is_won(self) -> Bool { @rescued >= animals.size }

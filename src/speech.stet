@@ -8,6 +8,10 @@ import ./sister
 pub data Speech { text: Text, is_hers: Bool = false }
 
 pub fn speech(app: App) -> Speech {
+  if app.is_asked_to_quit {
+    return Speech { text: "Giving up? Then the animals are MINE. Press q again.", is_hers: true }
+  }
+
   match app.notice {
     some(:blocked(hitch)) => Speech { text: hitch_text(hitch) }
     some(:refused(_, broken)) => Speech { text: refusal(app.game, broken), is_hers: true }
@@ -101,6 +105,9 @@ fn review(game: Game, route: [Step], verdict: Verdict) -> Text {
       "{saved} {reason}\nNEW RULE: {rule.text()}!"
     }
     :stumped => "{saved} And the new rule is... um... Ugh! I can't think of a fair one."
-    :beaten => "{saved} That's all of them. You win. Tomorrow the CEILING is lava."
+    :beaten => {
+      score = "{game.snacks_left().with_noun("snack", "snacks")} left and {game.hints.with_noun("hint", "hints")} used"
+      "{saved} That's all of them.\nYOU WIN, with {score}.\nTomorrow the CEILING is lava."
+    }
   }
 }

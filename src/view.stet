@@ -23,12 +23,33 @@ const faint = Style { dim: true }
 const strong = Style { bold: true }
 const hers = Style { color: :magenta, bold: true }
 
+const help = """
+  The floor is lava, and so is the rug. Carry eight stuffed animals from the
+  sofa to the stairs, one at a time.
+
+  Arrows   Hop onto whatever is next to you. With only lava ahead:
+  or hjkl    the stool SCOOTS one square, but not onto the rug,
+             the door SWINGS left and right about its post,
+             and you RIDE the laundry basket, \\###/, until it bumps.
+  1 2 3    Pick a cushion, then an arrow to TOSS it and hop on.
+           Each can be tossed once in a crossing.
+
+  Your sister counts the squares that you cross by each trick. After each
+  rescue she makes a rule against the one you relied on most, and the rules
+  pile up. She plays fair: there's always a way across. The letters b, g and y
+  show each thing's color, since she has opinions about colors.
+
+  s        Give up one of your three snacks to be rid of a rule.
+  t        Ask the animal for a hint.
+  u  r     Undo a step, or restart the crossing. Both are free.
+  """
+
 // This runs again after every key or timer, so change the state only inside a handler.
 pub fn show(edit app: App) {
-  if ui.is_pressed(:char('q')) { ui.quit() }
   ui.on_event(event => {
     :key(key, :plain) = event else return false
     app.press(key)
+    if app.has_quit { ui.quit() }
     true
   })
 
@@ -53,14 +74,20 @@ pub fn show(edit app: App) {
 
 fn draw(app: App, beats: Size) -> Frame {
   var frame = Frame.new((width, height))
-  draw_header(edit frame, app)
+  frame.put(1, height - 1, key_help(app), faint)
+  frame.put(1, 0, "LITTLE SISTER'S LAVA", Style { color: :red, bold: true })
+  if app.is_reading_help and not app.is_asked_to_quit {
+    _ = put_wrapped(edit frame, 1, 2, width - 2, help, plain)
+    return frame
+  }
+
+  draw_progress(edit frame, app)
   frame.put_frame(0, 1, draw_room(app, beats))
   draw_cushions(edit frame, app)
   frame.append("   Snacks {app.game.snacks_left()}", plain)
   draw_reliance(edit frame, shown_route(app))
   draw_speech(edit frame, app)
   draw_rules(edit frame, app)
-  frame.put(1, height - 1, key_help(app), faint)
   frame
 }
 
@@ -68,10 +95,9 @@ fn shown_route(app: App) -> [Step] {
   if app.mode is :reviewing(taken, _) { taken } else { app.game.route }
 }
 
-fn draw_header(edit frame: Frame, app: App) {
+fn draw_progress(edit frame: Frame, app: App) {
   rescued = app.game.rescued
-  frame.put(1, 0, "LITTLE SISTER'S LAVA  ", Style { color: :red, bold: true })
-  frame.append("●".repeat(rescued) + "○".repeat(animals.size - rescued), plain)
+  frame.put(23, 0, "●".repeat(rescued) + "○".repeat(animals.size - rescued), plain)
   if app.mode is :reviewing(_, _) {
     frame.append("  {animals[rescued - 1]} is safe!", strong)
   } else {
@@ -152,11 +178,13 @@ fn is_lit(app: App, at: Size) -> Bool {
 }
 
 fn key_help(app: App) -> Str {
+  if app.is_asked_to_quit { return "q quit  any other key to stay" }
+  if app.is_reading_help { return "Press any key to play" }
   match app.mode {
-    :crossing => "←↑↓→ move  1 2 3 toss  u undo  r restart  s bargain  t hint  q quit"
+    :crossing => "←↑↓→ move  1 2 3 toss  u undo  r restart  s bargain  t hint  ? help  q quit"
     :aiming(_) => "←↑↓→ toss it  Esc keep it"
     :bargaining => "1-9 the rule to buy off  Esc keep the snack"
-    :reviewing(_, :beaten) => "q quit"
+    :reviewing(_, :beaten) => "Enter play again  q quit"
     :reviewing(_, _) => "Enter fetch the next animal  q quit"
   }
 }

@@ -10,8 +10,10 @@ fn screen_of(edit app: App, keys: Str, size: (Int, Int) = (80, 24)) -> Frame {
   session.render((edit provider) => with ui.View = edit provider { show(edit app) })
 }
 
+fn started() -> App { App { ..App.new(1), is_reading_help: false } }
+
 fn screen_after(keys: Str) -> Text {
-  var app = App.new(1)
+  var app = started()
   screen_of(edit app, keys).text()
 }
 
@@ -44,7 +46,7 @@ test "the tally marks the trick that he's relying on" {
 }
 
 test "after a rescue she announces a rule, shows what it forbids, and waits for Enter" {
-  var app = App.new(1)
+  var app = started()
   screen = screen_of(edit app, "{by_door} lll").text()
   expect words(screen)
     == "“Fine, Teddy is safe. But you're not a monkey. NEW RULE: {app.game.rules[0].text()}!”"
@@ -53,7 +55,7 @@ test "after a rescue she announces a rule, shows what it forbids, and waits for 
 }
 
 test "a refused step is answered with its rule, which is lit up in the list" {
-  var app = App.new(1)
+  var app = started()
   _ = screen_of(edit app, "{by_door}\r")
   for key in by_door.replace(" ", "").chars {
     if app.notice is none { app.press(:char(key)) }
@@ -92,7 +94,76 @@ test "any seven rules fit beside the room" {
 }
 
 test "a small window asks to be made larger" {
-  var app = App.new(1)
+  var app = started()
   expect screen_of(edit app, "", (60, 20)).text().contains("at least 80 by 24")
   expect screen_of(edit app, "", (1, 1)).rows == 1
+}
+
+test "the game opens on its help, which ? brings back" {
+  var app = App.new(1)
+  opening = screen_of(edit app, "").text()
+  expect opening.contains("The floor is lava") and opening.contains("Both are free.")
+  expect screen_of(edit app, "l").text() == screen_after("") and screen_after("l?") == opening
+}
+
+test "q asks first once an animal is safe" {
+  var app = started()
+  expect words(screen_of(edit app, "{by_door} q").text()).contains("Giving up?")
+  _ = screen_of(edit app, "x q")
+  expect not app.has_quit
+  _ = screen_of(edit app, "q")
+  expect app.has_quit
+}
+
+// Does what a hint says, by the keys that a player would press.
+fn follow_hint(edit app: App) {
+  app.press(:char('t'))
+  match app.notice {
+    some(:hint(:next(step))) => {
+      if step.move is :toss(color, _) { app.press(:char(Char(color.name[0]))) }
+      app.press(match step.move.direction() {
+        :left => :left
+        :right => :right
+        :up => :up
+        :down => :down
+      })
+    }
+    some(:hint(:back_up(count))) => for _ in 0..count { app.press(:char('u')) }
+    else => panic("there was no hint")
+  }
+}
+
+// Whatever is said has to fit between the tally and the line of keys.
+fn expect_speech_fits(app: App) {
+  expect tui.wrap([Run { text: "“{speech(app).text}”" }], board.width - 2).size <= 3
+}
+
+test "a whole game is won from the keyboard, and Enter starts another" {
+  var app = App { ..App.new(each(1, 2, 3)), is_reading_help: false }
+  while not app.game.is_won() {
+    if app.mode is :reviewing(_, _) { app.press(:enter) } else { follow_hint(edit app) }
+    expect_speech_fits(app)
+  }
+
+  expect words(screen_of(edit app, "").text()).contains("YOU WIN, with 3 snacks left")
+  expect screen_of(edit app, "\r").text() == screen_after("")
+}
+
+test "no keys can break the screen" (picks: List<u8>) {
+  var app = after_one_rescue
+  keys = "hjklllbgy0129urst?q\r".char_list()
+  for pick in picks {
+    typed = keys[pick % keys.size]
+    app.press(if typed == '\r' { :enter } else { :char(typed) })
+    expect draw(app, 0).rows == height
+    expect_speech_fits(app)
+  }
+}
+
+const after_one_rescue = pressed(by_door)
+
+fn pressed(keys: Str) -> App {
+  var app = started()
+  for key in keys.replace(" ", "").chars { app.press(:char(key)) }
+  app
 }

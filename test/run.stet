@@ -1,6 +1,6 @@
 // Types into the built program, PROGRAM, on a terminal of its own, and checks what it draws.
 //
-// Keep this to starting, a key or two and quitting. Test whole screens with a ui.Session.
+// It rescues one animal and quits. Whole screens are tested in src/view.tests.
 import exec
 import net
 import settings
@@ -28,8 +28,10 @@ fn main() {
   :started(child) = exec.start(program, options) else panic("it didn't start")
   terminal = Exec.stream(child, :input) else panic("it has no terminal")
   var screen = tui.Pane.new(80, 24, 0)
-  wait_for(terminal, edit screen, "sofa")
-  terminal.add("q".bytes)
+  wait_for(terminal, edit screen, "The floor is lava")
+  terminal.add(" lkkkllllljbjgll".bytes)
+  wait_for(terminal, edit screen, "NEW RULE")
+  terminal.add("qq".bytes)
 
   // Read to the end, since it can't end while the terminal's buffer is full.
   while tasks.limit_waits(10s, () => terminal.next()) is not none {}
