@@ -1,6 +1,6 @@
 // One game: the crossing in progress, the rules so far, and the animals that are safe.
 import random { Rng }
-import ./route { end_of }
+import ./route { end_of, is_crossing, is_possible, obeys }
 import ./rules { Rule }
 import ./scene { Hitch, Move, Scene, Step, Trick }
 import ./search
@@ -25,9 +25,20 @@ pub type Game {
   pub readonly route: List<Step> = [],
   pub readonly rescued: Size = 0,
   pub readonly hints: Size = 0,
-  way: List<Step>,  // A crossing that obeys all of the rules.
+  way: List<Step>,
   rng: Rng,
 }
+  // There's always a way across that obeys all of the rules together.
+  claim is_crossing(@way, @rules)
+
+  // He never gets away with an impossible step, or with breaking a rule.
+  claim is_possible(@route) and obeys(@route, @rules)
+
+  // A rule that was bargained away never comes back, and he can't spend snacks that he hasn't got.
+  claim every rule in @rules {
+    not @traded.has(rule) and @rules.count(other => other == rule) == 1
+  }
+  claim @traded.size <= snacks.size
 
 // `breaks` has the positions of the rules that the step would break.
 pub type Outcome = moved | blocked(Hitch) | breaks(Step, List<Size>)
@@ -46,11 +57,37 @@ pub fn Game.new(seed: Int) -> Game {
 // A new game, whose seed follows from this one's.
 pub fn Game.rematch(edit self) -> Game { Game.new(@rng.below(Int.max_value())) }
 
-pub fn Game.scene(self) -> Scene { end_of(@route) }
+pub fn Game.scene(self) -> Scene {
+  // He's never in the lava.
+  claim result.underfoot() is not none
+
+  end_of(@route)
+}
 
 pub fn Game.is_won(self) -> Bool { @rescued >= animals.size }
 
+spec fn names_exactly(named: [Size], in_force: [Rule], step: Step) -> Bool {
+  (every at in named { at < in_force.size and in_force[at].forbids(step) })
+    and every at in 0..in_force.size {
+      if in_force[at].forbids(step) { named.has(at) }
+    }
+}
+
 pub fn Game.play(edit self, move: Move) -> Outcome {
+  // A possible step is refused only for rules that it breaks, and all of those are named.
+  claim match end_of(old @route).attempt(move) {
+    :blocked(hitch) => result == :blocked(hitch)
+    :made(step) => if @rules.any(rule => rule.forbids(step)) {
+      result is :breaks(refused, named) and refused == step and names_exactly(named, @rules, step)
+    } else {
+      result == :moved and @route == old @route + [step]
+    }
+  }
+
+  // A refusal costs nothing.
+  claim if result != :moved { @route == old @route }
+  claim identical(self, Game { ..old self, route: @route })
+
   step = match @scene().attempt(move) {
     :made(made) => made
     :blocked(hitch) => return :blocked(hitch)
@@ -71,6 +108,13 @@ pub fn Game.restart_crossing(edit self) { @route.clear() }
 pub fn Game.hint(edit self) -> Hint {
   require not @scene().has_arrived()
 
+  // A step that's suggested can be made from here, and breaks no rule.
+  claim if result is :next(step) {
+    end_of(@route).attempt(step.move) == :made(step) and not @rules.any(rule => rule.forbids(step))
+  }
+
+  claim @route == old @route and @rules == old @rules
+
   @hints += 1
   if steps_in_common(@route, @way) < @route.size
       and search.find_crossing(@rules, @route) is some(found) {
@@ -82,6 +126,8 @@ pub fn Game.hint(edit self) -> Hint {
 }
 
 fn steps_in_common(a: [Step], b: [Step]) -> Size {
+  claim result <= a.size and result <= b.size and a[..result] == b[..result]
+
   var shared = 0
   while shared < a.size and shared < b.size and a[shared] == b[shared] { shared += 1 }
   shared
@@ -92,6 +138,16 @@ pub fn Game.snacks_left(self) -> Int { snacks.size - @traded.size }
 // Gives up a snack to be rid of the rule at this position. Returns false if there's no snack, or no
 // such rule.
 pub fn Game.bargain(edit self, at: Size) -> Bool {
+  claim result == (old @snacks_left() > 0 and at < old @rules.size)
+
+  // It costs one snack, and removes that rule and no other.
+  claim if result {
+    @rules == (old @rules)[..at] + (old @rules)[at + 1..]
+      and @traded == old @traded + [(old @rules)[at]]
+  } else {
+    identical(self, old self)
+  }
+
   if @snacks_left() == 0 or at >= @rules.size { return false }
   @traded.push(@rules.remove(at))
   true
@@ -100,6 +156,15 @@ pub fn Game.bargain(edit self, at: Size) -> Bool {
 // Leaves the animal on the stairs, and puts everything back for the next crossing.
 pub fn Game.rescue(edit self) -> Verdict {
   require @scene().has_arrived(), not @is_won()
+
+  // A new rule forbids something in the route just taken, and joins those that were there.
+  claim if result is :new_rule(rule, _) {
+    (old @route).any(step => rule.forbids(step)) and @rules == old @rules + [rule]
+  } else {
+    @rules == old @rules
+  }
+
+  claim @rescued == old @rescued + 1 and @traded == old @traded and @route.is_empty()
 
   taken = replace(edit @route, [])
   @rescued += 1

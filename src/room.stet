@@ -3,8 +3,11 @@
 pub const columns = 11
 pub const rows = 7
 
-// A square of the room, counted from the top left. It may be outside the walls.
-pub data Spot { column: Int, row: Int }
+// A square of the room, counted from the top left. The walls count as squares too.
+pub data Spot { column: Column, row: Row }
+
+pub type Column = Int where -1 <= it <= columns
+pub type Row = Int where -1 <= it <= rows
 
 pub table Direction | columns: Int | rows: Int | arrow: Str {
   right             | 1            | 0         | "→"

@@ -49,6 +49,11 @@ fn color_change(step: Step) -> (Color, Color)? {
 
 // Returns the position of every rule that forbids the step.
 pub fn broken_by(rules: [Rule], step: Step) -> List<Size> {
+  claim every at in result { at < rules.size and rules[at].forbids(step) }
+  claim every at in 0..rules.size {
+    if rules[at].forbids(step) { result.has(at) }
+  }
+
   var broken = List<Size>()
   for at, rule in rules {
     if rule.forbids(step) { broken.push(at) }

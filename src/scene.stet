@@ -95,6 +95,11 @@ fn Scene.hitch_at(self, spot: Spot) -> Hitch? {
 }
 
 pub fn Scene.attempt(self, move: Move) -> Attempt {
+  claim if result is :made(step) { step.before == self and step.move == move }
+
+  // No move leaves him in the lava.
+  claim if result is :made(step) { step.after.underfoot() is not none }
+
   if @has_arrived() { return :blocked(:arrived) }
   (trick, moved) = @outcome(move) catch hitch { return :blocked(hitch) }
   after = Scene { ..moved, past: @past.noting(trick, move.direction(), moved.boy) }

@@ -1,5 +1,6 @@
 // How the sister studies a route, and picks her next rule.
 import random { Rng }
+import ./route { is_crossing }
 import ./rules { Rule }
 import ./scene { Perch, Step, Trick }
 import ./search
@@ -45,6 +46,12 @@ pub fn is_against(rule: Rule, trick: Trick, route: [Step]) -> Bool {
 // Returns a rule to add to those in force, or none if she's stumped. `traded` has the rules that
 // were bargained away.
 pub fn study(route: [Step], in_force: [Rule], traded: [Rule], edit rng: Rng) -> Ruling? {
+  claim if result is some(ruling) {
+    is_against(ruling.rule, ruling.target, route)
+      and not traded.has(ruling.rule)
+      and is_crossing(ruling.way, in_force + [ruling.rule])
+  }
+
   for target in favorites(route) {
     var ideas =
       rules.catalog().filter(rule => is_against(rule, target, route) and not traded.has(rule))
@@ -79,8 +86,14 @@ table kind(rule: Rule) -> Kind {
 // the one whose way is nearest to a length that grows with each rule, so the game gets harder by
 // degrees.
 fn best_fair_rule(ideas: [Rule], in_force: [Rule]) -> (Rule, List<Step>)? {
+  claim if result is some((rule, way)) { ideas.has(rule) and is_crossing(way, in_force + [rule]) }
+
   var shortlist = List<(Rule, List<Step>)>()
   for rule in ideas {
+    invariant every entry in shortlist {
+      ideas.has(entry.0) and is_crossing(entry.1, in_force + [entry.0])
+    }
+
     if shortlist.size == shortlist_size or (is_ban(rule) and not shortlist.is_empty()) { break }
     if shortlist.any(((listed, _)) => kind(listed) == kind(rule)) { continue }
     if search.find_crossing(in_force + [rule]) is some(way) { shortlist.push((rule, way)) }
