@@ -41,7 +41,7 @@ test "after a rescue the room is put back, and the same route no longer works" {
 }
 
 test "a whole game can be won, with the rules piling up" {
-  var game = Game.new(each(0..4))
+  var game = Game.new(each(0, 1, 2, 3, 10))  // With the last seed, she's stumped once.
   while not game.is_won() {
     (taken, before) = (game.way, game.rules)
     expect is_crossing(taken, before)
@@ -100,6 +100,26 @@ test "following the hints reaches the stairs, wherever he has wandered" (wanderi
     match game.hint() {
       :next(step) => expect game.play(step.move) == :moved
       :back_up(count) => for _ in 0..count { expect game.undo() }
+    }
+  }
+}
+
+test "she passes over a trick only if every rule against it would leave no way across" {
+  set_time_limit(120s)
+  var game = Game.new(each(1, 10, 19))
+  for _ in 1..animals.size {
+    (taken, before) = (game.way, game.rules)
+    for step in taken { expect game.play(step.move) == :moved }
+    target: Trick? = if game.rescue() is :new_rule(_, trick) { trick } else { none }
+    for spared in Trick.all {
+      reliance = sister.reliance(taken, spared)
+      if reliance == 0 or (target is some(hit) and reliance <= sister.reliance(taken, hit)) {
+        continue
+      }
+
+      for rule in rules.catalog().filter(idea => sister.is_against(idea, spared, taken)) {
+        expect search.find_crossing(before + [rule], bound: 10 * search.max_positions) is none
+      }
     }
   }
 }

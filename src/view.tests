@@ -1,4 +1,5 @@
 // A Session runs the view with no terminal.
+import ./helpers
 import ./rules
 
 // These scripts use the keys h, j, k and l, and b, g and y.
@@ -166,4 +167,26 @@ fn pressed(keys: Str) -> App {
   var app = started()
   for key in keys.replace(" ", "").chars { app.press(:char(key)) }
   app
+}
+
+test "she owns up when she can't stop his favorite trick, or can't think of a rule at all" {
+  var app = after_one_rescue
+  :reviewing(taken, _) = after_one_rescue.mode else panic("there was no rescue")
+  app.mode = :reviewing(taken, :new_rule(:limit(:scoot, 2), :scoot))
+  expect speech(app).text.contains("I can't think how to stop the swinging, but I saw you scooting")
+  expect_speech_fits(app)
+  app.mode = :reviewing(taken, :stumped)
+  expect speech(app).text.ends_with("I can't think of a fair one.")
+}
+
+test "a step that breaks several rules is answered with all of them" {
+  var app = after_one_rescue
+  for _ in 0..2 {
+    app.mode = :crossing
+    while app.mode is :crossing { follow_hint(edit app) }
+  }
+
+  app.notice = :refused(helpers.steps(">")[0], [0, 2])
+  expect speech(app).text == "Nuh-uh! Rule 1: {app.game.rules[0].text()}! And rule 3!"
+  expect [0, 1, 2].map(at => is_lit(app, at)) == [true, false, true]
 }
