@@ -16,3 +16,24 @@
    breaks no rule is never refused.
 5. I never end up in the lava, and never get away with breaking a rule.
 6. One snack buys off exactly the rule that I chose, and that rule never comes back.
+
+## Other rules
+- Reliance is the number of squares crossed by a trick: one for a toss or a scoot, two for a swing,
+  and a ride's whole length. A tie goes to the trick that was used later. Undone steps don't count.
+- A rule about colors counts as being against a trick if it forbids a toss, for tossing, or a hop on
+  or off that trick's prop.
+- She prefers a kind of rule that isn't in force yet, and one that makes the crossing only a little
+  longer. She bans a trick outright only if nothing else against it is fair.
+- The search gives up after 20,000 positions, and the rule that it was trying is then dropped.
+- The props and cushions go back to their places after each rescue, and the rules' counts start again.
+- A cushion can't be picked up again during a crossing. It stops the basket and blocks the door.
+- The rug is lava too, and the stool can't go on it.
+- A rule about a place counts only the square where the trick ends. "By the cat" includes diagonals.
+- "The same way twice running" means on two steps in a row, so a hop in between clears it.
+- Moving along one piece of furniture, or staying on a prop, isn't going to another thing of its color.
+- If a step breaks several rules, she quotes the first, gives the others' numbers, and all are lit up.
+- He can bargain at any point in a crossing. The later rules are then renumbered, and she may still
+  make a different rule of the same kind.
+- Hints are free, but the ending counts them. If the search finds no way on from where he is, the
+  hint says how many steps to take back to rejoin a way that it knows.
+- Nothing is saved. Once an animal is safe, q asks before it quits.
