@@ -1,5 +1,4 @@
 // A bounded, breadth-first search for a way to the stairs.
-import arrays
 import ./room { Color, Direction, Spot }
 import ./route { end_of, is_crossing }
 import ./rules { Rule }
@@ -33,10 +32,12 @@ fn position(scene: Scene, rules: [Rule]) -> Position {
     door: scene.door,
     is_stool_moved: scene.stool != Scene {}.stool,
     is_basket_moved: scene.basket != Scene {}.basket,
-    tossed: arrays.map(scene.cushions, spot => spot is not none),
+    tossed: [is_tossed(scene, :blue), is_tossed(scene, :green), is_tossed(scene, :yellow)],
     past: relevant_past(scene.past, rules),
   }
 }
+
+fn is_tossed(scene: Scene, color: Color) -> Bool { scene.cushion(color) is not none }
 
 // Returns just the part of the past that these rules ask about.
 fn relevant_past(past: Past, rules: [Rule]) -> Past {
