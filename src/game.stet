@@ -39,6 +39,7 @@ pub type Game {
     not @traded.has(rule) and @rules.count(other => other == rule) == 1
   }
   claim @traded.size <= snacks.size
+  claim every method { (old @traded).is_prefix_of(@traded) }
 
 // `breaks` has the positions of the rules that the step would break.
 pub type Outcome = moved | blocked(Hitch) | breaks(Step, List<Size>)
