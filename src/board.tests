@@ -1,4 +1,5 @@
-import ./helpers { steps }
+import ./helpers { rambles, steps }
+import ./referee
 
 test "the room shows its furniture, each with its color's initial" {
   lines = draw(Scene {}, 0).text().lines().map(line => Text(line))
@@ -17,3 +18,35 @@ test "the boy is drawn on what he's standing on, with his footprints behind him"
   expect lines[5].starts_with("▐sofa (~~~)") and lines[6].starts_with(`▐b →  g\o/ `)
   expect lines[7].starts_with("▐     stool") and lines[8].starts_with("▐b ↑  b    ")
 }
+
+// Her rules name things and colors, so he has to be able to tell them from the picture.
+test "whatever he stands on is drawn with the name and the color that the referee knows it by" {
+  var seen = Set<Text>()
+  for step in (rambles(0) + rambles(1) + rambles(2)).join([]) {
+    (thing, spot) = (referee.thing_under(step.after), step.after.boy)
+    lines = draw(step.after, 0).text().lines().map(line => line.char_list())
+    (left, top) = (1 + spot.column * 5, 1 + spot.row * 2)
+    expect "{lines[top + 1][left]}" == (referee.color_of(thing)?.first_bytes(1) else "▁")
+
+    label = lines[top][left..left + 5].map(it => "{it}").join("")
+    if not label.is_blank() { seen.add("{thing}: {label}") }
+  }
+
+  expect seen == Set.of(labels)
+}
+
+const labels: List<Text> = [
+  "sofa: sofa ",
+  "chair: chair",
+  "toy box: toys ",
+  "table: table",
+  "piano: piano",
+  "pouf: pouf ",
+  "stairs: stair",
+  "stool: stool",
+  `basket: \###/`,
+  "door: door ",
+  "blue cushion: (~~~)",
+  "green cushion: (~~~)",
+  "yellow cushion: (~~~)",
+]

@@ -1,4 +1,6 @@
+import random
 import ./room { Color, Direction }
+import ./route { end_of }
 import ./scene { Move, Scene, Step }
 
 // A hop, three scoots, two hops, two swings, two hops, two tosses and a hop.
@@ -39,4 +41,34 @@ pub fn steps(script: Str) -> List<Step> {
   }
 
   made
+}
+
+// These leave him in each part of the room, and after each trick.
+const openings: List<Text> = [
+  "",
+  ">> b> > >",
+  ">^^^>>>",
+  ">^^^>>>>>",
+  ">^^^>>> <<<v",
+  ">^^^>>> v> b> >",
+  ">v>v b>>",
+  ">v>v b>> >^",
+  ">v>v b>> ^<^^>",
+]
+
+// Each of the openings, followed by up to 40 random steps.
+pub fn rambles(seed: Int) -> List<List<Step>> {
+  var rng = random.new(seed), routes = List<List<Step>>()
+  choices = moves("><^v".repeat(8) + "b> b< b^ bv g> g< g^ gv y> y< y^ yv")
+  for opening in openings {
+    var walk = steps(opening)
+    for _ in 0..40 {
+      move = choices[rng.below(choices.size)]
+      if end_of(walk).attempt(move) is :made(step) { walk.push(step) }
+    }
+
+    routes.push(walk)
+  }
+
+  routes
 }

@@ -1,4 +1,5 @@
-import ./helpers { by_basket, by_door, moves, steps }
+import ./helpers { by_basket, by_door, moves, rambles, steps }
+import ./referee
 import ./scene { Move, Scene }
 
 // The numbers, from 1, of the script's steps that the rule forbids.
@@ -63,7 +64,7 @@ test "every broken rule is reported" {
   expect broken_by(rules, steps("^ b>")[1]) == [0, 2] and broken_by(rules, steps("^")[0]) == []
 }
 
-// Judges a step from the rule's words and the whole route, without the scene's own memory.
+// Judges a step from the rule and the whole route, without the scene's own memory.
 fn model_forbids(rule: Rule, earlier: [Step], step: Step) -> Bool {
   (from, to) = (step.before.boy, step.after.boy)
   match rule {
@@ -94,16 +95,45 @@ fn model_forbids(rule: Rule, earlier: [Step], step: Step) -> Bool {
   }
 }
 
-test "every rule does what its words say" (tried: List<Move>) {
+test "every rule agrees with the model, and with its words" (tried: List<Move>) {
   var route = List<Step>(), now = Scene {}
   all_rules = catalog()
   for move in moves(each("", ">^^^>>>", ">^^^>>>>>", ">v>v b>>", by_basket)) + tried {
     :made(step) = now.attempt(move) else continue
     for rule in all_rules {
       expect rule.forbids(step) == model_forbids(rule, route, step)
+      expect rule.forbids(step) == referee.forbids(rule.text(), route, step)
     }
 
     route.push(step)
     now = step.after
   }
+}
+
+test "every rule forbids just what its words say, all over the room" {
+  routes = List.filled_by(12, seed => rambles(seed)).join([])
+  var idle = List<Text>()
+  for rule in catalog() {
+    words = rule.text()
+    for route in routes {
+      for at, step in route {
+        expect rule.forbids(step) == referee.forbids(words, route[..at], step)
+      }
+    }
+
+    if not routes.any(route => route.any(step => rule.forbids(step))) { idle.push(words) }
+  }
+
+  // Every other rule was seen to forbid something. No step in this room can break these.
+  expect idle == [
+    "Only 3 tosses per crossing",
+    "Only 4 tosses per crossing",
+    "Only 5 tosses per crossing",
+    "No scooting onto the rug",
+    "No scooting to a square by the cat",
+    "No swinging upward",
+    "No swinging downward",
+    "No swinging to a square by the cat",
+    "No riding the same way twice running",
+  ]
 }

@@ -1,0 +1,107 @@
+// A referee who knows only a rule's words and what a player would see. It never looks at a Rule, a
+// step's trick or the scene's memory, so that it can't share their mistakes.
+import ./room { Spot }
+import ./scene { Scene, Step }
+
+// Whether the rule with these words forbids `step`, after the `earlier` steps of the crossing.
+pub fn forbids(words: Str, earlier: [Step], step: Step) -> Bool {
+  to = step.after.boy
+  match words.words().list()[..] {
+    ["No", color, "things", "twice", "running"] => goes_between(step, color, color)
+    ["No", second, "things", "right", "after", first] => goes_between(step, first, second)
+    ["No", doing, "at", "all"] => did(step, doing)
+    ["Only", most, trick, "per", "crossing"] =>
+      did(step, trick) and earlier.count(it => did(it, trick)) + 1 > number(most)
+    ["No", doing, "upward"] => did(step, doing) and heading(step) == "up"
+    ["No", doing, "downward"] => did(step, doing) and heading(step) == "down"
+    ["No", doing, "to", "the", side] => did(step, doing) and heading(step) == side
+    ["No", doing, "the", "same", "way", "twice", "running"] => did(step, doing)
+      and earlier.last() is some(previous)
+      and did(previous, doing)
+      and heading(previous) == heading(step)
+    ["No", doing, "onto", "the", "rug"] => did(step, doing) and to.tile() is :rug
+    ["No", doing, "to", "a", "square", "by", "a", "wall"] =>
+      did(step, doing) and around(to).any(spot => spot.tile() == :obstacle(:wall))
+    ["No", doing, "to", "a", "square", "by", "the", "cat"] =>
+      did(step, doing) and around(to).any(spot => spot.tile() == :obstacle(:cat))
+    ["No", doing, "once", "you've", done] => did(step, doing) and earlier.any(it => did(it, done))
+    ["No", doing, "till", "you", "visit", "the", ..] =>
+      did(step, doing) and not earlier.any(it => words.ends_with("the {thing_under(it.after)}"))
+    ["No", "rides", "longer", "than", most, "squares"] =>
+      did(step, "ride") and squares_moved(step) > number(most)
+    else => panic("the referee can't read: {words}")
+  }
+}
+
+fn number(word: Str) -> Int { word.to_int() else panic("{word} isn't a number") }
+
+// A trick is known by the thing that it moves.
+pub fn did(step: Step, word: Str) -> Bool {
+  (before, after) = (step.before, step.after)
+  match word {
+    "toss" | "tosses" | "tossing" | "tossed" => before.cushions != after.cushions
+    "scoot" | "scoots" | "scooting" | "scooted" => before.stool != after.stool
+    "swing" | "swings" | "swinging" | "swung" => before.door != after.door
+    "ride" | "rides" | "riding" | "ridden" => before.basket != after.basket
+    else => panic("{word} isn't a trick")
+  }
+}
+
+// A swing changes his row too, but it counts as going left or right.
+fn heading(step: Step) -> Str {
+  (from, to) = (step.before.boy, step.after.boy)
+  if to.column != from.column {
+    return if to.column > from.column { "right" } else { "left" }
+  }
+
+  if to.row > from.row { "down" } else { "up" }
+}
+
+fn squares_moved(step: Step) -> Int {
+  (from, to) = (step.before.boy, step.after.boy)
+  (to.column - from.column).abs() + (to.row - from.row).abs()
+}
+
+fn around(spot: Spot) -> List<Spot> {
+  [-1, 0, 1].flat_map(right => [-1, 0, 1].map(down => Spot {
+    column: spot.column + right,
+    row: spot.row + down,
+  }))
+}
+
+fn goes_between(step: Step, first: Str, second: Str) -> Bool {
+  (left, reached) = (thing_under(step.before), thing_under(step.after))
+  left != reached and color_of(left) == first and color_of(reached) == second
+}
+
+pub fn thing_under(now: Scene) -> Str {
+  if now.boy == now.stool { return "stool" }
+  if now.boy == now.basket { return "basket" }
+  if now.boy == now.door.handle { return "door" }
+  for at, name in ["blue cushion", "green cushion", "yellow cushion"] {
+    if now.cushions[at] == now.boy { return name }
+  }
+
+  furniture_at(now.boy.column, now.boy.row)
+}
+
+table furniture_at(column: Int, row: Int) -> Str {
+  0     | 2..=4 => "sofa"
+  2     | 0     => "chair"
+  2     | 5     => "toy box"
+  4..=6 | 3     => "table"
+  8     | 0..=1 => "piano"
+  8     | 3     => "pouf"
+  10    | 2..=3 => "stairs"
+  _     | _     => "lava"
+}
+
+pub fn color_of(thing: Str) -> Str? {
+  match thing {
+    "sofa" | "piano" | "stool" | "blue cushion" => "blue"
+    "chair" | "table" | "basket" | "green cushion" => "green"
+    "toy box" | "pouf" | "door" | "yellow cushion" => "yellow"
+    "stairs" => none
+    else => panic("he can't stand on the {thing}")
+  }
+}
