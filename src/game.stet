@@ -41,6 +41,12 @@ pub type Game {
   claim @traded.size <= snacks.size
   claim every method { (old @traded).is_prefix_of(@traded) }
 
+  // An animal that's safe stays safe.
+  claim every method { old @rescued <= @rescued }
+
+  // There's at most one rule for each rescue, and none for the last.
+  claim @rescued <= animals.size and @rules.size + @traded.size <= min(@rescued, animals.size - 1)
+
 // `breaks` has the positions of the rules that the step would break.
 pub type Outcome = moved | blocked(Hitch) | breaks(Step, List<Size>)
 
@@ -50,13 +56,24 @@ pub type Verdict = new_rule(Rule, target: Trick) | stumped | beaten
 // The step to take next, or how many steps to take back first.
 pub type Hint = next(Step) | back_up(Size)
 
+// Whether nothing has happened yet.
+pub spec fn Game.is_fresh(self) -> Bool {
+  @rules.is_empty() and @traded.is_empty() and @route.is_empty() and @rescued == 0 and @hints == 0
+}
+
 pub fn Game.new(seed: Int) -> Game {
+  claim result.is_fresh()
+
   way = search.find_crossing([]) else panic("the room can't be crossed")
   Game { way, rng: random.new(seed) }
 }
 
 // A new game, whose seed follows from this one's.
-pub fn Game.rematch(edit self) -> Game { Game.new(@rng.below(Int.max_value())) }
+pub fn Game.rematch(edit self) -> Game {
+  claim result.is_fresh()
+
+  Game.new(@rng.below(Int.max_value()))
+}
 
 pub fn Game.scene(self) -> Scene {
   // He's never in the lava.
@@ -101,9 +118,21 @@ pub fn Game.play(edit self, move: Move) -> Outcome {
 }
 
 // Returns false if there's no step to take back.
-pub fn Game.undo(edit self) -> Bool { @route.pop() is not none }
+pub fn Game.undo(edit self) -> Bool {
+  // It takes back the last step, and changes nothing else.
+  claim result == not (old @route).is_empty()
+  claim @route == (old @route)[..max((old @route).size - 1, 0)]
+  claim identical(self, Game { ..old self, route: @route })
 
-pub fn Game.restart_crossing(edit self) { @route.clear() }
+  @route.pop() is not none
+}
+
+pub fn Game.restart_crossing(edit self) {
+  // It puts him back on the sofa, and changes nothing else.
+  claim @route.is_empty() and identical(self, Game { ..old self, route: @route })
+
+  @route.clear()
+}
 
 // The way that's found is kept, so that one hint after another leads to the stairs.
 pub fn Game.hint(edit self) -> Hint {
@@ -114,7 +143,13 @@ pub fn Game.hint(edit self) -> Hint {
     end_of(@route).attempt(step.move) == :made(step) and not @rules.any(rule => rule.forbids(step))
   }
 
-  claim @route == old @route and @rules == old @rules
+  // He's told to take back only steps that he has made, and they put him on a known way across.
+  claim if result is :back_up(count) {
+    1 <= count <= @route.size and @route[..@route.size - count].is_prefix_of(@way)
+  }
+
+  // It's counted, and changes nothing else that he can see, nor the rules that she'll think of.
+  claim @hints == old @hints + 1 and identical(self, Game { ..old self, hints: @hints, way: @way })
 
   @hints += 1
   if steps_in_common(@route, @way) < @route.size
@@ -134,17 +169,23 @@ fn steps_in_common(a: [Step], b: [Step]) -> Size {
   shared
 }
 
-pub fn Game.snacks_left(self) -> Int { snacks.size - @traded.size }
+pub fn Game.snacks_left(self) -> Int {
+  // He starts with three, and each rule that he buys off costs one.
+  claim result == 3 - @traded.size
+
+  snacks.size - @traded.size
+}
 
 // Gives up a snack to be rid of the rule at this position. Returns false if there's no snack, or no
 // such rule.
 pub fn Game.bargain(edit self, at: Size) -> Bool {
   claim result == (old @snacks_left() > 0 and at < old @rules.size)
 
-  // It costs one snack, and removes that rule and no other.
+  // It costs one snack, removes that rule, and changes nothing else.
   claim if result {
     @rules == (old @rules)[..at] + (old @rules)[at + 1..]
       and @traded == old @traded + [(old @rules)[at]]
+      and identical(self, Game { ..old self, rules: @rules, traded: @traded })
   } else {
     identical(self, old self)
   }
@@ -166,6 +207,7 @@ pub fn Game.rescue(edit self) -> Verdict {
   }
 
   claim @rescued == old @rescued + 1 and @traded == old @traded and @route.is_empty()
+  claim @hints == old @hints and (result is :beaten) == (@rescued == 8)
 
   taken = replace(edit @route, [])
   @rescued += 1

@@ -6,8 +6,10 @@ fn Game.play_all(edit self, script: Str) {
 }
 
 fn game_with(in_force: List<Rule>) -> Game {
+  require in_force.size < animals.size, Set.of(in_force).size == in_force.size
+
   way = search.find_crossing(in_force) else panic("these rules leave no way")
-  Game { rules: in_force, way, rng: random.new(1) }
+  Game { rules: in_force, rescued: in_force.size, way, rng: random.new(1) }
 }
 
 test "a refused step names each rule that it breaks, and changes nothing" {
