@@ -1,7 +1,8 @@
 // The state of the interface, and what each key does to it.
 import extra/tui { Key }
-import ./game { Game, Hint, Verdict }
+import ./game { Game, Hint, Verdict, names_exactly }
 import ./room { Color, Direction }
+import ./route { end_of }
 import ./scene { Hitch, Move, Step }
 
 pub type Mode =
@@ -45,7 +46,77 @@ table cushion_for(key: Key) -> Color? {
   else                     => none
 }
 
+// Whether keys go to the game, and not to the help or the question about quitting.
+spec fn App.is_playing(self) -> Bool { not @is_reading_help and not @is_asked_to_quit }
+
+// The number of the rule that this key would buy off, as it's shown in her list.
+spec fn App.rule_chosen(self, key: Key) -> Int? {
+  :char(typed) = key else return none
+  number = Int(typed) - Int('0')
+  if @is_playing() and @mode is :bargaining and 1 <= number <= @game.rules.size {
+    number
+  } else {
+    none
+  }
+}
+
+spec fn App.starts_over(self, key: Key) -> Bool {
+  @is_playing() and @mode is :reviewing(_, _) and @game.is_won() and key is :enter | :char(' ')
+}
+
+// The move that this key asks for.
+spec fn App.move_chosen(self, key: Key) -> Move? {
+  direction = try direction_for(key)
+  if not @is_playing() { return none }
+  match @mode {
+    :crossing => :go(direction)
+    :aiming(color) => :toss(color, direction)
+    :bargaining | :reviewing(_, _) => none
+  }
+}
+
 pub fn App.press(edit self, key: Key) {
+  // A rule's number buys off that very rule for one snack. No other key spends a snack.
+  claim if (old self).rule_chosen(key) is some(number) and old @game.snacks_left() > 0 {
+    @game.rules == (old @game.rules)[..number - 1] + (old @game.rules)[number..]
+      and @game.traded == old @game.traded + [(old @game.rules)[number - 1]]
+      and @game.route == old @game.route
+  } else if (old self).starts_over(key) {
+    @game.is_fresh()
+  } else {
+    @game.traded == old @game.traded and (old @game.rules).is_prefix_of(@game.rules)
+  }
+
+  // Until he starts a new game, only a move changes how many animals are safe, or adds a rule.
+  claim if not (old self).starts_over(key) and (old self).move_chosen(key) is none {
+    @game.rescued == old @game.rescued and @game.rules.size <= old @game.rules.size
+  }
+
+  // A possible step is refused if it breaks a rule, and otherwise it's made.
+  claim if (old self).move_chosen(key) is some(move) {
+    match end_of(old @game.route).attempt(move) {
+      :blocked(hitch) => @notice == :blocked(hitch) and identical(@game, old @game)
+      :made(step) => if (old @game.rules).any(rule => rule.forbids(step)) {
+        @notice is some(:refused(refused, _)) and refused == step
+      } else if step.after.has_arrived() {
+        @game.rescued == old @game.rescued + 1
+          and @mode is :reviewing(taken, _)
+          and taken == old @game.route + [step]
+      } else {
+        @game.rescued == old @game.rescued
+          and @game.rules == old @game.rules
+          and @game.route == old @game.route + [step]
+      }
+    }
+  }
+
+  // A refusal that's on show names exactly the rules that its step breaks, and cost him nothing.
+  claim if @notice is some(:refused(step, broken)) {
+    not broken.is_empty()
+      and names_exactly(broken, @game.rules, step)
+      and identical(@game, old @game)
+  }
+
   @notice = none
   if replace(edit @is_asked_to_quit, false) {
     @has_quit = key == :char('q')

@@ -84,7 +84,7 @@ pub fn Game.scene(self) -> Scene {
 
 pub fn Game.is_won(self) -> Bool { @rescued >= animals.size }
 
-spec fn names_exactly(named: [Size], in_force: [Rule], step: Step) -> Bool {
+pub spec fn names_exactly(named: [Size], in_force: [Rule], step: Step) -> Bool {
   (every at in named { at < in_force.size and in_force[at].forbids(step) })
     and every at in 0..in_force.size {
       if in_force[at].forbids(step) { named.has(at) }
