@@ -5,7 +5,7 @@ fn Game.play_all(edit self, script: Str) {
   for move in moves(script) { expect @play(move) == :moved }
 }
 
-fn game_with(in_force: List<Rule>) -> Game {
+pub fn game_with(in_force: List<Rule>) -> Game {
   require in_force.size < animals.size, Set.of(in_force).size == in_force.size
 
   way = search.find_crossing(in_force) else panic("these rules leave no way")

@@ -1,6 +1,8 @@
 // A Session runs the view with no terminal.
 import ./helpers
-import ./rules
+import ./referee
+import ./rules { Rule }
+import ./scene { Move }
 
 // These scripts use the keys h, j, k and l, and b, g and y.
 const by_door = "lkkklllll j bj gl l"
@@ -116,19 +118,21 @@ test "q asks first once an animal is safe" {
   expect app.has_quit
 }
 
+fn press_move(edit app: App, move: Move) {
+  if move is :toss(color, _) { app.press(:char(Char(color.name[0]))) }
+  app.press(match move.direction() {
+    :left => :left
+    :right => :right
+    :up => :up
+    :down => :down
+  })
+}
+
 // Does what a hint says, by the keys that a player would press.
 fn follow_hint(edit app: App) {
   app.press(:char('t'))
   match app.notice {
-    some(:hint(:next(step))) => {
-      if step.move is :toss(color, _) { app.press(:char(Char(color.name[0]))) }
-      app.press(match step.move.direction() {
-        :left => :left
-        :right => :right
-        :up => :up
-        :down => :down
-      })
-    }
+    some(:hint(:next(step))) => press_move(edit app, step.move)
     some(:hint(:back_up(count))) => for _ in 0..count { app.press(:char('u')) }
     else => panic("there was no hint")
   }
@@ -189,4 +193,155 @@ test "a step that breaks several rules is answered with all of them" {
   app.notice = :refused(helpers.steps(">")[0], [0, 2])
   expect speech(app).text == "Nuh-uh! Rule 1: {app.game.rules[0].text()}! And rule 3!"
   expect [0, 1, 2].map(at => is_lit(app, at)) == [true, false, true]
+}
+
+// A rule as it's shown beside the room.
+data Listed { number: Int, words: Text, is_lit: Bool }
+
+fn listed_rules(app: App) -> List<Listed> {
+  var listed = List<Listed>()
+  for runs in draw(app, 0).runs()[2..height - 1] {
+    var cells = runs.flat_map(run => run.text.char_list().map(it => (it, run.style.reverse)))
+    cells.grow_to(width, (' ', false))
+    text = cells[rules_column + 2..].map(cell => "{cell.0}").join("")
+    if cells[rules_column].0.to_digit(10) is some(number) {
+      listed.push(Listed { number, words: text.trim(), is_lit: cells[rules_column + 2].1 })
+    } else if not text.is_blank() and not listed.is_empty() {
+      listed[listed.size - 1].words += " {text.trim()}"
+    }
+  }
+
+  listed
+}
+
+// The words under the room, without the rules that are listed beside them.
+fn said(app: App) -> Text {
+  lines = draw(app, 0).text().lines().map(line => line.char_list())
+  under = lines[speech_row..height - 1].map(
+    line => line.first_items(board.width).map(it => "{it}").join("")
+  )
+  under.flat_map(line => line.words().list()).join(" ")
+}
+
+// Some steps break three of these at once.
+const seven_rules: List<Rule> = [
+  :ticket(:swing, :piano),
+  :heading(:toss, :up),
+  :colors(:blue, :green),
+  :keep_out(:toss, :walls),
+  :limit(:toss, 1),
+  :heading(:scoot, :left),
+  :keep_out(:ride, :rug),
+]
+
+fn last_crossing() -> App {
+  App { game: game.game_with(seven_rules), is_reading_help: false }
+}
+
+// Tries the step, and expects the screen to name just the listed rules that the referee says it
+// breaks. Returns those.
+fn expect_fair_call(before: App, step: Step) -> List<Listed> {
+  broken = listed_rules(before).filter(it => referee.forbids(it.words, before.game.route, step))
+  var app = before
+  press_move(edit app, step.move)
+  if broken.is_empty() {
+    expect shown_route(app) == before.game.route + [step] and not said(app).contains("Nuh-uh")
+  } else {
+    others = broken[1..].map(it => " And rule {it.number}!").join("")
+    expect said(app) == "“Nuh-uh! Rule {broken[0].number}: {broken[0].words}!{others}”"
+    expect listed_rules(app).filter(it => it.is_lit).map(it => it.number)
+      == broken.map(it => it.number)
+    expect app.game.route == before.game.route and draw(app, 0).text().contains("NO!")
+  }
+
+  broken
+}
+
+test "a refusal quotes and lights up the very rules whose words the step breaks" {
+  var app = last_crossing(), quoted = Set<Int>(), most_at_once = 0
+  _ = screen_of(edit app, each("", "s1"))  // After a bargain, the later rules get new numbers.
+  for script in ["^ y>", ">^^>>^>", ">><", ">v>v y>>^"] {
+    app.press(:char('r'))
+    for next in helpers.moves(script) {
+      for move in helpers.moves("> < ^ v b> g^ y^ yv") {
+        :made(step) = app.game.scene().attempt(move) else continue
+        broken = expect_fair_call(app, step)
+        if broken.first() is some(first) { quoted.add(first.number) }
+        most_at_once = max(most_at_once, broken.size)
+      }
+
+      press_move(edit app, next)
+    }
+  }
+
+  // Every rule had its turn at being quoted.
+  expect quoted.size == app.game.rules.size and most_at_once >= 3
+}
+
+test "s and a number buy off the rule that's listed under that number" {
+  var app = last_crossing()
+  _ = screen_of(edit app, "lj")
+  for snack in ["cheese stick", "juice box", "last cookie"] {
+    var words = listed_rules(app).map(it => it.words)
+    at = if snack == "juice box" { words.size - 1 } else { each(0..words.size) }
+    bought = words.remove(at)
+    _ = screen_of(edit app, "s{at + 1}")
+    expect said(app) == "“Mmm, your {snack}. Deal. You can forget this one: {bought}.”"
+    expect listed_rules(app) == List.filled_by(words.size, it => Listed {
+      number: it + 1,
+      words: words[it],
+      is_lit: false,
+    })
+
+    expect app.game.route == helpers.steps(">v")
+  }
+}
+
+// What he has won, spent and been forbidden, as the screen shows it.
+fn standing(app: App) -> (Text, Text, List<Text>) {
+  lines = draw(app, 0).text().lines().map(line => Text(line))
+  snacks = lines[status_row].cut_text("Snacks ").1 else panic("no snacks are shown")
+  (lines[0], snacks.first_bytes(1), listed_rules(app).map(it => it.words))
+}
+
+test "undo, restart, a hint, the help and a change of mind leave the rest of the game alone" {
+  var app = last_crossing()
+  _ = screen_of(edit app, "s3 ljl t")
+  before = standing(app)
+  expect before.0.contains("●●●●●●●○  Carrying Big Whale") and before.1 == "2"
+
+  (keys, left, hints) = each(
+    ("u", ">v", 1),
+    ("\x7f", ">v", 1),
+    ("uuuuu", "", 1),
+    ("r", "", 1),
+    ("tt", ">v>", 3),
+    ("?r", ">v>", 1),
+    ("qu", ">v>", 1),
+    ("br", ">v>", 1),
+    ("s7", ">v>", 1),
+    ("su", ">v>", 1),
+  )
+  _ = screen_of(edit app, keys)
+  expect standing(app) == before and app.mode is :crossing
+  expect app.game.route == helpers.steps(left) and app.game.hints == hints
+}
+
+test "the ending counts the snacks that are left, and the hints that were used" {
+  var app = last_crossing()
+  _ = screen_of(edit app, "s3 s4 t l t r ljlj bl l l k l")
+  expect said(app)
+    == "“Fine, Big Whale is safe. That's all of them. YOU WIN, with 1 snack left and 2 hints used. Tomorrow the CEILING is lava.”"
+}
+
+test "the review crosses out just the steps that the new rule's words forbid" {
+  var app = App { ..App.new(each(0..6)), is_reading_help: false }
+  lines = screen_of(edit app, by_door).text().lines().map(line => line.char_list())
+  [Listed { words, is_lit: true, .. }] = listed_rules(app)[..] else panic("the rule isn't lit up")
+  taken = helpers.steps(helpers.by_door)
+  for at, step in taken {
+    (left, row) = (2 + step.after.boy.column * 5, 3 + step.after.boy.row * 2)
+    is_crossed_out = lines[row][left..left + 3] == ['N', 'O', '!']
+    expect is_crossed_out == referee.forbids(words, taken[..at], step)
+  }
 }
