@@ -195,6 +195,14 @@ pub fn Game.bargain(edit self, at: Size) -> Bool {
   true
 }
 
+spec fn is_spared(trick: Trick, taken: List<Step>, verdict: Verdict) -> Bool {
+  match verdict {
+    :new_rule(_, target) => sister.reliance(taken, trick) > sister.reliance(taken, target)
+    :stumped => sister.reliance(taken, trick) > 0
+    :beaten => false
+  }
+}
+
 // Leaves the animal on the stairs, and puts everything back for the next crossing.
 pub fn Game.rescue(edit self) -> Verdict {
   require @scene().has_arrived(), not @is_won()
@@ -205,6 +213,16 @@ pub fn Game.rescue(edit self) -> Verdict {
   } else {
     @rules == old @rules
   }
+
+  // She spares a trick that he relied on more than her target, or is stumped, only if her search
+  // finds no fair rule against it.
+  claim every trick: Trick {
+    if is_spared(trick, old @route, result) {
+      sister.cannot_stop(trick, old @route, old @rules, @traded)
+    }
+  }
+
+  claim if result is :new_rule(rule, target) { sister.is_against(rule, target, old @route) }
 
   claim @rescued == old @rescued + 1 and @traded == old @traded and @route.is_empty()
   claim @hints == old @hints and (result is :beaten) == (@rescued == 8)

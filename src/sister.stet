@@ -18,6 +18,13 @@ pub fn reliance(route: [Step], trick: Trick) -> Int {
 
 // The tricks that the route used, from the most relied on. A tie goes to the one used later.
 pub fn favorites(route: [Step]) -> List<Trick> {
+  claim every trick: Trick { result.has(trick) == (reliance(route, trick) > 0) }
+  claim every at in 0..result.size {
+    every later in at..result.size {
+      reliance(route, result[at]) >= reliance(route, result[later])
+    }
+  }
+
   used = Trick.all.filter(trick => reliance(route, trick) > 0)
   used.sorted_by(trick => {
     last_use = route.find_last_where(step => step.trick == trick) else panic("it wasn't used")
@@ -43,24 +50,74 @@ pub fn is_against(rule: Rule, trick: Trick, route: [Step]) -> Bool {
   route.any(step => rule.forbids(step) and is_part_of(step, trick))
 }
 
+// Whether `way` is a crossing that obeys both this rule and those in force.
+pub spec fn is_fair(rule: Rule, in_force: [Rule], way: List<Step>) -> Bool {
+  is_crossing(way, in_force) and every step in way { not rule.forbids(step) }
+}
+
+fn way_with(rule: Rule, in_force: [Rule]) -> List<Step>? {
+  claim if result is some(way) { is_fair(rule, in_force, way) }
+
+  search.find_crossing(in_force + [rule])
+}
+
+// Whether the search finds no way across for any rule that she could make against this trick.
+pub spec fn cannot_stop(trick: Trick, route: [Step], in_force: [Rule], traded: [Rule]) -> Bool {
+  every rule in rules.catalog() {
+    if is_against(rule, trick, route) and not traded.has(rule) { way_with(rule, in_force) is none }
+  }
+}
+
 // Returns a rule to add to those in force, or none if she's stumped. `traded` has the rules that
 // were bargained away.
 pub fn study(route: [Step], in_force: [Rule], traded: [Rule], edit rng: Rng) -> Ruling? {
   claim if result is some(ruling) {
     is_against(ruling.rule, ruling.target, route)
       and not traded.has(ruling.rule)
-      and is_crossing(ruling.way, in_force + [ruling.rule])
+      and is_fair(ruling.rule, in_force, ruling.way)
   }
 
-  for target in favorites(route) {
-    var ideas =
-      rules.catalog().filter(rule => is_against(rule, target, route) and not traded.has(rule))
-    rng.shuffle(edit ideas)
-    ideas.sort_by(rule => dullness(rule, in_force))
-    if best_fair_rule(ideas, in_force) is some((rule, way)) { return Ruling { rule, target, way } }
+  // She passes over a trick that he relied on more only if she can't stop it, and she's stumped
+  // only if she can't stop any that he used.
+  claim every trick: Trick {
+    if reliance(route, trick)
+        > (if result is some(ruling) { reliance(route, ruling.target) } else { 0 }) {
+      cannot_stop(trick, route, in_force, traded)
+    }
+  }
+
+  targets = favorites(route)
+  for at, target in targets {
+    invariant every trick in targets[..at] { cannot_stop(trick, route, in_force, traded) }
+
+    if ruling_against(target, route, in_force, traded, edit rng) is some(ruling) { return ruling }
   }
 
   none
+}
+
+fn ruling_against(
+  target: Trick,
+  route: [Step],
+  in_force: [Rule],
+  traded: [Rule],
+  edit rng: Rng,
+) -> Ruling? {
+  claim if result is some(ruling) {
+    ruling.target == target
+      and is_against(ruling.rule, target, route)
+      and not traded.has(ruling.rule)
+      and is_fair(ruling.rule, in_force, ruling.way)
+  } else {
+    cannot_stop(target, route, in_force, traded)
+  }
+
+  var ideas =
+    rules.catalog().filter(rule => is_against(rule, target, route) and not traded.has(rule))
+  rng.shuffle(edit ideas)
+  ideas.sort_by(rule => dullness(rule, in_force))
+  (rule, way) = try best_fair_rule(ideas, in_force)
+  Ruling { rule, target, way }
 }
 
 // She'd rather try a new kind of rule. An outright ban comes last, as it leaves the least to play
@@ -86,17 +143,24 @@ table kind(rule: Rule) -> Kind {
 // the one whose way is nearest to a length that grows with each rule, so the game gets harder by
 // degrees.
 fn best_fair_rule(ideas: [Rule], in_force: [Rule]) -> (Rule, List<Step>)? {
-  claim if result is some((rule, way)) { ideas.has(rule) and is_crossing(way, in_force + [rule]) }
+  claim if result is some((rule, way)) { ideas.has(rule) and is_fair(rule, in_force, way) }
+  claim if result is none {
+    every rule in ideas { way_with(rule, in_force) is none }
+  }
 
   var shortlist = List<(Rule, List<Step>)>()
-  for rule in ideas {
+  for at, rule in ideas {
+    invariant if shortlist.is_empty() {
+      every tried in ideas[..at] { way_with(tried, in_force) is none }
+    }
+
     invariant every entry in shortlist {
-      ideas.has(entry.0) and is_crossing(entry.1, in_force + [entry.0])
+      ideas.has(entry.0) and is_fair(entry.0, in_force, entry.1)
     }
 
     if shortlist.size == shortlist_size or (is_ban(rule) and not shortlist.is_empty()) { break }
     if shortlist.any(((listed, _)) => kind(listed) == kind(rule)) { continue }
-    if search.find_crossing(in_force + [rule]) is some(way) { shortlist.push((rule, way)) }
+    if way_with(rule, in_force) is some(way) { shortlist.push((rule, way)) }
   }
 
   ideal_steps = 10 + 2 * in_force.size
