@@ -1,8 +1,8 @@
 // A bounded, breadth-first search for a way to the stairs.
-import ./room { Color, Direction, Spot }
+import ./room { Color, Direction }
 import ./route { end_of, is_crossing }
 import ./rules { Rule }
-import ./scene { Door, Move, Past, Perch, Scene, Step }
+import ./scene { Move, Past, Scene, Step }
 
 // The search gives up when it has reached this many positions.
 pub const max_positions = 20_000
@@ -13,31 +13,31 @@ const all_moves: List<Move> = Direction.all.map(way => Move.go(way))
 // A step, and the node that it follows, if it isn't the search's first step.
 type Node { step: Step, parent: Size? }
 
-// Scenes with the same position are explored only once. A position leaves out just where he left
-// the things behind him, which seldom matters. So the search may miss a way, but can't invent one.
-type Position {
-  boy: Spot,
-  underfoot: Perch?,
-  door: Door,
-  is_stool_moved: Bool,
-  is_basket_moved: Bool,
-  tossed: [Bool; 3],
-  past: Past,
-}
+// Scenes with the same position are explored only once. A position leaves out just where the
+// cushions that he left behind are lying. So the search may miss a way, but can't invent one.
+//
+// Its parts are the digits of two numbers, since hashing them one by one took a third of the time.
+type Position { things: Int, past: Int }
 
 fn position(scene: Scene, rules: [Rule]) -> Position {
-  Position {
-    boy: scene.boy,
-    underfoot: scene.underfoot(),
-    door: scene.door,
-    is_stool_moved: scene.stool != Scene {}.stool,
-    is_basket_moved: scene.basket != Scene {}.basket,
-    tossed: [is_tossed(scene, :blue), is_tossed(scene, :green), is_tossed(scene, :yellow)],
-    past: relevant_past(scene.past, rules),
+  var things = Int(scene.door)
+  for spot in [scene.boy, scene.stool, scene.basket] {
+    things = (things * room.rows + spot.row) * room.columns + spot.column
   }
-}
 
-fn is_tossed(scene: Scene, color: Color) -> Bool { scene.cushion(color) is not none }
+  for cushion in scene.cushions {
+    things = things * 3 + if cushion is none { 0 } else if cushion == scene.boy { 1 } else { 2 }
+  }
+
+  kept = relevant_past(scene.past, rules)
+  var past = if kept.last is some((trick, way)) { 1 + 4 * Int(trick) + Int(way) } else { 0 }
+  for uses in kept.uses { past = past * 256 + uses }  // No limit is above 255.
+  for has_stood in kept.stood_on {
+    past = past * 2 + if has_stood { 1 } else { 0 }
+  }
+
+  Position { things, past }
+}
 
 // Returns just the part of the past that these rules ask about.
 fn relevant_past(past: Past, rules: [Rule]) -> Past {

@@ -1,4 +1,6 @@
-import ./helpers { steps }
+import /test/exhaustive
+import ./helpers { rambles, steps }
+import ./scene { Perch }
 import ./rules
 
 test "each of the three things that move offers a way across" {
@@ -30,4 +32,46 @@ test "whatever it finds obeys all of the rules together" (picks: [u8; 5]) {
   all_rules = rules.catalog()
   chosen = picks.map(pick => all_rules[pick % all_rules.size])
   if find_crossing(chosen, bound: 2_000) is some(found) { expect is_crossing(found, chosen) }
+}
+
+test "it finds a way that leaves the stool and comes back to it" {
+  in_force: List<Rule> = [
+    :speed_limit(4),
+    :ticket(:toss, :piano),
+    :colors(:green, :yellow),
+    :ticket(:swing, :toy_box),
+    :zigzag(:scoot),
+    :heading(:scoot, :left),
+  ]
+  expect is_crossing(steps(">v<>v><^<>^<>^>^>^>>>v bv g> >"), in_force)
+  expect find_crossing(in_force) is not none
+}
+
+test "it finds a way that depends on where he left the basket" {
+  in_force: List<Rule> = [
+    :keep_out(:ride, :cat),
+    :limit(:toss, 2),
+    :zigzag(:swing),
+    :colors(:blue, :yellow),
+    :colors(:blue, :blue),
+    :speed_limit(4),
+    :colors(:green, :green),
+  ]
+  expect exhaustive.can_cross(in_force) and find_crossing(in_force) is not none
+}
+
+test "it tells scenes apart by all that matters, except where he left the cushions" {
+  in_force: List<Rule> = each(
+    [],
+    [:limit(:scoot, 5), :not_after(:toss, :scoot), :ticket(:ride, :toy_box), :zigzag(:swing)],
+    [:not_after(:toss, :ride), :limit(:ride, 5), :ticket(:toss, :chair), :zigzag(:scoot)],
+    [:not_after(:scoot, :swing), :ticket(:toss, :pouf), :ticket(:toss, :piano), :zigzag(:toss)],
+  )
+  var first_seen = Map<Position, (exhaustive.Situation, Perch?)>()
+  for step in List.filled_by(30, seed => rambles(seed)).join([]).join([]) {
+    var found = exhaustive.situation(step.after, in_force)
+    for edit cushion in found.things.cushions { cushion = cushion.map(_ => room.cat) }
+    known = (found, step.after.underfoot())
+    expect first_seen.get_or_insert(position(step.after, in_force), known) == known
+  }
 }

@@ -1,0 +1,44 @@
+// Tries every way across, to check the game's own search. It has no bound, shares no code with that
+// search, and tells scenes apart by where everything is, so it's far too slow to play with.
+import /src/room { Color, Direction }
+import /src/rules { Rule }
+import /src/scene { Move, Past, Scene }
+
+// Whether any crossing at all obeys these rules.
+pub fn can_cross(in_force: [Rule]) -> Bool {
+  var moves = Direction.all.map(way => Move.go(way))
+  for color in Color.all { moves += Direction.all.map(way => Move.toss(color, way)) }
+
+  var waiting: List<Scene> = [Scene {}], seen = Set<Situation>()
+  while waiting.pop() is some(now) {
+    for move in moves {
+      :made(step) = now.attempt(move) else continue
+      if in_force.any(rule => rule.forbids(step)) { continue }
+      if step.after.has_arrived() { return true }
+      reached = situation(step.after, in_force)
+      if seen.has(reached) { continue }
+      seen.add(reached)
+      waiting.push(step.after)
+    }
+  }
+
+  false
+}
+
+// Where everything is, and what each rule in force has to remember.
+pub data Situation { things: Scene, memories: List<Int> }
+
+pub fn situation(now: Scene, in_force: [Rule]) -> Situation {
+  memories = in_force.map(rule => memory(rule, now.past))
+  Situation { things: Scene { ..now, past: Past {} }, memories }
+}
+
+fn memory(rule: Rule, past: Past) -> Int {
+  match rule {
+    :limit(trick, _) => past.uses[Int(trick)]
+    :not_after(_, earlier) => min(past.uses[Int(earlier)], 1)
+    :ticket(_, booth) => if past.stood_on[Int(booth)] { 1 } else { 0 }
+    :zigzag(trick) => if past.last is some((used, way)) and used == trick { Int(way) } else { -1 }
+    :colors(_, _) | :heading(_, _) | :keep_out(_, _) | :speed_limit(_) => 0
+  }
+}
