@@ -1,3 +1,4 @@
+import /test/exhaustive
 import ./helpers { by_basket, by_door, moves, steps }
 import ./route { is_crossing }
 
@@ -106,7 +107,7 @@ test "following the hints reaches the stairs, wherever he has wandered" (wanderi
   }
 }
 
-test "she passes over a trick only if every rule against it would leave no way across" {
+test "she passes over no trick that her search could stop with ten times the bound" {
   set_time_limit(120s)
   var game = Game.new(each(1, 10, 19))
   for _ in 1..animals.size {
@@ -124,4 +125,11 @@ test "she passes over a trick only if every rule against it would leave no way a
       }
     }
   }
+}
+
+// Her search is bounded, so this doesn't hold of every game. slow/passed_over.stet plays 80.
+test "in these games, trying every way across finds no fair rule that she passed over" {
+  set_time_limit(120s)
+  spared = exhaustive.spared_tricks(each(7, 10, 18, 21, 26, 74))
+  expect not spared.is_empty() and spared.all(it => it.fair_rules == [])
 }

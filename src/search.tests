@@ -75,3 +75,15 @@ test "it tells scenes apart by all that matters, except where he left the cushio
     expect first_seen.get_or_insert(position(step.after, in_force), known) == known
   }
 }
+
+test "the exhaustive search sees a way that depends on just where a cushion lies" {
+  expect exhaustive.can_cross([
+    :speed_limit(4),
+    :ticket(:toss, :chair),
+    :colors(:yellow, :blue),
+    :not_after(:swing, :scoot),
+    :zigzag(:scoot),
+    :limit(:scoot, 4),
+  ])
+  expect not exhaustive.can_cross([:limit(:toss, 0)])
+}

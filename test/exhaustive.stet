@@ -1,10 +1,13 @@
-// Tries every way across, to check the game's own search. It has no bound, shares no code with that
-// search, and tells scenes apart by where everything is, so it's far too slow to play with.
+// Checks the game's own search, and her choice of trick, by trying every way across.
+import /src/game { Game }
 import /src/room { Color, Direction }
 import /src/rules { Rule }
-import /src/scene { Move, Past, Scene }
+import /src/scene { Move, Past, Scene, Trick }
+import /src/search
+import /src/sister
 
-// Whether any crossing at all obeys these rules.
+// Whether any crossing at all obeys these rules. This has no bound, shares no code with the game's
+// search, and tells scenes apart by where everything is, so it's far too slow to play with.
 pub fn can_cross(in_force: [Rule]) -> Bool {
   var moves = Direction.all.map(way => Move.go(way))
   for color in Color.all { moves += Direction.all.map(way => Move.toss(color, way)) }
@@ -41,4 +44,30 @@ fn memory(rule: Rule, past: Past) -> Int {
     :zigzag(trick) => if past.last is some((used, way)) and used == trick { Int(way) } else { -1 }
     :colors(_, _) | :heading(_, _) | :keep_out(_, _) | :speed_limit(_) => 0
   }
+}
+
+// A trick that she passed over after a rescue, and the rules against it that were fair all the
+// same.
+pub data Spared { rescue: Int, trick: Trick, fair_rules: List<Rule> }
+
+// Plays a whole game by the routes that the game's search finds.
+pub fn spared_tricks(seed: Int) -> List<Spared> {
+  var played = Game.new(seed), spared = List<Spared>()
+  for rescue in 1..game.animals.size {
+    before = copy played.rules
+    taken = search.find_crossing(before) else panic("there's no way across")
+    for step in taken { _ = played.play(step.move) }
+    target: Trick? = if played.rescue() is :new_rule(_, trick) { trick } else { none }
+    for trick in sister.favorites(taken) {
+      if trick == target { break }
+      ideas = rules.catalog().filter(rule => sister.is_against(rule, trick, taken))
+      spared.push(Spared {
+        rescue,
+        trick,
+        fair_rules: ideas.filter(rule => can_cross(copy before + [rule])),
+      })
+    }
+  }
+
+  spared
 }
