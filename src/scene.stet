@@ -100,6 +100,19 @@ pub fn Scene.attempt(self, move: Move) -> Attempt {
   // No move leaves him in the lava.
   claim if result is :made(step) { step.after.underfoot() is not none }
 
+  // A step counts as a trick just when it moves that trick's prop, so she can't miss one.
+  claim if result is :made(step) {
+    (step.trick == Trick.toss) == (step.after.cushions != @cushions)
+      and (step.trick == Trick.scoot) == (step.after.stool != @stool)
+      and (step.trick == Trick.swing) == (step.after.door != @door)
+      and (step.trick == Trick.ride) == (step.after.basket != @basket)
+  }
+
+  // Only a swing or a ride takes him further than the next square.
+  claim if result is :made(step) and step.trick is not some(:swing | :ride) {
+    step.after.boy == @boy.next(move.direction())
+  }
+
   if @has_arrived() { return :blocked(:arrived) }
   (trick, moved) = @outcome(move) catch hitch { return :blocked(hitch) }
   after = Scene { ..moved, past: @past.noting(trick, move.direction(), moved.boy) }
