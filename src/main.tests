@@ -36,3 +36,16 @@ test "it says so if there's no terminal" {
   Terminal.attached = false
   expect main() == 1 and Log.lines.any(line => line.contains("can't use the terminal"))
 }
+
+test "--seed chooses the rules that she makes" {
+  run_as_written()
+  seed = each(1, 2, 3, 4)
+  keys = " lkkkllllljbjgll"
+  var expected = App.new(seed)
+  for key in keys.chars { expected.press(:char(key)) }
+
+  Env.arguments = ["--seed", "{seed}"]
+  Stdin.after(1s, keys)
+  Stdin.after(2s, "qq")
+  expect main() == 0 and Stdout.out.contains("NEW RULE: {expected.game.rules[0].text()}!")
+}

@@ -48,7 +48,7 @@ pub fn did(step: Step, word: Str) -> Bool {
 }
 
 // A swing changes his row too, but it counts as going left or right.
-fn heading(step: Step) -> Str {
+pub fn heading(step: Step) -> Str {
   (from, to) = (step.before.boy, step.after.boy)
   if to.column != from.column {
     return if to.column > from.column { "right" } else { "left" }
@@ -57,7 +57,7 @@ fn heading(step: Step) -> Str {
   if to.row > from.row { "down" } else { "up" }
 }
 
-fn squares_moved(step: Step) -> Int {
+pub fn squares_moved(step: Step) -> Int {
   (from, to) = (step.before.boy, step.after.boy)
   (to.column - from.column).abs() + (to.row - from.row).abs()
 }

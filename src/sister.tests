@@ -1,4 +1,5 @@
-import ./helpers { by_basket, by_door, steps }
+import ./helpers { by_basket, by_door, rambles, steps }
+import ./referee
 import ./route { is_crossing }
 
 const by_table = ">> b> >>> g> > y> >"
@@ -49,4 +50,47 @@ test "she drops a rule that's fair alone, but not with the others" {
 test "different seeds give different rules" {
   expect Set.of([1, 2, 3, 4, 5, 6, 7, 8].map(seed => ruling_on(by_door, [], [], seed)?.rule)).size
     >= 3
+}
+
+// Her ruling on `by_door`, if every other rule has been bargained away.
+fn choice_among(ideas: [Rule], in_force: [Rule], seed: Int) -> Rule? {
+  ruling_on(by_door, in_force, rules.catalog().filter(rule => not ideas.has(rule)), seed)?.rule
+}
+
+test "she bans a trick outright only if nothing else against it is fair" {
+  // The ban would be the newer kind of rule here.
+  other = Rule.heading(:swing, :right)
+  expect choice_among([:limit(:swing, 0), other], [:heading(:toss, :up)], each(0..4)) == other
+}
+
+test "she prefers a kind of rule that isn't in force yet" {
+  fresh: List<Rule> = [:heading(:swing, :right), :keep_out(:swing, :rug), :limit(:swing, 1)]
+  stale: List<Rule> = [:ticket(:swing, :piano), :not_after(:swing, :scoot)]
+  in_force: List<Rule> = [:ticket(:ride, :toy_box), :not_after(:scoot, :ride)]
+  expect choice_among(fresh + stale, in_force, each(0..8)) is some(rule) and fresh.has(rule)
+}
+
+test "a rule about colors is against a toss, or a hop on or off the trick's prop" {
+  (script, rule, tricks) = each(
+    ("^ g>", Rule.colors(:blue, :green), [Trick.toss][..]),
+    ("^ g> <", Rule.colors(:green, :blue), [Trick.toss][..]),
+    (">^^^>", Rule.colors(:blue, :green), [Trick.scoot][..]),
+    (">^^^>>", Rule.colors(:green, :yellow), [Trick.swing][..]),
+    (">v>v b>>", Rule.colors(:blue, :green), [Trick.toss, Trick.ride][..]),
+    (">> g>", Rule.colors(:blue, :green), [Trick.toss][..]),
+  )
+  expect Trick.all.filter(trick => is_against(rule, trick, steps(script))) == tricks
+}
+
+test "reliance is one for a toss or a scoot, two for a swing, and a ride's length" {
+  for walk in rambles(each(0..3)) {
+    for trick in Trick.all {
+      expect reliance(walk, trick)
+        == walk.filter(step => referee.did(step, trick.name)).sum(step => match trick {
+          :toss | :scoot => 1
+          :swing => 2
+          :ride => referee.squares_moved(step)
+        })
+    }
+  }
 }

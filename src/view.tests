@@ -345,3 +345,32 @@ test "the review crosses out just the steps that the new rule's words forbid" {
     expect is_crossed_out == referee.forbids(words, taken[..at], step)
   }
 }
+
+test "a hint's words and keys are those of the step that it means" {
+  var app = each(started(), last_crossing())
+  _ = screen_of(edit app, each("", "lkkk"))
+  while app.mode is :crossing {
+    app.press(:char('t'))
+    :hint(hint) = app.notice else panic("there was no hint")
+    :next(step) = hint else {
+      follow_hint(edit app)
+      continue
+    }
+
+    way = referee.heading(step)
+    trick = ["scoot", "swing", "ride"].first_where(word => referee.did(step, word)) else "hop"
+    deed = if referee.did(step, "toss") {
+      "toss the {referee.thing_under(step.after)}"
+    } else {
+      "{trick}"
+    }
+
+    words = said(app)
+    expect words.contains(" whispers: {deed} {way}. (")
+
+    keys = words.cut('(').1 else panic("no keys are given")
+    arrows = keys.replace("←", "h").replace("↓", "j").replace("↑", "k").replace("→", "l")
+    _ = screen_of(edit app, arrows.replace("then", "").replace(")", ""))
+    expect shown_route(app).last() == step
+  }
+}
