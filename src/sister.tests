@@ -63,6 +63,22 @@ test "she bans a trick outright only if nothing else against it is fair" {
   expect choice_among([:limit(:swing, 0), other], [:heading(:toss, :up)], each(0..4)) == other
 }
 
+test "she doesn't choose a ban even when it would make the crossing a better length" {
+  in_force: List<Rule> = [:limit(:toss, 2)]
+  ideas: List<Rule> = [:limit(:ride, 0), :colors(:blue, :green)]
+  expect ideas.map(rule => way_with(rule, in_force)?.size) == [13, 9]
+  traded = rules.catalog().filter(rule => not ideas.has(rule))
+  expect ruling_on(by_basket, in_force, traded, each(0..4))?.rule == ideas[1]
+}
+
+test "she prefers a rule that makes the crossing a little longer to one that leaves it short" {
+  in_force: List<Rule> = [:limit(:toss, 2), :limit(:swing, 0)]
+  ideas: List<Rule> = [:colors(:blue, :green), :keep_out(:ride, :cat)]
+  expect ideas.map(rule => way_with(rule, in_force)?.size) == [9, 13]
+  traded = rules.catalog().filter(rule => not ideas.has(rule))
+  expect ruling_on(by_basket, in_force, traded, each(0..4))?.rule == ideas[1]
+}
+
 test "she prefers a kind of rule that isn't in force yet" {
   fresh: List<Rule> = [:heading(:swing, :right), :keep_out(:swing, :rug), :limit(:swing, 1)]
   stale: List<Rule> = [:ticket(:swing, :piano), :not_after(:swing, :scoot)]

@@ -155,7 +155,7 @@ test "a whole game is won from the keyboard, and Enter starts another" {
 }
 
 test "no keys can break the screen" (picks: List<u8>) {
-  var app = after_one_rescue
+  var app = after_one_rescue()
   keys = "hjklllbgy0129urst?q\r".char_list()
   for pick in picks {
     typed = keys[pick % keys.size]
@@ -165,7 +165,7 @@ test "no keys can break the screen" (picks: List<u8>) {
   }
 }
 
-const after_one_rescue = pressed(by_door)
+fn after_one_rescue() -> App { pressed(by_door) }
 
 fn pressed(keys: Str) -> App {
   var app = started()
@@ -174,8 +174,8 @@ fn pressed(keys: Str) -> App {
 }
 
 test "she owns up when she can't stop his favorite trick, or can't think of a rule at all" {
-  var app = after_one_rescue
-  :reviewing(taken, _) = after_one_rescue.mode else panic("there was no rescue")
+  var app = after_one_rescue()
+  :reviewing(taken, _) = copy app.mode else panic("there was no rescue")
   app.mode = :reviewing(taken, :new_rule(:limit(:scoot, 2), :scoot))
   expect speech(app).text.contains("I can't think how to stop the swinging, but I saw you scooting")
   expect_speech_fits(app)
@@ -184,7 +184,7 @@ test "she owns up when she can't stop his favorite trick, or can't think of a ru
 }
 
 test "a step that breaks several rules is answered with all of them" {
-  var app = after_one_rescue
+  var app = after_one_rescue()
   for _ in 0..2 {
     app.mode = :crossing
     while app.mode is :crossing { follow_hint(edit app) }
@@ -285,7 +285,9 @@ test "s and a number buy off the rule that's listed under that number" {
     var words = listed_rules(app).map(it => it.words)
     at = if snack == "juice box" { words.size - 1 } else { each(0..words.size) }
     bought = words.remove(at)
-    _ = screen_of(edit app, "s{at + 1}")
+    _ = screen_of(edit app, "s")
+    expect said(app) == "“Give me your {snack}, and I'll drop one rule. Which number?”"
+    _ = screen_of(edit app, "{at + 1}")
     expect said(app) == "“Mmm, your {snack}. Deal. You can forget this one: {bought}.”"
     expect listed_rules(app) == List.filled_by(words.size, it => Listed {
       number: it + 1,
@@ -373,4 +375,29 @@ test "a hint's words and keys are those of the step that it means" {
     _ = screen_of(edit app, arrows.replace("then", "").replace(")", ""))
     expect shown_route(app).last() == step
   }
+}
+
+test "in every round, the rule that she announces is the one that's added and lit up" {
+  var app = App { ..App.new(each(1, 2)), is_reading_help: false }
+  for _ in 1..animals.size {
+    before = listed_rules(app)
+    while app.mode is :crossing { follow_hint(edit app) }
+    after = listed_rules(app)
+    expect after.size == before.size + 1 and after[..before.size] == before
+    expect after[before.size].is_lit
+      and said(app).ends_with(" NEW RULE: {after[before.size].words}!”")
+    app.press(:enter)
+  }
+}
+
+test "her complaint is about the trick that he relied on" {
+  (script, complaint) = each(
+    (">> b> >>> g> > y> >", "But you and those cushions."),
+    (">^v^v^^^>> >>>v bv g>>", "But you love that stool."),
+    (helpers.by_door, "But you're not a monkey."),
+    (helpers.by_basket, "But that basket is not a boat."),
+  )
+  var app = started()
+  for move in helpers.moves(script) { press_move(edit app, move) }
+  expect said(app).contains(complaint)
 }
