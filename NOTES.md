@@ -24,7 +24,7 @@
   or off that trick's prop.
 - She prefers a kind of rule that isn't in force yet, and one that makes the crossing only a little
   longer. She bans a trick outright only if nothing else against it is fair.
-- The search gives up after 20,000 positions, and the rule that it was trying is then dropped.
+- The search gives up after 50,000 positions, and the rule that it was trying is then dropped.
 - The props and cushions go back to their places after each rescue, and the rules' counts start again.
 - A cushion can't be picked up again during a crossing. It stops the basket and blocks the door.
 - The rug is lava too, and the stool can't go on it.

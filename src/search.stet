@@ -5,7 +5,7 @@ import ./rules { Rule }
 import ./scene { Move, Past, Scene, Step }
 
 // The search gives up when it has reached this many positions.
-pub const max_positions = 20_000
+pub const max_positions = 50_000
 
 const all_moves: List<Move> = Direction.all.map(way => Move.go(way))
   + Color.all.flat_map(color => Direction.all.map(way => Move.toss(color, way)))

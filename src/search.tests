@@ -25,13 +25,22 @@ test "it carries on from a route that's begun" {
   expect found[..start.size] == start
 }
 
+test "its bound leaves room for a way that takes 24,000 positions to find" {
+  expect find_crossing([
+    :keep_out(:ride, :cat),
+    :limit(:toss, 2),
+    :ticket(:swing, :toy_box),
+    :limit(:ride, 5),
+  ]) is not none
+}
+
 test "it gives up at its bound" { expect find_crossing([], bound: 10) is none }
 
 // The search checks its own answer, and panics if that's wrong.
 test "whatever it finds obeys all of the rules together" (picks: [u8; 5]) {
   all_rules = rules.catalog()
   chosen = picks.map(pick => all_rules[pick % all_rules.size])
-  if find_crossing(chosen, bound: 2_000) is some(found) { expect is_crossing(found, chosen) }
+  if find_crossing(chosen, bound: 6_000) is some(found) { expect is_crossing(found, chosen) }
 }
 
 test "it finds a way that leaves the stool and comes back to it" {
