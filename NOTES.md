@@ -5,6 +5,9 @@
   mean one rule for each snack, and he has three snacks.
 - The spec doesn't say what happens if no rule against his favorite trick leaves a way across. She
   then tries his next favorite, and so on. If there's still none, he gets a round with no new rule.
+- The spec asks for a bounded search, but not how much it may miss. It's kept quick enough that she
+  answers at once, so now and then she passes over a trick that she could have stopped (README.md
+  says how often). Trying every way would end that, but she'd think for seconds in late rounds.
 - The spec gives no ending. The game is won when eight animals are safe, and she announces no rule
   after the last of them, since there's no crossing left for it to govern.
 
@@ -16,6 +19,9 @@
    breaks no rule is never refused.
 5. I never end up in the lava, and never get away with breaking a rule.
 6. One snack buys off exactly the rule that I chose, and that rule never comes back.
+7. Undo and restart change only the crossing in progress, a hint only the count of hints, and a
+   bargain only the rules and the snacks. An animal that's safe stays safe.
+8. Each rule forbids just what its words say.
 
 ## Other rules
 - Reliance is the number of squares crossed by a trick: one for a toss or a scoot, two for a swing,
