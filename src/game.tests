@@ -95,16 +95,33 @@ test "a hint carries on from where he is, or says how far to back up" {
   expect game.hint() == :back_up(4)
 }
 
+// Does what the hints say until he's on the stairs, and returns the steps that they suggested.
+fn Game.follow_hints(edit self) -> List<Step> {
+  var suggested = List<Step>()
+  while not @scene().has_arrived() {
+    expect @hints < 100
+    match @hint() {
+      :next(step) => {
+        expect @play(step.move) == :moved
+        suggested.push(step)
+      }
+      :back_up(count) => for _ in 0..count { expect @undo() }
+    }
+  }
+
+  suggested
+}
+
+test "the hints stop making a detour for a rule once it's bought off" {
+  var game = game_with([:limit(:swing, 0), :limit(:toss, 2), :ticket(:ride, :chair)])
+  expect game.bargain(2)
+  expect game.follow_hints().size == steps(by_basket).size
+}
+
 test "following the hints reaches the stairs, wherever he has wandered" (wandering: List<Move>) {
   var game = game_with([:limit(:scoot, 3), :colors(:green, :yellow)])
   for move in wandering { _ = game.play(move) }
-  while not game.scene().has_arrived() {
-    expect game.hints < 100
-    match game.hint() {
-      :next(step) => expect game.play(step.move) == :moved
-      :back_up(count) => for _ in 0..count { expect game.undo() }
-    }
-  }
+  _ = game.follow_hints()
 }
 
 test "she passes over no trick that her search could stop with ten times the bound" {

@@ -90,6 +90,10 @@ test "t asks the animal for a hint" {
   expect words(screen_after("k bk gl yl t")).ends_with("Take back 4 steps.")
 }
 
+test "a hint doesn't lead him back along a detour that he has taken back" {
+  expect words(screen_after("{each("kt u", "kjkjt r")} t")) == "Teddy whispers: hop right. (→)"
+}
+
 test "any seven rules fit beside the room" {
   for rule in rules.catalog() {
     expect tui.wrap([Run { text: rule.text() }], width - rules_column - 2).size <= 3
