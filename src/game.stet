@@ -143,6 +143,15 @@ pub fn Game.hint(edit self) -> Hint {
     end_of(@route).attempt(step.move) == :made(step) and not @rules.any(rule => rule.forbids(step))
   }
 
+  // It's the next step of a way across, which is no longer than the search's way from here.
+  claim if result is :next(step) { (@route + [step]).is_prefix_of(@way) }
+  claim if search.find_crossing(@rules, @route) is some(found) {
+    result is :next(_) and @way.size <= found.size
+  }
+
+  // While he follows the hints, the way never gets longer, so they can't lead him in circles.
+  claim if @route.is_prefix_of(old @way) { result is :next(_) and @way.size <= old @way.size }
+
   // He's told to take back only steps that he has made, and they put him on a known way across.
   claim if result is :back_up(count) {
     1 <= count <= @route.size and @route[..@route.size - count].is_prefix_of(@way)
@@ -163,6 +172,7 @@ pub fn Game.hint(edit self) -> Hint {
 
 fn steps_in_common(a: [Step], b: [Step]) -> Size {
   claim result <= a.size and result <= b.size and a[..result] == b[..result]
+  claim if result < a.size and result < b.size { a[result] != b[result] }
 
   var shared = 0
   while shared < a.size and shared < b.size and a[shared] == b[shared] { shared += 1 }

@@ -1,5 +1,6 @@
 import /test/exhaustive
 import ./helpers { by_basket, by_door, moves, steps }
+import ./room { Direction }
 import ./route { is_crossing }
 
 fn Game.play_all(edit self, script: Str) {
@@ -122,6 +123,27 @@ test "following the hints reaches the stairs, wherever he has wandered" (wanderi
   var game = game_with([:limit(:scoot, 3), :colors(:green, :yellow)])
   for move in wandering { _ = game.play(move) }
   _ = game.follow_hints()
+}
+
+type Deed = go(Direction) | play(Move) | ask_and_undo | ask_and_restart | buy_off_first_rule
+
+test "whatever he did before, the hints never take him round in a circle" (deeds: [Deed; 12]) {
+  var game = game_with([:ticket(:ride, :chair), :limit(:scoot, 3)])
+  for deed in deeds {
+    if game.scene().has_arrived() { break }
+    if deed is :ask_and_undo | :ask_and_restart { _ = game.hint() }
+    match deed {
+      :go(direction) => _ = game.play(:go(direction))
+      :play(move) => _ = game.play(move)
+      :ask_and_undo => _ = game.undo()
+      :ask_and_restart => game.restart_crossing()
+      :buy_off_first_rule => _ = game.bargain(0)
+    }
+  }
+
+  suggested = game.follow_hints()
+  visited = suggested.map(step => exhaustive.situation(step.before, game.rules))
+  expect Set.of(visited).size == visited.size
 }
 
 test "she passes over no trick that her search could stop with ten times the bound" {

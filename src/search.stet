@@ -64,7 +64,7 @@ pub fn find_crossing(
   start: [Step] = [],
   bound: Size = max_positions,
 ) -> List<Step>? {
-  claim if result is some(found) { is_crossing(found, rules) }
+  claim if result is some(found) { is_crossing(found, rules) and start.is_prefix_of(found) }
 
   found = start + try explore(rules, end_of(start), bound)
   if not is_crossing(found, rules) { panic("the search's route isn't a legal crossing") }
