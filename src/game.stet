@@ -134,7 +134,9 @@ pub fn Game.restart_crossing(edit self) {
   @route.clear()
 }
 
-// The way that's found is kept, so that one hint after another leads to the stairs.
+// Each hint searches afresh, since the way that's kept may have a detour that he has since undone,
+// or one for a rule that he has bought off. That way stays unless there's a better one, since the
+// search can miss it, and one hint after another has to lead to the stairs.
 pub fn Game.hint(edit self) -> Hint {
   require not @scene().has_arrived()
 
@@ -157,12 +159,12 @@ pub fn Game.hint(edit self) -> Hint {
     1 <= count <= @route.size and @route[..@route.size - count].is_prefix_of(@way)
   }
 
-  // It's counted, and changes nothing else that he can see, nor the rules that she'll think of.
+  // It's counted, and changes nothing else but the way that's kept for later hints.
   claim @hints == old @hints + 1 and identical(self, Game { ..old self, hints: @hints, way: @way })
 
   @hints += 1
-  if steps_in_common(@route, @way) < @route.size
-      and search.find_crossing(@rules, @route) is some(found) {
+  if search.find_crossing(@rules, @route) is some(found)
+      and (steps_in_common(@route, @way) < @route.size or found.size < @way.size) {
     @way = found
   }
 
