@@ -49,3 +49,17 @@ test "--seed chooses the rules that she makes" {
   Stdin.after(2s, "qq")
   expect main() == 0 and Stdout.out.contains("NEW RULE: {expected.game.rules[0].text()}!")
 }
+
+// Types each piece at once, a second after the last, and returns the app as Ctrl-C leaves it.
+fn after_typing(take app: App, pieces: [Str]) -> App {
+  for at, piece in pieces { Stdin.after(1s * (at + 1), piece) }
+  Stdin.after(1s * (pieces.size + 1), "\x03")
+  expect run_on_screen(edit app) is :interrupted
+  app
+}
+
+test "Esc keeps the snack, even if the next key comes right behind it" {
+  run_as_written()
+  app = after_typing(App.new(1), [" lkkkllllljbjgll\r", "s", "\x1b1", "1"])
+  expect app.game.rules.size == 1 and app.game.snacks_left() == 3
+}
