@@ -2,6 +2,7 @@
 import sockets { FakeSignals }
 import system { FakeEnv, FakeLog, FakeStdin, FakeStdout }
 import unix { FakeTerminal }
+import extra/tui { Key }
 
 with Env = FakeEnv.new(),
   Log = FakeLog.new(),
@@ -62,4 +63,25 @@ test "Esc keeps the snack, even if the next key comes right behind it" {
   run_as_written()
   app = after_typing(App.new(1), [" lkkkllllljbjgll\r", "s", "\x1b1", "1"])
   expect app.game.rules.size == 1 and app.game.snacks_left() == 3
+}
+
+test "two keys that arrive together do just what they would one at a time" {
+  run_as_written()
+  keys: List<(Str, Key)> = [
+    ("\x1b", :escape),
+    ("\x1b[C", :right),
+    ("\r", :enter),
+    ("\x7f", :backspace),
+    ("1", :char('1')),
+    ("s", :char('s')),
+  ]
+  (first, second) = (each(keys), each(keys))
+  var expected = App.new(1)
+  expected.is_reading_help = false
+  expected.press(:char('1'))
+
+  typed = after_typing(expected, ["{first.0}{second.0}"])
+  for key in [first.1, second.1] { expected.press(key) }
+  expect (typed.mode, typed.notice, typed.game.route)
+    == (expected.mode, expected.notice, expected.game.route)
 }
