@@ -42,4 +42,5 @@
   make a different rule of the same kind.
 - Hints are free, but the ending counts them. If the search finds no way on from where he is, the
   hint says how many steps to take back to rejoin a way that it knows.
+- Esc counts even if another key comes right behind it, so Alt and a key acts as Esc and then that key.
 - Nothing is saved. Once an animal is safe, q asks before it quits.
