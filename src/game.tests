@@ -172,3 +172,14 @@ test "in these games, trying every way across finds no fair rule that she passed
   spared = exhaustive.spared_tricks(each(7, 10, 18, 21, 26, 74))
   expect not spared.is_empty() and spared.all(it => it.fair_rules == [])
 }
+
+test "a rule that was bargained away doesn't come back in other words" {
+  bans_swinging: List<Rule> = [:limit(:swing, 0), :heading(:swing, :right), :keep_out(:swing, :rug)]
+  var game = Game.new(each(50..60))
+  for _ in 0..3 {
+    game.play_all(by_door)
+    expect game.rescue() is :new_rule(_, :swing) and game.bargain(0)
+  }
+
+  expect game.traded.count(rule => bans_swinging.has(rule)) <= 1
+}

@@ -63,6 +63,12 @@ test "she bans a trick outright only if nothing else against it is fair" {
   expect choice_among([:limit(:swing, 0), other], [:heading(:toss, :up)], each(0..4)) == other
 }
 
+test "she doesn't ban the door in other words while a milder rule is fair" {
+  // The door's first swing is always to the right, and onto the rug.
+  expect ruling_on(by_door, [], [], each(0..20))?.rule is some(rule)
+    and rule is not :heading(:swing, :right) | :keep_out(:swing, :rug)
+}
+
 test "she doesn't choose a ban even when it would make the crossing a better length" {
   in_force: List<Rule> = [:limit(:toss, 2)]
   ideas: List<Rule> = [:limit(:ride, 0), :colors(:blue, :green)]
