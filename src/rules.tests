@@ -59,6 +59,33 @@ test "no two rules are worded alike" {
   expect Set.of(catalog().map(rule => rule.text())).size == catalog().size
 }
 
+// Each of these goes somewhere without a trick, and comes back to use it, as rambles seldom do.
+const errands: List<Text> = [
+  "^ b> g^ y^ > <vvv >",                // The chair, and then a scoot.
+  "v b> g> v ^<^ >",                    // The toy box, and then a scoot.
+  "> b> g> > <<< ^",                    // The table, and then a scoot.
+  "> b> g> >>> y> > <<<<<<< ^",         // The pouf, and then a scoot.
+  "^ b> g^ y^ >>>>> <<<<<vvv >",        // The piano, and then a scoot.
+  ">^^>>^ >",                           // A swing without the chair.
+  ">> b> > <<^^^> >",                   // The table, and then a swing.
+  ">> b> >>> g> > <<<<<<^^^> >",        // The pouf, and then a swing.
+  ">> b> >>> g> > y^ ^vv<<<<<<^^^> >",  // The piano, and then a swing.
+  ">> b> >>> g> > <<<< yv v >",         // The pouf, and then a ride.
+  ">^^^>>>>> <<v< bv v >",              // The piano, and then a ride.
+]
+
+// If this fails for two rules that do differ, add an errand that tells them apart.
+test "no rule is another in other words" {
+  routes = List.filled_by(12, seed => rambles(seed)).join([]) + errands.map(it => steps(it))
+  var wordings = Map<List<Int?>, List<Text>>()
+  for rule in catalog() {
+    stops = routes.map(route => route.find_where(step => rule.forbids(step)))
+    if stops.any(at => at is not none) { wordings.get_or_insert(stops, []).push(rule.text()) }
+  }
+
+  expect wordings.values().filter(alike => alike.size > 1) == []
+}
+
 test "every broken rule is reported" {
   rules: List<Rule> = [:limit(:toss, 0), :limit(:ride, 0), :colors(:blue, :blue)]
   expect broken_by(rules, steps("^ b>")[1]) == [0, 2] and broken_by(rules, steps("^")[0]) == []
