@@ -18,7 +18,8 @@
 4. A refused step names exactly the rules that it breaks, and costs me nothing. A possible step that
    breaks no rule is never refused.
 5. I never end up in the lava, and never get away with breaking a rule.
-6. One snack buys off exactly the rule that I chose, and that rule never comes back.
+6. One snack buys off exactly the rule that I chose, and that rule never comes back, even in other
+   words.
 7. Undo and restart change only the crossing in progress, a hint only the count of hints, and a
    bargain only the rules and the snacks. An animal that's safe stays safe.
 8. Each rule forbids just what its words say.

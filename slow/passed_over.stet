@@ -7,7 +7,7 @@ const games = 80
 
 // The seeds of the games in which the only fair rules leave a way that her search misses, since it
 // depends on just where a cushion lies. Any other game with a miss is a failure.
-const known_misses: List<Int> = [14]
+const known_misses: List<Int> = [29, 38]
 
 fn main() -> u8 {
   var misses = List<Int>(), checked = 0

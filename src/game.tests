@@ -45,7 +45,8 @@ test "after a rescue the room is put back, and the same route no longer works" {
 }
 
 test "a whole game can be won, with the rules piling up" {
-  var game = Game.new(each(0, 1, 2, 3, 10))  // With the last seed, she's stumped once.
+  (seed, times_stumped) = each((0, 1), (1, 0), (2, 0), (3, 2), (10, 0))
+  var game = Game.new(seed)
   while not game.is_won() {
     (taken, before) = (game.way, game.rules)
     expect is_crossing(taken, before)
@@ -58,7 +59,7 @@ test "a whole game can be won, with the rules piling up" {
     }
   }
 
-  expect game.rules.size >= 6
+  expect game.rules.size == 7 - times_stumped
 }
 
 test "a snack buys off the chosen rule, even in the middle of a crossing" {
@@ -148,7 +149,7 @@ test "whatever he did before, the hints never take him round in a circle" (deeds
 
 test "she passes over no trick that her search could stop with ten times the bound" {
   set_time_limit(120s)
-  var game = Game.new(each(1, 10, 19))
+  var game = Game.new(each(1, 3, 10, 19))
   for _ in 1..animals.size {
     (taken, before) = (game.way, game.rules)
     for step in taken { expect game.play(step.move) == :moved }
@@ -169,7 +170,7 @@ test "she passes over no trick that her search could stop with ten times the bou
 // Her search is bounded, so this doesn't hold of every game. slow/passed_over.stet plays 80.
 test "in these games, trying every way across finds no fair rule that she passed over" {
   set_time_limit(120s)
-  spared = exhaustive.spared_tricks(each(7, 10, 18, 21, 26, 74))
+  spared = exhaustive.spared_tricks(each(3, 7, 10, 18, 21, 26))
   expect not spared.is_empty() and spared.all(it => it.fair_rules == [])
 }
 

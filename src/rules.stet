@@ -80,6 +80,16 @@ pub fn Rule.text(self) -> Text {
   }
 }
 
+// In this room, each of these stops just the same steps as a limit does. She leaves them out, or a
+// rule that he bought off could come back in other words, and a ban could pass for a mild rule.
+const limits_in_disguise: List<Rule> = [
+  :ticket(:toss, :pouf),      // He can't reach the pouf without a toss,
+  :not_after(:ride, :toss),   // nor the basket.
+  :heading(:swing, :right),   // The first swing is to the right,
+  :keep_out(:swing, :rug),    // and onto the rug.
+  :keep_out(:swing, :walls),  // The second ends by a wall.
+]
+
 // Every rule that she could think of. Many of them never come up, since nothing breaks them.
 pub fn catalog() -> List<Rule> {
   var rules = List<Rule>()
@@ -102,5 +112,5 @@ pub fn catalog() -> List<Rule> {
   }
 
   for most in 2..=5 { rules.push(:speed_limit(u8(most))) }
-  rules
+  rules.filter(rule => not limits_in_disguise.has(rule))
 }

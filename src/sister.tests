@@ -59,7 +59,7 @@ fn choice_among(ideas: [Rule], in_force: [Rule], seed: Int) -> Rule? {
 
 test "she bans a trick outright only if nothing else against it is fair" {
   // The ban would be the newer kind of rule here.
-  other = Rule.heading(:swing, :right)
+  other = Rule.zigzag(:swing)
   expect choice_among([:limit(:swing, 0), other], [:heading(:toss, :up)], each(0..4)) == other
 }
 
@@ -86,7 +86,7 @@ test "she prefers a rule that makes the crossing a little longer to one that lea
 }
 
 test "she prefers a kind of rule that isn't in force yet" {
-  fresh: List<Rule> = [:heading(:swing, :right), :keep_out(:swing, :rug), :limit(:swing, 1)]
+  fresh: List<Rule> = [:zigzag(:swing), :colors(:green, :yellow), :limit(:swing, 1)]
   stale: List<Rule> = [:ticket(:swing, :piano), :not_after(:swing, :scoot)]
   in_force: List<Rule> = [:ticket(:ride, :toy_box), :not_after(:scoot, :ride)]
   expect choice_among(fresh + stale, in_force, each(0..8)) is some(rule) and fresh.has(rule)
