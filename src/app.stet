@@ -110,6 +110,15 @@ pub fn App.press(edit self, key: Key) {
     }
   }
 
+  // After a rescue, the verdict that's passed to the screen is what really happened.
+  claim if @game.rescued > old @game.rescued {
+    @mode is :reviewing(_, verdict) and match verdict {
+      :new_rule(rule, _) => @game.rescued < 8 and @game.rules == old @game.rules + [rule]
+      :stumped => @game.rescued < 8 and @game.rules == old @game.rules
+      :beaten => @game.rescued == 8
+    }
+  }
+
   // A refusal that's on show names exactly the rules that its step breaks, and cost him nothing.
   claim if @notice is some(:refused(step, broken)) {
     not broken.is_empty()

@@ -159,6 +159,9 @@ pub fn Game.hint(edit self) -> Hint {
     1 <= count <= @route.size and @route[..@route.size - count].is_prefix_of(@way)
   }
 
+  // He keeps every step that's on that way.
+  claim if result is :back_up(count) { not @route[..@route.size - count + 1].is_prefix_of(@way) }
+
   // It's counted, and changes nothing else but the way that's kept for later hints.
   claim @hints == old @hints + 1 and identical(self, Game { ..old self, hints: @hints, way: @way })
 

@@ -62,6 +62,18 @@ test "a whole game can be won, with the rules piling up" {
   expect game.rules.size == 7 - times_stumped
 }
 
+test "one rematch after another doesn't open with the same rule each time" {
+  var game = Game.new(1), openings = Set<Rule>()
+  for _ in 0..6 {
+    game = game.rematch()
+    game.play_all(by_door)
+    _ = game.rescue()
+    openings.extend(game.rules)
+  }
+
+  expect openings.size >= 3
+}
+
 test "a snack buys off the chosen rule, even in the middle of a crossing" {
   var game = game_with([:limit(:ride, 1), :colors(:blue, :blue), :heading(:toss, :up)])
   game.play_all("^")
@@ -95,6 +107,11 @@ test "a hint carries on from where he is, or says how far to back up" {
   game = game_with([:limit(:scoot, 1)])
   game.play_all("^ b^ g> y>")
   expect game.hint() == :back_up(4)
+
+  // This time his first two steps are on the way that it knows.
+  game = game_with([:limit(:toss, 2), :limit(:swing, 0)])
+  game.play_all(">> b^ g^")
+  expect game.hint() == :back_up(2)
 }
 
 // Does what the hints say until he's on the stairs, and returns the steps that they suggested.

@@ -41,6 +41,9 @@ test "the door swings a quarter turn at a time" {
 
 test "a cushion in the door's path stops it" {
   expect hitch("{to_door} bv g> y> <<^", ">") == :in_the_way
+
+  // This one is where the handle would go.
+  expect hitch(">> b> >> g^ v<<<^^^>", ">") == :in_the_way
 }
 
 test "the basket slides until it bumps into something" {

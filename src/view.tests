@@ -32,6 +32,18 @@ test "arrows move him, and the screen says what he's on" {
   expect words(screen_after("kk")).starts_with("That's lava!")
 }
 
+test "h, j, k and l do what the arrows do" {
+  (letter, arrow) = each(("h", "\x1b[D"), ("j", "\x1b[B"), ("k", "\x1b[A"), ("l", "\x1b[C"))
+  expect screen_after("l{letter}") == screen_after("l{arrow}")
+    and screen_after("l{letter}") != screen_after("l")
+}
+
+test "the cushion that he has picked is marked, and those that he has tossed are struck out" {
+  expect screen_after("k2").contains("Cushions   1 blue  ▶ 2 green    3 yellow")
+  struck = draw(pressed("k2l"), 0).runs()[status_row].filter(run => run.style.strike)
+  expect struck.map(run => run.text) == [" 2 green "]
+}
+
 test "a cushion is picked, and then tossed or kept" {
   expect words(screen_after("k2")).starts_with("Toss the green cushion which way?")
   expect words(screen_after("k2l")) == "You're wobbling on the green cushion."
@@ -53,7 +65,7 @@ test "after a rescue she announces a rule, shows what it forbids, and waits for 
   screen = screen_of(edit app, "{by_door} lll").text()
   expect words(screen)
     == "“Fine, Teddy is safe. But you're not a monkey. NEW RULE: {app.game.rules[0].text()}!”"
-  expect screen.contains("NO!") and screen.contains("●○○○○○○○")
+  expect screen.contains("NO!") and screen.contains("●○○○○○○○") and screen.contains("[swing 4]")
   expect screen_of(edit app, "\r").text().contains("Carrying Bunny")
 }
 
@@ -111,6 +123,15 @@ test "the game opens on its help, which ? brings back" {
   opening = screen_of(edit app, "").text()
   expect opening.contains("The floor is lava") and opening.contains("Both are free.")
   expect screen_of(edit app, "l").text() == screen_after("") and screen_after("l?") == opening
+}
+
+test "q asks first late in a game, but not once it's won" {
+  var app = last_crossing()
+  _ = screen_of(edit app, "q")
+  expect app.is_asked_to_quit and not app.has_quit
+  expect screen_of(edit app, "x s3 s4 ljlj bl l l k l").text().contains("YOU WIN")
+  _ = screen_of(edit app, "q")
+  expect app.has_quit
 }
 
 test "q asks first once an animal is safe" {
