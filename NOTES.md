@@ -5,11 +5,19 @@
   mean one rule for each snack, and he has three snacks.
 - The spec doesn't say what happens if no rule against his favorite trick leaves a way across. She
   then tries his next favorite, and so on. If there's still none, he gets a round with no new rule.
+  That happens in a fifth to a third of games. The game could instead end there, as a win.
 - The spec asks for a bounded search, but not how much it may miss. It's kept quick enough that she
   answers at once, so now and then she passes over a trick that she could have stopped (README.md
   says how often). Trying every way would end that, but she'd think for seconds in late rounds.
 - The spec gives no ending. The game is won when eight animals are safe, and she announces no rule
   after the last of them, since there's no crossing left for it to govern.
+- Should she be kept from making a stricter rule than one that he bought off? Today "Only 2 tosses"
+  may be followed by "Only 1 toss", which takes back what the snack bought.
+- Should a hint at a dead end give the fewest steps to take back? Today it sends him back to a way
+  that it knows, which is usually further than he needs to go. Finding the fewest would take a search
+  for each step back.
+- Should keys work while the window is too small? Today they do, so he can spend a snack, or answer
+  the question about quitting, without seeing it. They could all be ignored but q.
 
 ## What must always hold
 1. There's always a way from the sofa to the stairs that obeys all of her rules together.
@@ -30,10 +38,12 @@
 - A rule about colors counts as being against a trick if it forbids a toss, for tossing, or a hop on
   or off that trick's prop.
 - She prefers a kind of rule that isn't in force yet, and one that makes the crossing only a little
-  longer. She bans a trick outright only if nothing else against it is fair.
+  longer. She bans a trick outright only if nothing else against it is fair. Other rules may still
+  put it out of reach, as "No tossing onto the rug" does the basket.
 - The search gives up after 50,000 positions, and the rule that it was trying is then dropped.
 - The props and cushions go back to their places after each rescue, and the rules' counts start again.
-- A cushion can't be picked up again during a crossing. It stops the basket and blocks the door.
+- A cushion can't be picked up again during a crossing. It stops the basket, and blocks the door if
+  it lies where the door would come to rest.
 - The rug is lava too, and the stool can't go on it.
 - A rule about a place counts only the square where the trick ends. "By the cat" includes diagonals.
 - "The same way twice running" means on two steps in a row, so a hop in between clears it.
@@ -43,5 +53,5 @@
   make a different rule of the same kind.
 - Hints are free, but the ending counts them. If the search finds no way on from where he is, the
   hint says how many steps to take back to rejoin a way that it knows.
-- Esc counts even if another key comes right behind it, so Alt and a key acts as Esc and then that key.
+- Esc counts even if another key comes right behind it. So Alt with a key acts as Esc, then that key.
 - Nothing is saved. Once an animal is safe, q asks before it quits.
