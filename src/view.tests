@@ -426,3 +426,19 @@ test "her complaint is about the trick that he relied on" {
   for move in helpers.moves(script) { press_move(edit app, move) }
   expect said(app).contains(complaint)
 }
+
+fn seeded(seed: Int) -> App { App { ..App.new(seed), is_reading_help: false } }
+
+test "a limit on a ride's length that he bought off isn't followed by a lower one, or a ban" {
+  (seed, first, second) = each(
+    (19, "l l 3l 1j 2l j l k l", "j 3j 2l l 1l l l k l"),
+    (39, "j 3l 2j l 1l l k l k", "j 2j 3l l 1l l l k l"),
+  )
+  var app = seeded(seed)
+  _ = screen_of(edit app, first)
+  expect said(app).ends_with("NEW RULE: No rides longer than 4 squares!”")
+
+  _ = screen_of(edit app, "\r s1 {second}")
+  expect app.game.rescued == 2 and app.mode is :reviewing(_, :new_rule(_, :ride))
+  expect not said(app).contains("No rides longer") and not said(app).contains("No riding at all")
+}
