@@ -41,6 +41,13 @@ pub type Game {
   claim @traded.size <= snacks.size
   claim every method { (old @traded).is_prefix_of(@traded) }
 
+  // Nor does a stricter form of it, though one that was already in force may stay.
+  claim every method {
+    every rule in @rules {
+      (old @rules).has(rule) or not @traded.any(bought => rule.takes_back(bought))
+    }
+  }
+
   // An animal that's safe stays safe.
   claim every method { old @rescued <= @rescued }
 

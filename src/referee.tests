@@ -33,16 +33,42 @@ pub fn forbids(words: Str, earlier: [Step], step: Step) -> Bool {
   }
 }
 
+// Whether the rule with these words is a stricter form of the one that was `bought` off.
+pub fn is_stricter(words: Str, bought: Str) -> Bool {
+  earlier = bought.words().list()
+  match (words.words().list()[..], earlier[..]) {
+    (["No", doing, "at", "all"], _) =>
+      words != bought and earlier.any(word => trick_named(word) == trick_named(doing))
+    (["Only", most, trick, ..], ["Only", allowed, limited, ..]) =>
+      trick_named(trick) == trick_named(limited) and number(most) < number(allowed)
+    (["Only", "1", trick, ..], ["No", doing, "the", "same", "way", "twice", "running"]) =>
+      trick_named(trick) == trick_named(doing)
+    (["No", "rides", "longer", "than", most, _], ["No", "rides", "longer", "than", allowed, _]) =>
+      number(most) < number(allowed)
+    else => false
+  }
+}
+
+fn trick_named(word: Str) -> Str? {
+  match word {
+    "toss" | "tosses" | "tossing" | "tossed" => "toss"
+    "scoot" | "scoots" | "scooting" | "scooted" => "scoot"
+    "swing" | "swings" | "swinging" | "swung" => "swing"
+    "ride" | "rides" | "riding" | "ridden" => "ride"
+    else => none
+  }
+}
+
 fn number(word: Str) -> Int { word.to_int() else panic("{word} isn't a number") }
 
 // A trick is known by the thing that it moves.
 pub fn did(step: Step, word: Str) -> Bool {
   (before, after) = (step.before, step.after)
-  match word {
-    "toss" | "tosses" | "tossing" | "tossed" => before.cushions != after.cushions
-    "scoot" | "scoots" | "scooting" | "scooted" => before.stool != after.stool
-    "swing" | "swings" | "swinging" | "swung" => before.door != after.door
-    "ride" | "rides" | "riding" | "ridden" => before.basket != after.basket
+  match trick_named(word) {
+    some("toss") => before.cushions != after.cushions
+    some("scoot") => before.stool != after.stool
+    some("swing") => before.door != after.door
+    some("ride") => before.basket != after.basket
     else => panic("{word} isn't a trick")
   }
 }

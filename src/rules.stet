@@ -80,6 +80,31 @@ pub fn Rule.text(self) -> Text {
   }
 }
 
+// Whether this rule would take back what a snack paid for, if he had bought off `bought`: it's that
+// rule again, or a stricter form of it. That goes by their words, and not by the routes they block.
+pub fn Rule.takes_back(self, bought: Rule) -> Bool {
+  self == bought or match (self, bought) {
+    (:limit(trick, 0), _) => bought.names(trick)
+    (:limit(trick, most), :limit(limited, allowed)) => trick == limited and most < allowed
+    (:limit(trick, 1), :zigzag(repeated)) => trick == repeated
+    (:speed_limit(most), :speed_limit(allowed)) => most < allowed
+    else => false
+  }
+}
+
+fn Rule.names(self, trick: Trick) -> Bool {
+  match self {
+    :colors(_, _) => false
+    :limit(named, _)
+      | :heading(named, _)
+      | :zigzag(named)
+      | :keep_out(named, _)
+      | :ticket(named, _) => named == trick
+    :not_after(later, earlier) => later == trick or earlier == trick
+    :speed_limit(_) => trick == :ride
+  }
+}
+
 // In this room, each of these stops just the same steps as a limit does. She leaves them out, or a
 // rule that he bought off could come back in other words, and a ban could pass for a mild rule.
 const limits_in_disguise: List<Rule> = [

@@ -86,6 +86,13 @@ test "no rule is another in other words" {
   expect wordings.values().filter(alike => alike.size > 1) == []
 }
 
+test "a rule takes back a bargain just when its words are the same, or stricter" {
+  for bought in catalog() {
+    expect catalog().filter(rule => rule.takes_back(bought))
+      == catalog().filter(rule => rule == bought or referee.is_stricter(rule.text(), bought.text()))
+  }
+}
+
 test "every broken rule is reported" {
   rules: List<Rule> = [:limit(:toss, 0), :limit(:ride, 0), :colors(:blue, :blue)]
   expect broken_by(rules, steps("^ b>")[1]) == [0, 2] and broken_by(rules, steps("^")[0]) == []
