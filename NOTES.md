@@ -11,8 +11,6 @@
   says how often). Trying every way would end that, but she'd think for seconds in late rounds.
 - The spec gives no ending. The game is won when eight animals are safe, and she announces no rule
   after the last of them, since there's no crossing left for it to govern.
-- Should she be kept from making a stricter rule than one that he bought off? Today "Only 2 tosses"
-  may be followed by "Only 1 toss", which takes back what the snack bought.
 - Should a hint at a dead end give the fewest steps to take back? Today it sends him back to a way
   that it knows, which is usually further than he needs to go. Finding the fewest would take a search
   for each step back.
@@ -26,8 +24,8 @@
 4. A refused step names exactly the rules that it breaks, and costs me nothing. A possible step that
    breaks no rule is never refused.
 5. I never end up in the lava, and never get away with breaking a rule.
-6. One snack buys off exactly the rule that I chose, and that rule never comes back, even in other
-   words.
+6. One snack buys off exactly the rule that I chose, and that rule never comes back, in the same
+   words, in other words or in a stricter form.
 7. Undo and restart change only the crossing in progress, a hint only the count of hints, and a
    bargain only the rules and the snacks. An animal that's safe stays safe.
 8. Each rule forbids just what its words say.
@@ -49,8 +47,7 @@
 - "The same way twice running" means on two steps in a row, so a hop in between clears it.
 - Moving along one piece of furniture, or staying on a prop, isn't going to another thing of its color.
 - If a step breaks several rules, she quotes the first, gives the others' numbers, and all are lit up.
-- He can bargain at any point in a crossing. The later rules are then renumbered, and she may still
-  make a different rule of the same kind.
+- He can bargain at any point in a crossing. The later rules are then renumbered.
 - Hints are free, but the ending counts them. If the search finds no way on from where he is, the
   hint says how many steps to take back to rejoin a way that it knows.
 - Esc counts even if another key comes right behind it. So Alt with a key acts as Esc, then that key.

@@ -240,7 +240,7 @@ pub fn Game.rescue(edit self) -> Verdict {
   // finds no fair rule against it.
   claim every trick: Trick {
     if is_spared(trick, old @route, result) {
-      sister.cannot_stop(trick, old @route, old @rules, @traded)
+      sister.cannot_stop(trick, old @route, old @rules, rules.left_after(@traded))
     }
   }
 
@@ -252,7 +252,7 @@ pub fn Game.rescue(edit self) -> Verdict {
   taken = replace(edit @route, [])
   @rescued += 1
   if @is_won() { return :beaten }
-  ruling = sister.study(taken, @rules, @traded, edit @rng) else return :stumped
+  ruling = sister.study(taken, @rules, rules.left_after(@traded), edit @rng) else return :stumped
   @rules.push(ruling.rule)
   @way = ruling.way
   :new_rule(ruling.rule, ruling.target)

@@ -1,5 +1,5 @@
 import /test/exhaustive
-import ./helpers { by_basket, by_door, moves, steps }
+import ./helpers { by_basket, by_door, by_table, moves, steps }
 import ./room { Direction }
 import ./route { is_crossing }
 
@@ -200,4 +200,34 @@ test "a rule that was bargained away doesn't come back in other words" {
   }
 
   expect game.traded.count(rule => bans_swinging.has(rule)) <= 1
+}
+
+// The limits on tossing that she makes after three tosses, in 30 games that go on from this one.
+fn toss_limits_after(game: Game) -> Set<Rule> {
+  var made = Set<Rule>()
+  for seed in 0..30 {
+    var next = Game { ..game, rng: random.new(seed) }
+    next.play_all(by_table)
+    :new_rule(rule, :toss) = next.rescue() else panic("she didn't go after tossing")
+    if rule is :limit(_, _) { made.add(rule) }
+  }
+
+  made
+}
+
+test "after a bargain she may make a looser limit, and a stricter one only in a rematch" {
+  (one, two) = (Rule.limit(:toss, 1), Rule.limit(:toss, 2))
+  (bought, left) = each((two, Set<Rule>()), (one, Set.of([two])))
+  var game = game_with([bought])
+  expect game.bargain(0)
+  expect toss_limits_after(game) == left
+  expect not rules.left_after(game.traded).has(:limit(:toss, 0))
+  expect toss_limits_after(game.rematch()) == Set.of([one, two])
+}
+
+test "a stricter rule that's already in force stays, when he buys off the looser one" {
+  var game = game_with([:limit(:toss, 2), :limit(:toss, 1)])
+  expect game.bargain(0) and game.rules == [:limit(:toss, 1)]
+  game.play_all("^ b>")
+  expect game.play(:toss(:green, :right)) is :breaks(_, [0])
 }

@@ -9,6 +9,9 @@ pub const by_door = ">^^^>> >>>v bv g>>"
 // A hop, two scoots, a hop, a toss, a hop, two rides and a hop.
 pub const by_basket = ">v>v b>> >^>"
 
+// A scoot, and three tosses, by way of the table and the pouf.
+pub const by_table = ">> b> >>> g> > y> >"
+
 table direction_for(symbol: u8) -> Direction? {
   '>'  => :right
   '<'  => :left

@@ -139,3 +139,12 @@ pub fn catalog() -> List<Rule> {
   for most in 2..=5 { rules.push(:speed_limit(u8(most))) }
   rules.filter(rule => not limits_in_disguise.has(rule))
 }
+
+// The rules that she may still make, once he has bought off these.
+pub fn left_after(traded: [Rule]) -> List<Rule> {
+  claim every rule: Rule {
+    result.has(rule) == (catalog().has(rule) and not traded.any(bought => rule.takes_back(bought)))
+  }
+
+  catalog().filter(rule => not traded.any(bought => rule.takes_back(bought)))
+}

@@ -61,19 +61,18 @@ fn way_with(rule: Rule, in_force: [Rule]) -> List<Step>? {
   search.find_crossing(in_force + [rule])
 }
 
-// Whether the search finds no way across for any rule that she could make against this trick.
-pub spec fn cannot_stop(trick: Trick, route: [Step], in_force: [Rule], traded: [Rule]) -> Bool {
-  every rule in rules.catalog() {
-    if is_against(rule, trick, route) and not traded.has(rule) { way_with(rule, in_force) is none }
+// Whether the search finds no way across for any of her choices that's against this trick.
+pub spec fn cannot_stop(trick: Trick, route: [Step], in_force: [Rule], choices: [Rule]) -> Bool {
+  every rule in choices {
+    if is_against(rule, trick, route) { way_with(rule, in_force) is none }
   }
 }
 
-// Returns a rule to add to those in force, or none if she's stumped. `traded` has the rules that
-// were bargained away.
-pub fn study(route: [Step], in_force: [Rule], traded: [Rule], edit rng: Rng) -> Ruling? {
+// Returns one of her choices to add to the rules in force, or none if she's stumped.
+pub fn study(route: [Step], in_force: [Rule], choices: [Rule], edit rng: Rng) -> Ruling? {
   claim if result is some(ruling) {
     is_against(ruling.rule, ruling.target, route)
-      and not traded.has(ruling.rule)
+      and choices.has(ruling.rule)
       and is_fair(ruling.rule, in_force, ruling.way)
   }
 
@@ -82,15 +81,15 @@ pub fn study(route: [Step], in_force: [Rule], traded: [Rule], edit rng: Rng) -> 
   claim every trick: Trick {
     if reliance(route, trick)
         > (if result is some(ruling) { reliance(route, ruling.target) } else { 0 }) {
-      cannot_stop(trick, route, in_force, traded)
+      cannot_stop(trick, route, in_force, choices)
     }
   }
 
   targets = favorites(route)
   for at, target in targets {
-    invariant every trick in targets[..at] { cannot_stop(trick, route, in_force, traded) }
+    invariant every trick in targets[..at] { cannot_stop(trick, route, in_force, choices) }
 
-    if ruling_against(target, route, in_force, traded, edit rng) is some(ruling) { return ruling }
+    if ruling_against(target, route, in_force, choices, edit rng) is some(ruling) { return ruling }
   }
 
   none
@@ -100,20 +99,19 @@ fn ruling_against(
   target: Trick,
   route: [Step],
   in_force: [Rule],
-  traded: [Rule],
+  choices: [Rule],
   edit rng: Rng,
 ) -> Ruling? {
   claim if result is some(ruling) {
     ruling.target == target
       and is_against(ruling.rule, target, route)
-      and not traded.has(ruling.rule)
+      and choices.has(ruling.rule)
       and is_fair(ruling.rule, in_force, ruling.way)
   } else {
-    cannot_stop(target, route, in_force, traded)
+    cannot_stop(target, route, in_force, choices)
   }
 
-  var ideas =
-    rules.catalog().filter(rule => is_against(rule, target, route) and not traded.has(rule))
+  var ideas = choices.filter(rule => is_against(rule, target, route))
   rng.shuffle(edit ideas)
   ideas.sort_by(rule => dullness(rule, in_force))
   (rule, way) = try best_fair_rule(ideas, in_force)

@@ -1,12 +1,10 @@
-import ./helpers { by_basket, by_door, rambles, steps }
+import ./helpers { by_basket, by_door, by_table, rambles, steps }
 import ./referee
 import ./route { is_crossing }
 
-const by_table = ">> b> >>> g> > y> >"
-
-fn ruling_on(script: Str, in_force: [Rule], traded: [Rule], seed: Int) -> Ruling? {
+fn ruling_on(script: Str, in_force: [Rule], left_out: [Rule], seed: Int) -> Ruling? {
   var rng = random.new(seed)
-  study(steps(script), in_force, traded, edit rng)
+  study(steps(script), in_force, rules.catalog().filter(rule => not left_out.has(rule)), edit rng)
 }
 
 test "reliance is counted in squares of lava" {
@@ -35,16 +33,16 @@ test "she goes after the favorite trick, with a rule that bites and is fair" {
 }
 
 test "she moves on to the next trick when no rule against the favorite is left" {
-  traded = rules.catalog().filter(rule => is_against(rule, :swing, steps(by_door)))
-  ruling = ruling_on(by_door, [], traded, 1) else panic("she was stumped")
-  expect ruling.target == :scoot and not traded.has(ruling.rule)
+  left_out = rules.catalog().filter(rule => is_against(rule, :swing, steps(by_door)))
+  ruling = ruling_on(by_door, [], left_out, 1) else panic("she was stumped")
+  expect ruling.target == :scoot and not left_out.has(ruling.rule)
 }
 
 test "she drops a rule that's fair alone, but not with the others" {
   only_idea = Rule.limit(:swing, 0)
-  traded = rules.catalog().filter(rule => rule != only_idea)
-  expect ruling_on(by_door, [], traded, 1)?.rule == only_idea
-  expect ruling_on(by_door, [:limit(:ride, 0), :limit(:toss, 2)], traded, 1) is none
+  left_out = rules.catalog().filter(rule => rule != only_idea)
+  expect ruling_on(by_door, [], left_out, 1)?.rule == only_idea
+  expect ruling_on(by_door, [:limit(:ride, 0), :limit(:toss, 2)], left_out, 1) is none
 }
 
 test "different seeds give different rules" {
@@ -52,7 +50,7 @@ test "different seeds give different rules" {
     >= 3
 }
 
-// Her ruling on `by_door`, if every other rule has been bargained away.
+// Her ruling on `by_door`, if these are her only choices.
 fn choice_among(ideas: [Rule], in_force: [Rule], seed: Int) -> Rule? {
   ruling_on(by_door, in_force, rules.catalog().filter(rule => not ideas.has(rule)), seed)?.rule
 }
@@ -73,16 +71,16 @@ test "she doesn't choose a ban even when it would make the crossing a better len
   in_force: List<Rule> = [:limit(:toss, 2)]
   ideas: List<Rule> = [:limit(:ride, 0), :colors(:blue, :green)]
   expect ideas.map(rule => way_with(rule, in_force)?.size) == [13, 9]
-  traded = rules.catalog().filter(rule => not ideas.has(rule))
-  expect ruling_on(by_basket, in_force, traded, each(0..4))?.rule == ideas[1]
+  left_out = rules.catalog().filter(rule => not ideas.has(rule))
+  expect ruling_on(by_basket, in_force, left_out, each(0..4))?.rule == ideas[1]
 }
 
 test "she prefers a rule that makes the crossing a little longer to one that leaves it short" {
   in_force: List<Rule> = [:limit(:toss, 2), :limit(:swing, 0)]
   ideas: List<Rule> = [:colors(:blue, :green), :keep_out(:ride, :cat)]
   expect ideas.map(rule => way_with(rule, in_force)?.size) == [9, 13]
-  traded = rules.catalog().filter(rule => not ideas.has(rule))
-  expect ruling_on(by_basket, in_force, traded, each(0..4))?.rule == ideas[1]
+  left_out = rules.catalog().filter(rule => not ideas.has(rule))
+  expect ruling_on(by_basket, in_force, left_out, each(0..4))?.rule == ideas[1]
 }
 
 test "she prefers a kind of rule that isn't in force yet" {
