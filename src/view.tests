@@ -442,3 +442,16 @@ test "a limit on a ride's length that he bought off isn't followed by a lower on
   expect app.game.rescued == 2 and app.mode is :reviewing(_, :new_rule(_, :ride))
   expect not said(app).contains("No rides longer") and not said(app).contains("No riding at all")
 }
+
+test "at a dead end, the hint sends him back only as far as he needs to go" {
+  (keys, count) = each(("k 2l j h j 1j k k l j l k 3j", 1), ("k 1k 2l 3j k h j j", 5))
+  var app = seeded(1)
+  _ = screen_of(edit app, "{keys} t")
+  expect said(app).ends_with("Take back {count.with_noun("step", "steps")}.")
+    and app.game.hints == 1
+
+  _ = screen_of(edit app, "{"u".repeat(count - 1)} t")
+  expect said(app).ends_with("Take back 1 step.")
+  _ = screen_of(edit app, "u t")
+  expect app.notice is some(:hint(:next(_)))
+}
