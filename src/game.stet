@@ -169,6 +169,14 @@ pub fn Game.hint(edit self) -> Hint {
   // He keeps every step that's on that way.
   claim if result is :back_up(count) { not @route[..@route.size - count + 1].is_prefix_of(@way) }
 
+  // No fewer would do: from any later step, no way was known, and the search finds none.
+  claim if result is :back_up(count) {
+    every kept in @route.size - count + 1..@route.size + 1 {
+      not @route[..kept].is_prefix_of(old @way)
+        and search.find_crossing(@rules, @route[..kept]) is none
+    }
+  }
+
   // It's counted, and changes nothing else but the way that's kept for later hints.
   claim @hints == old @hints + 1 and identical(self, Game { ..old self, hints: @hints, way: @way })
 

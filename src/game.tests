@@ -231,3 +231,37 @@ test "a stricter rule that's already in force stays, when he buys off the looser
   game.play_all("^ b>")
   expect game.play(:toss(:green, :right)) is :breaks(_, [0])
 }
+
+// Takes back steps one at a time, and expects the hints to count down from the first one's number
+// until they give a step. Returns that number.
+fn Game.count_down(edit self) -> Size {
+  :back_up(count) = @hint() else return 0
+  for left in reverse 1..count { expect @undo() and @hint() == :back_up(left) }
+  expect @undo() and @hint() is :next(_)
+  count
+}
+
+test "wherever he has rambled, a hint takes back enough steps, and no fewer would do" {
+  set_time_limit(120s)
+  in_force: List<Rule> = each(
+    [],
+    [:speed_limit(4)],
+    [:limit(:toss, 2), :zigzag(:scoot), :not_after(:swing, :ride)],
+    [:ticket(:ride, :chair), :limit(:swing, 2), :colors(:yellow, :blue)],
+  )
+  var game = game_with(in_force), dead_ends = 0
+  for ramble in List.filled_by(4, seed => helpers.rambles(seed)).join([]) {
+    game.restart_crossing()
+    for step in ramble { _ = game.play(step.move) }
+    if not game.scene().has_arrived() and game.count_down() > 0 { dead_ends += 1 }
+  }
+
+  expect dead_ends >= 5
+}
+
+test "a hint stops at the latest step with a way on, even if the search misses it from earlier ones" {
+  var game = game_with([:speed_limit(4)])
+  game.play_all("^vv^>vv<^^^vvv>v>><^v> y<^v><^v><><^v><^v g<>> b^")
+  expect search.find_crossing(game.rules, game.route[..game.route.size - 5]) is none
+  expect game.count_down() == 1
+}
