@@ -11,9 +11,6 @@
   says how often). Trying every way would end that, but she'd think for seconds in late rounds.
 - The spec gives no ending. The game is won when eight animals are safe, and she announces no rule
   after the last of them, since there's no crossing left for it to govern.
-- Should a hint at a dead end give the fewest steps to take back? Today it sends him back to a way
-  that it knows, which is usually further than he needs to go. Finding the fewest would take a search
-  for each step back.
 - Should keys work while the window is too small? Today they do, so he can spend a snack, or answer
   the question about quitting, without seeing it. They could all be ignored but q.
 
@@ -29,6 +26,8 @@
 7. Undo and restart change only the crossing in progress, a hint only the count of hints, and a
    bargain only the rules and the snacks. An animal that's safe stays safe.
 8. Each rule forbids just what its words say.
+9. A hint that says to back up leads me to a way across, and no further back than it must to find
+   one.
 
 ## Other rules
 - Reliance is the number of squares crossed by a trick: one for a toss or a scoot, two for a swing,
@@ -48,7 +47,7 @@
 - Moving along one piece of furniture, or staying on a prop, isn't going to another thing of its color.
 - If a step breaks several rules, she quotes the first, gives the others' numbers, and all are lit up.
 - He can bargain at any point in a crossing. The later rules are then renumbered.
-- Hints are free, but the ending counts them. If the search finds no way on from where he is, the
-  hint says how many steps to take back to rejoin a way that it knows.
+- Hints are free, but the ending counts them. One that says to back up counts as one, and should
+  come within about a second, even after hundreds of steps.
 - Esc counts even if another key comes right behind it. So Alt with a key acts as Esc, then that key.
 - Nothing is saved. Once an animal is safe, q asks before it quits.

@@ -143,7 +143,8 @@ pub fn Game.restart_crossing(edit self) {
 
 // Each hint searches afresh, since the way that's kept may have a detour that he has since undone,
 // or one for a rule that he has bought off. That way stays unless there's a better one, since the
-// search can miss it, and one hint after another has to lead to the stairs.
+// search can miss it, and one hint after another has to lead to the stairs. At a dead end, it looks
+// for a way from each earlier step, as far back as where he left the one that's kept.
 pub fn Game.hint(edit self) -> Hint {
   require not @scene().has_arrived()
 
@@ -181,8 +182,10 @@ pub fn Game.hint(edit self) -> Hint {
   claim @hints == old @hints + 1 and identical(self, Game { ..old self, hints: @hints, way: @way })
 
   @hints += 1
-  if search.find_crossing(@rules, @route) is some(found)
-      and (steps_in_common(@route, @way) < @route.size or found.size < @way.size) {
+  on_way = steps_in_common(@route, @way)
+  if search.find_crossing(@rules, @route) is some(found) {
+    if on_way < @route.size or found.size < @way.size { @way = found }
+  } else if search.find_way_back(@rules, @route, on_way + 1) is some(found) {
     @way = found
   }
 

@@ -106,12 +106,12 @@ test "a hint carries on from where he is, or says how far to back up" {
 
   game = game_with([:limit(:scoot, 1)])
   game.play_all("^ b^ g> y>")
-  expect game.hint() == :back_up(4)
+  expect game.count_down() == 2
 
   // This time his first two steps are on the way that it knows.
   game = game_with([:limit(:toss, 2), :limit(:swing, 0)])
   game.play_all(">> b^ g^")
-  expect game.hint() == :back_up(2)
+  expect game.count_down() == 1
 }
 
 // Does what the hints say until he's on the stairs, and returns the steps that they suggested.
@@ -264,4 +264,11 @@ test "a hint stops at the latest step with a way on, even if the search misses i
   game.play_all("^vv^>vv<^^^vvv>v>><^v> y<^v><^v><><^v><^v g<>> b^")
   expect search.find_crossing(game.rules, game.route[..game.route.size - 5]) is none
   expect game.count_down() == 1
+}
+
+// Each search here is a long one, so one for every step would run out of time.
+test "a hint comes quickly after a thousand steps at a dead end" {
+  var game = game_with([:limit(:toss, 2), :speed_limit(3), :limit(:swing, 2), :limit(:ride, 5)])
+  game.play_all(">^^^>> ><" + "<>".repeat(500))
+  expect game.hint() == :back_up(1001)
 }

@@ -65,20 +65,62 @@ pub fn find_crossing(
   bound: Size = max_positions,
 ) -> List<Step>? {
   claim if result is some(found) { is_crossing(found, rules) and start.is_prefix_of(found) }
+  claim (result is none) == (explore(rules, outset(start, rules), bound) is none)
 
-  found = start + try explore(rules, end_of(start), bound)
+  var found = copy start
+  for move in try explore(rules, outset(start, rules), bound) {
+    :made(step) = end_of(found).attempt(move) else panic("the search's move can't be made")
+    found.push(step)
+  }
+
   if not is_crossing(found, rules) { panic("the search's route isn't a legal crossing") }
   found
 }
 
-fn explore(rules: [Rule], start: Scene, bound: Size) -> List<Step>? {
+// The scene that a search sets out from, after these steps. Routes with the same outset have the
+// same moves ahead of them.
+fn outset(route: [Step], rules: [Rule]) -> Scene {
+  scene = end_of(route)
+  Scene { ..scene, past: relevant_past(scene.past, rules) }
+}
+
+// Returns a crossing that keeps as many of the route's steps as the search can. It tries taking
+// back one step, then two, and so on, until only `fewest` are left.
+//
+// It can't halve the route, since the search may miss a way from one step and find it from a later
+// one. A long route keeps coming back to the same outsets, so each of those is searched only once.
+pub fn find_way_back(rules: [Rule], route: [Step], fewest: Size) -> List<Step>? {
+  claim if result is some(found) {
+    is_crossing(found, rules) and fewest < route.size and route[..fewest].is_prefix_of(found)
+  }
+
+  claim every kept in fewest..route.size {
+    (result is some(found) and route[..kept].is_prefix_of(found))
+      or find_crossing(rules, route[..kept]) is none
+  }
+
+  var dead_ends = Set<Scene>()
+  for kept in reverse fewest..route.size {
+    invariant every tried in dead_ends { explore(rules, tried, max_positions) is none }
+    invariant every later in kept..route.size { dead_ends.has(outset(route[..later], rules)) }
+
+    scene = outset(route[..kept], rules)
+    if dead_ends.has(scene) { continue }
+    if find_crossing(rules, route[..kept]) is some(found) { return found }
+    dead_ends.add(scene)
+  }
+
+  none
+}
+
+fn explore(rules: [Rule], start: Scene, bound: Size) -> List<Move>? {
   var nodes = List<Node>(), seen = Set.of([position(start, rules)])
   var scene = start, parent: Size? = none, next = 0
   loop {
     for move in all_moves {
       :made(step) = scene.attempt(move) else continue
       if rules.any(rule => rule.forbids(step)) { continue }
-      if step.after.has_arrived() { return steps_to(nodes, Node { step, parent }) }
+      if step.after.has_arrived() { return moves_to(nodes, Node { step, parent }) }
 
       reached = position(step.after, rules)
       if seen.has(reached) { continue }
@@ -93,12 +135,12 @@ fn explore(rules: [Rule], start: Scene, bound: Size) -> List<Step>? {
   }
 }
 
-fn steps_to(nodes: [Node], last: Node) -> List<Step> {
-  var steps: List<Step> = [last.step], parent = last.parent
+fn moves_to(nodes: [Node], last: Node) -> List<Move> {
+  var moves: List<Move> = [last.step.move], parent = last.parent
   while parent is some(at) {
-    steps.push(nodes[at].step)
+    moves.push(nodes[at].step.move)
     parent = nodes[at].parent
   }
 
-  steps.reversed()
+  moves.reversed()
 }

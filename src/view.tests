@@ -99,7 +99,7 @@ test "any other key keeps the snack" {
 test "t asks the animal for a hint" {
   expect words(screen_after("t")) == "Teddy whispers: hop right. (→)"
   expect words(screen_after("ljljt")) == "Teddy whispers: toss the blue cushion right. (1 then →)"
-  expect words(screen_after("k bk gl yl t")).ends_with("Take back 4 steps.")
+  expect words(screen_after("k bk gl yl t")).ends_with("Take back 1 step.")
 }
 
 test "a hint doesn't lead him back along a detour that he has taken back" {

@@ -1,6 +1,7 @@
 // Types into the built program, PROGRAM, on a terminal of its own, and checks what it draws.
 //
-// It rescues one animal and quits. Whole screens are tested in src/view.tests.
+// It asks for a hint after a thousand steps at a dead end, rescues one animal and quits. Whole
+// screens are tested in src/view.tests.
 import exec
 import net
 import settings
@@ -9,7 +10,13 @@ import extra/tui
 
 // Plays the program's output on `screen`, which is a terminal emulator, until that shows `text`.
 fn wait_for(terminal: net.Conn, edit screen: tui.Pane, text: Str) {
+  started = Clock.monotonic()
   while not screen.frame(0).text().contains(text) {
+    // The lava keeps bubbling, so the output alone would never time out.
+    if Clock.monotonic() - started > 60s {
+      panic("it didn't show {text}, but {screen.frame(0).text()}")
+    }
+
     output = tasks.limit_waits(10s, () => terminal.next()) catch _ { none }
     _ = screen.push(output else panic("it didn't show {text}, but {screen.frame(0).text()}"))
   }
@@ -29,7 +36,9 @@ fn main() {
   terminal = Exec.stream(child, :input) else panic("it has no terminal")
   var screen = tui.Pane.new(80, 24, 0)
   wait_for(terminal, edit screen, "The floor is lava")
-  terminal.add(" lkkkllllljbjgll".bytes)
+  terminal.add(" kbkglyl{"hl".repeat(500)}t".bytes)
+  wait_for(terminal, edit screen, "1,001 steps.")
+  terminal.add("rlkkkllllljbjgll".bytes)
   wait_for(terminal, edit screen, "NEW RULE")
   terminal.add("qq".bytes)
 
