@@ -455,3 +455,33 @@ test "at a dead end, the hint sends him back only as far as he needs to go" {
   _ = screen_of(edit app, "u t")
   expect app.notice is some(:hint(:next(_)))
 }
+
+const too_small = (60, 20)
+
+// She's announcing "No rides longer than 4 squares".
+fn announcing() -> App {
+  var app = seeded(19)
+  _ = screen_of(edit app, "l l 3l 1j 2l j l k l")
+  app
+}
+
+test "keys don't skip her rule or spend a snack while the window is too small" {
+  var app = announcing()
+  left = screen_of(edit app, "").text()
+  expect left.contains("NEW RULE") and left.contains("Snacks 3")
+  _ = screen_of(edit app, "\r s1 l t ?", too_small)
+  expect app.game.snacks_left() == 3 and screen_of(edit app, "").text() == left
+}
+
+test "a small window shows the question about quitting, which another key only withdraws" {
+  var app = announcing()
+  left = screen_of(edit app, "").text()
+  expect screen_of(edit app, "q", too_small)
+    .text()
+    .contains("Giving up? Then the animals are MINE. Press q again.")
+  expect screen_of(edit app, "s", too_small).text().trim()
+    == "Please make the window at least 80 by 24."
+  expect screen_of(edit app, "").text() == left
+  _ = screen_of(edit app, "q q", too_small)
+  expect app.has_quit
+}
