@@ -1,4 +1,5 @@
 // A Session runs the view with no terminal.
+import ./app { Mode, Notice }
 import ./helpers
 import ./referee
 import ./rules { Rule }
@@ -10,6 +11,10 @@ const by_door = "lkkklllll j bj gl l"
 fn screen_of(edit app: App, keys: Str, size: (Int, Int) = (80, 24)) -> Frame {
   var session = ui.Session.new(size)
   session.send_keys(keys.replace(" ", ""), uses_alt: false)
+  render(edit session, edit app)
+}
+
+fn render(edit session: ui.Session, edit app: App) -> Frame {
   session.render((edit provider) => with ui.View = edit provider { show(edit app) })
 }
 
@@ -484,4 +489,55 @@ test "a small window shows the question about quitting, which another key only w
   expect screen_of(edit app, "").text() == left
   _ = screen_of(edit app, "q q", too_small)
   expect app.has_quit
+}
+
+// Every kind of key but q.
+const other_keys: List<Text> = [
+  "\r", " ", "\x1b", "\x7f", "\x1b[C", "h", "j", "k", "l", "1", "2", "g", "u", "r", "s", "t", "?",
+  "x",
+]
+
+fn state_of(app: App) -> (Mode, Notice?, Bool, List<Step>, List<Rule>, List<Rule>, Size, Size) {
+  now = app.game
+  (
+    app.mode,
+    app.notice,
+    app.is_reading_help,
+    now.route,
+    now.rules,
+    now.traded,
+    now.rescued,
+    now.hints,
+  )
+}
+
+test "whatever he types in a small window, enlarging it shows what he left" (picks: [u8; 6]) {
+  set_time_limit(120s)
+  var app = last_crossing(), session = ui.Session.new((80, 24))
+
+  // He leaves it in mid-crossing, aiming, bargaining, refused, with a hint, in the help, or
+  // winning.
+  session.send_keys(each("lj", "k2", "s", "k1k", "t", "?", "s3s4ljljblllkl"), uses_alt: false)
+  left = render(edit session, edit app).text()
+  before = state_of(app)
+
+  // The first key comes before the small window has been drawn.
+  session.resize(each((79, 24), (80, 23), (200, 5), (1, 1)))
+  for pick in picks {
+    if pick % 5 == 0 and not app.game.is_won() { session.send_keys("q") }
+    session.send_keys(other_keys[pick % other_keys.size], uses_alt: false)
+    _ = render(edit session, edit app)
+    expect state_of(app) == before and not session.has_quit()
+  }
+
+  session.resize((80, 24))
+  expect render(edit session, edit app).text() == left
+}
+
+test "a key works as soon as the window is large enough" {
+  var app = started(), session = ui.Session.new(too_small)
+  _ = render(edit session, edit app)
+  session.resize(each((80, 24), (81, 24), (80, 25), (200, 60)))
+  session.send_keys("l")
+  expect render(edit session, edit app).text().contains("You're on the stool.")
 }
