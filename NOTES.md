@@ -11,8 +11,6 @@
   says how often). Trying every way would end that, but she'd think for seconds in late rounds.
 - The spec gives no ending. The game is won when eight animals are safe, and she announces no rule
   after the last of them, since there's no crossing left for it to govern.
-- Should keys work while the window is too small? Today they do, so he can spend a snack, or answer
-  the question about quitting, without seeing it. They could all be ignored but q.
 
 ## What must always hold
 1. There's always a way from the sofa to the stairs that obeys all of her rules together.
@@ -28,6 +26,7 @@
 8. Each rule forbids just what its words say.
 9. A hint that says to back up leads me to a way across, and no further back than it must to find
    one.
+10. Nothing in my game changes while the window is too small to show it.
 
 ## Other rules
 - Reliance is the number of squares crossed by a trick: one for a toss or a scoot, two for a swing,

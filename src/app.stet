@@ -127,17 +127,38 @@ pub fn App.press(edit self, key: Key) {
   }
 
   @notice = none
-  if replace(edit @is_asked_to_quit, false) {
-    @has_quit = key == :char('q')
-  } else if key == :char('q') {
-    // Nothing is saved, and q is close to the cushions' keys, so it asks if there's much to lose.
-    @has_quit = @game.rescued == 0 or @game.is_won()
-    @is_asked_to_quit = not @has_quit
+  if @is_asked_to_quit or key == :char('q') {
+    @press_about_quitting(key)
   } else if @is_reading_help or key == :char('?') {
     @is_reading_help = not @is_reading_help
   } else {
     @press_in_game(key)
   }
+}
+
+// Does only what the key has to do with quitting, which is all that it may do while he can't see
+// the game.
+pub fn App.press_about_quitting(edit self, key: Key) {
+  // The game, the help and whatever is being said stay as they were.
+  claim identical(self, App {
+    ..old self,
+    is_asked_to_quit: @is_asked_to_quit,
+    has_quit: @has_quit,
+  })
+
+  // q quits or asks, and quits if it has asked. Any other key withdraws the question.
+  claim if key == :char('q') {
+    @has_quit or (@is_asked_to_quit and not old @is_asked_to_quit)
+  } else {
+    not @is_asked_to_quit and @has_quit == old @has_quit
+  }
+
+  was_asked = replace(edit @is_asked_to_quit, false)
+  if key != :char('q') { return }
+
+  // Nothing is saved, and q is close to the cushions' keys, so it asks if there's much to lose.
+  @has_quit = was_asked or @game.rescued == 0 or @game.is_won()
+  @is_asked_to_quit = not @has_quit
 }
 
 fn App.press_in_game(edit self, key: Key) {

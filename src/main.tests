@@ -85,3 +85,23 @@ test "two keys that arrive together do just what they would one at a time" {
   expect (typed.mode, typed.notice, typed.game.route)
     == (expected.mode, expected.notice, expected.game.route)
 }
+
+test "q and Ctrl-C end the program in a window that has become too small" {
+  run_as_written()
+  (keys, status) = each(("qsqq", 0), ("\x03", 130))
+  Env.arguments = ["--seed", "19"]
+  Stdin.after(1s, " ll3l1j2ljlkl")
+  Terminal.after(2s, 60, 20)
+  Signals.after(2s, :winch)
+  Stdin.after(3s, "\rs1")
+  Stdin.after(4s, keys)
+  expect main() == status
+  expect Stdout.out.contains("Please") and not Stdout.out.contains("Deal.")
+}
+
+test "a key is ignored even if it comes before the signal that the window has shrunk" {
+  run_as_written()
+  Terminal.after(2999ms, 60, 20)
+  app = after_typing(App.new(19), [" ll3l1j2ljlkl\r", "s", "1"])
+  expect app.mode is :bargaining and app.game.snacks_left() == 3
+}

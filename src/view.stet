@@ -45,10 +45,11 @@ const help = """
   """
 
 // This runs again after every key or timer, so change the state only inside a handler.
-pub fn show(edit app: App) {
+// `window` is the terminal's size at this moment, which the canvas may not have caught up with.
+pub fn show(edit app: App, window: (Int, Int)) {
   ui.on_event(event => {
     :key(key, :plain) = event else return false
-    app.press(key)
+    if fits(window) { app.press(key) } else { app.press_about_quitting(key) }
     if app.has_quit { ui.quit() }
     true
   })
@@ -57,19 +58,21 @@ pub fn show(edit app: App) {
   _ = ui.every("lava", beat)
   beats = ui.elapsed().ms() / beat.ms()
   ui.canvas((edit frame) => {
-    if frame.columns < width or frame.rows < height {
-      _ = put_wrapped(
-        edit frame,
-        0,
-        0,
-        frame.columns,
-        "Please make the window at least {width} by {height}.",
-        plain,
-      )
-    } else {
+    if fits((frame.columns, frame.rows)) {
       frame.put_frame((frame.columns - width) / 2, (frame.rows - height) / 2, draw(app, beats))
+    } else {
+      draw_too_small(edit frame, app)
     }
   })
+}
+
+fn fits(size: (Int, Int)) -> Bool { size.0 >= width and size.1 >= height }
+
+fn draw_too_small(edit frame: Frame, app: App) {
+  var row = 0
+  if app.is_asked_to_quit { row = put_speech(edit frame, 0, 0, frame.columns, app) }
+  request = "Please make the window at least {width} by {height}."
+  _ = put_wrapped(edit frame, 0, row, frame.columns, request, plain)
 }
 
 fn draw(app: App, beats: Size) -> Frame {
@@ -86,7 +89,7 @@ fn draw(app: App, beats: Size) -> Frame {
   draw_cushions(edit frame, app)
   frame.append("   Snacks {app.game.snacks_left()}", plain)
   draw_reliance(edit frame, shown_route(app))
-  draw_speech(edit frame, app)
+  _ = put_speech(edit frame, 1, speech_row + 1, board.width - 2, app)
   draw_rules(edit frame, app)
   frame
 }
@@ -147,10 +150,11 @@ fn draw_reliance(edit frame: Frame, taken: [Step]) {
   }
 }
 
-fn draw_speech(edit frame: Frame, app: App) {
+// Returns how many rows it took.
+fn put_speech(edit frame: Frame, column: Int, row: Int, columns: Size, app: App) -> Size {
   said = speech(app)
   (text, style) = if said.is_hers { ("“{said.text}”", hers) } else { (said.text, plain) }
-  _ = put_wrapped(edit frame, 1, speech_row + 1, board.width - 2, text, style)
+  put_wrapped(edit frame, column, row, columns, text, style)
 }
 
 fn draw_rules(edit frame: Frame, app: App) {

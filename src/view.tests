@@ -11,11 +11,12 @@ const by_door = "lkkklllll j bj gl l"
 fn screen_of(edit app: App, keys: Str, size: (Int, Int) = (80, 24)) -> Frame {
   var session = ui.Session.new(size)
   session.send_keys(keys.replace(" ", ""), uses_alt: false)
-  render(edit session, edit app)
+  render(edit session, edit app, size)
 }
 
-fn render(edit session: ui.Session, edit app: App) -> Frame {
-  session.render((edit provider) => with ui.View = edit provider { show(edit app) })
+fn render(edit session: ui.Session, edit app: App, size: (Int, Int) = (80, 24)) -> Frame {
+  session.resize(size)
+  session.render((edit provider) => with ui.View = edit provider { show(edit app, size) })
 }
 
 fn started() -> App { App { ..App.new(1), is_reading_help: false } }
@@ -522,22 +523,27 @@ test "whatever he types in a small window, enlarging it shows what he left" (pic
   before = state_of(app)
 
   // The first key comes before the small window has been drawn.
-  session.resize(each((79, 24), (80, 23), (200, 5), (1, 1)))
+  small = each((79, 24), (80, 23), (200, 5), (1, 1))
   for pick in picks {
     if pick % 5 == 0 and not app.game.is_won() { session.send_keys("q") }
     session.send_keys(other_keys[pick % other_keys.size], uses_alt: false)
-    _ = render(edit session, edit app)
+    _ = render(edit session, edit app, small)
     expect state_of(app) == before and not session.has_quit()
   }
 
-  session.resize((80, 24))
   expect render(edit session, edit app).text() == left
 }
 
 test "a key works as soon as the window is large enough" {
   var app = started(), session = ui.Session.new(too_small)
-  _ = render(edit session, edit app)
-  session.resize(each((80, 24), (81, 24), (80, 25), (200, 60)))
+  _ = render(edit session, edit app, too_small)
+  large = each((80, 24), (81, 24), (80, 25), (200, 60))
   session.send_keys("l")
-  expect render(edit session, edit app).text().contains("You're on the stool.")
+  expect render(edit session, edit app, large).text().contains("You're on the stool.")
+}
+
+test "as much of the question about quitting is shown as fits, even if it was asked before" {
+  var app = announcing()
+  _ = screen_of(edit app, "q")
+  expect screen_of(edit app, "", (12, 2)).text().words().list() == ["“Giving", "up?", "Then", "the"]
 }
