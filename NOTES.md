@@ -1,16 +1,7 @@
 # Notes
 
 ## Open questions
-- "He may bargain away one of them by giving up a snack" could mean once in a game. It's taken to
-  mean one rule for each snack, and he has three snacks.
-- The spec doesn't say what happens if no rule against his favorite trick leaves a way across. She
-  then tries his next favorite, and so on. If there's still none, he gets a round with no new rule.
-  That happens in a fifth to a third of games. The game could instead end there, as a win.
-- The spec asks for a bounded search, but not how much it may miss. It's kept quick enough that she
-  answers at once, so now and then she passes over a trick that she could have stopped (README.md
-  says how often). Trying every way would end that, but she'd think for seconds in late rounds.
-- The spec gives no ending. The game is won when eight animals are safe, and she announces no rule
-  after the last of them, since there's no crossing left for it to govern.
+None.
 
 ## What must always hold
 1. There's always a way from the sofa to the stairs that obeys all of her rules together.
@@ -29,6 +20,9 @@
 10. Nothing in my game changes while the window is too small to show it.
 
 ## Other rules
+- If no rule against his favorite trick leaves a way across, she tries his next favorite, and so on.
+  If there's still none, he gets a round with no new rule, and that isn't a win.
+- The eighth animal wins the game, and she announces no rule after it.
 - Reliance is the number of squares crossed by a trick: one for a toss or a scoot, two for a swing,
   and a ride's whole length. A tie goes to the trick that was used later. Undone steps don't count.
 - A rule about colors counts as being against a trick if it forbids a toss, for tossing, or a hop on
@@ -36,7 +30,8 @@
 - She prefers a kind of rule that isn't in force yet, and one that makes the crossing only a little
   longer. She bans a trick outright only if nothing else against it is fair. Other rules may still
   put it out of reach, as "No tossing onto the rug" does the basket.
-- The search gives up after 50,000 positions, and the rule that it was trying is then dropped.
+- The search gives up after 50,000 positions, and the rule that it was trying is then dropped. That
+  keeps her quick, and she may now and then miss a fair rule.
 - The props and cushions go back to their places after each rescue, and the rules' counts start again.
 - A cushion can't be picked up again during a crossing. It stops the basket, and blocks the door if
   it lies where the door would come to rest.
