@@ -6,7 +6,8 @@ None.
 ## What must always hold
 1. There's always a way from the sofa to the stairs that obeys all of her rules together.
 2. Each new rule forbids something that I did on the crossing I just made.
-3. She goes after the trick that I relied on most, unless she can't find a fair rule against it.
+3. She goes after the trick that I relied on most, unless she can't find a fair rule against it
+   that my bargains allow.
 4. A refused step names exactly the rules that it breaks, and costs me nothing. A possible step that
    breaks no rule is never refused.
 5. I never end up in the lava, and never get away with breaking a rule.
