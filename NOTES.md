@@ -4,6 +4,8 @@
 None.
 
 ## What must always hold
+These hold in each of the five rooms.
+
 1. There's always a way from the sofa to the stairs that obeys all of her rules together.
 2. Each new rule forbids something that I did on the crossing I just made.
 3. She goes after the trick that I relied on most, unless she can't find a fair rule against it
@@ -12,13 +14,15 @@ None.
    breaks no rule is never refused.
 5. I never end up in the lava, and never get away with breaking a rule.
 6. One snack buys off exactly the rule that I chose, and that rule never comes back, in the same
-   words, in other words or in a stricter form.
+   words, in other words or in a stricter form. Which are the same in other words depends on the room.
 7. Undo and restart change only the crossing in progress, a hint only the count of hints, and a
-   bargain only the rules and the snacks. An animal that's safe stays safe.
+   bargain only the rules and the snacks. An animal that's safe stays safe, until I start a new game.
 8. Each rule forbids just what its words say.
 9. A hint that says to back up leads me to a way across, and no further back than it must to find
    one.
 10. Nothing in my game changes while the window is too small to show it.
+11. A room's best is a game that I really won in that room, and only a better one replaces it.
+12. A saved best is never lost, even if the program is killed while saving, or two games are open.
 
 ## Other rules
 - If no rule against his favorite trick leaves a way across, she tries his next favorite, and so on.
@@ -30,9 +34,12 @@ None.
   or off that trick's prop.
 - She prefers a kind of rule that isn't in force yet, and one that makes the crossing only a little
   longer. She bans a trick outright only if nothing else against it is fair. Other rules may still
-  put it out of reach, as "No tossing onto the rug" does the basket.
+  put it out of reach, as "No tossing onto the rug" does Monday's basket.
 - The search gives up after 50,000 positions, and the rule that it was trying is then dropped. That
   keeps her quick, and she may now and then miss a fair rule.
+- Where several rules are the same in other words, she knows just one of them in that room. So on
+  Tuesday she may say "No swinging at all", but never "No swinging to the left".
+- Her rule should come within about a second, in every room.
 - The props and cushions go back to their places after each rescue, and the rules' counts start again.
 - A cushion can't be picked up again during a crossing. It stops the basket, and blocks the door if
   it lies where the door would come to rest.
@@ -41,8 +48,25 @@ None.
 - "The same way twice running" means on two steps in a row, so a hop in between clears it.
 - Moving along one piece of furniture, or staying on a prop, isn't going to another thing of its color.
 - If a step breaks several rules, she quotes the first, gives the others' numbers, and all are lit up.
-- He can bargain at any point in a crossing. The later rules are then renumbered.
+- He can bargain at any point in a crossing. The later rules are then renumbered. After any rescue
+  but the last, s acts as Enter and then s.
 - Hints are free, but the ending counts them. One that says to back up counts as one, and should
   come within about a second, even after hundreds of steps.
 - Esc counts even if another key comes right behind it. So Alt with a key acts as Esc, then that key.
-- Nothing is saved. Once an animal is safe, q asks before it quits.
+- An unfinished game isn't saved. Once an animal is safe, q asks before it quits.
+- The screen names the day, and neighbors' labels never run together.
+- His steps are those of this game's finished crossings, plus the one in progress. Steps that were
+  undone, restarted, refused or impossible don't count.
+- m lists the rooms during a crossing, or after a rescue or a win. While he's aiming a cushion or
+  choosing a rule, it only calls that off, as other keys do.
+- A room's number starts a new game there, even if it's the room that he's in. If an animal is safe
+  in an unfinished game, she asks first, and only the same number again confirms. After the help, or
+  a q that he takes back, the list is as he left it. Any other key closes it.
+- Fewer hints is a better score, then fewer steps, then more snacks left. A tie keeps the old best.
+  Bests never affect her rules.
+- A best is saved as soon as the eighth animal is safe, and only a win writes to the file. The file
+  is read afresh for each list and each win. A missing one means no bests yet.
+- A file that can't be read, or doesn't hold scores, is left untouched, and the list and the ending
+  say that scores aren't being saved. An empty file doesn't hold scores.
+- If saving fails, the win stands, and the ending says that it wasn't saved. That best still counts
+  until he quits, and is saved with his next win if it can be.
