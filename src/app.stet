@@ -166,11 +166,22 @@ fn App.press_in_game(edit self, key: Key) {
     :crossing => @press_while_crossing(key)
     :aiming(color) => @press_while_aiming(key, color)
     :bargaining => @press_while_bargaining(key)
-    // An arrow that's still held down mustn't skip what she has to say.
-    :reviewing(_, _) => if key is :enter | :char(' ') {
+    :reviewing(_, _) => @press_while_reviewing(key)
+  }
+}
+
+// An arrow that's still held down mustn't skip what she has to say.
+fn App.press_while_reviewing(edit self, key: Key) {
+  match key {
+    :enter | :char(' ') => {
       if @game.is_won() { @game = @game.rematch() }
       @mode = :crossing
     }
+    :char('s') if not @game.is_won() => {
+      @mode = :crossing
+      @offer_snack()
+    }
+    else => {}
   }
 }
 

@@ -189,7 +189,7 @@ fn key_help(app: App) -> Str {
     :aiming(_) => "←↑↓→ toss it  Esc keep it"
     :bargaining => "1-9 the rule to buy off  Esc keep the snack"
     :reviewing(_, :beaten) => "Enter play again  q quit"
-    :reviewing(_, _) => "Enter fetch the next animal  q quit"
+    :reviewing(_, _) => "Enter fetch the next animal  s bargain  q quit"
   }
 }
 

@@ -547,3 +547,21 @@ test "as much of the question about quitting is shown as fits, even if it was as
   _ = screen_of(edit app, "q")
   expect screen_of(edit app, "", (12, 2)).text().words().list() == ["“Giving", "up?", "Then", "the"]
 }
+
+test "s bargains while she's announcing her rule" {
+  var app = announcing()
+  expect screen_of(edit app, "s1").text().contains("Snacks 2") and app.game.rules.is_empty()
+  expect said(app).ends_with("You can forget this one: No rides longer than 4 squares.”")
+}
+
+test "after a rescue, s does just what Enter and then s do, even with no snack left" {
+  before = "{by_door}\r s1".repeat(each(0..=3)) + by_door
+  then = each("", "1", "x")
+  expect screen_after("{before} s{then}") == screen_after("{before}\r s{then}")
+}
+
+test "s does nothing after the last rescue" {
+  var app = last_crossing()
+  ending = screen_of(edit app, "s3 s4 ljlj bl l l k l").text()
+  expect ending.contains("YOU WIN") and screen_of(edit app, "s1").text() == ending
+}
