@@ -25,6 +25,7 @@ pub type Game {
   pub readonly route: List<Step> = [],
   pub readonly rescued: Size = 0,
   pub readonly hints: Size = 0,
+  earlier_steps: Size = 0,  // Those of the crossings that he has finished.
   way: List<Step>,
   rng: Rng,
 }
@@ -65,7 +66,12 @@ pub type Hint = next(Step) | back_up(Size)
 
 // Whether nothing has happened yet.
 pub spec fn Game.is_fresh(self) -> Bool {
-  @rules.is_empty() and @traded.is_empty() and @route.is_empty() and @rescued == 0 and @hints == 0
+  @rules.is_empty()
+    and @traded.is_empty()
+    and @route.is_empty()
+    and @rescued == 0
+    and @hints == 0
+    and @steps() == 0
 }
 
 pub fn Game.new(seed: Int) -> Game {
@@ -90,6 +96,9 @@ pub fn Game.scene(self) -> Scene {
 }
 
 pub fn Game.is_won(self) -> Bool { @rescued >= animals.size }
+
+// His steps so far, in the finished crossings and the one in progress.
+pub fn Game.steps(self) -> Int { @earlier_steps + @route.size }
 
 pub spec fn names_exactly(named: [Size], in_force: [Rule], step: Step) -> Bool {
   (every at in named { at < in_force.size and in_force[at].forbids(step) })
@@ -260,7 +269,11 @@ pub fn Game.rescue(edit self) -> Verdict {
   claim @rescued == old @rescued + 1 and @traded == old @traded and @route.is_empty()
   claim @hints == old @hints and (result is :beaten) == (@rescued == 8)
 
+  // The steps of this crossing still count, and only once.
+  claim @steps() == old @steps()
+
   taken = replace(edit @route, [])
+  @earlier_steps += taken.size
   @rescued += 1
   if @is_won() { return :beaten }
   ruling = sister.study(taken, @rules, rules.left_after(@traded), edit @rng) else return :stumped

@@ -565,3 +565,28 @@ test "s does nothing after the last rescue" {
   ending = screen_of(edit app, "s3 s4 ljlj bl l l k l").text()
   expect ending.contains("YOU WIN") and screen_of(edit app, "s1").text() == ending
 }
+
+// What's written on the room's top wall.
+fn caption(app: App) -> Text {
+  wall = draw(app, 0).text().lines()[1]
+  wall.replace("▗", "").replace("▄", "").replace("▖", "").trim()
+}
+
+test "the screen counts the steps of the finished crossings, and of the one in progress" {
+  var app = announcing()
+  expect caption(started()) == "0 steps" and caption(app) == "9 steps"
+  _ = screen_of(edit app, "s1 l l u h h")
+  expect caption(app) == "11 steps" and said(app) == "The wall is in the way."
+  _ = screen_of(edit app, "r")
+  expect caption(app) == "9 steps"
+  _ = screen_of(edit app, by_door)
+  expect caption(app) == "22 steps"
+}
+
+test "a refused step, a hint and a bargain aren't steps" {
+  var app = last_crossing()
+  _ = screen_of(edit app, "k 1k")
+  expect app.notice is some(:refused(_, _))
+  _ = screen_of(edit app, "t s1")
+  expect caption(app) == "1 step"
+}
