@@ -1,6 +1,6 @@
 // The picture of the room, seen from above.
 import extra/tui { Frame, Style }
-import ./room { Color, Furniture, Obstacle, Spot }
+import ./room { Color, Obstacle, Spot }
 import ./scene { Door, Perch, Scene, Step }
 
 const square_width = 5
@@ -29,14 +29,19 @@ pub fn solid(color: Color?) -> Style {
   Style { color: ink(color), background: :numbered(16), reverse: true }
 }
 
-table furniture_label(furniture: Furniture) -> Str {
-  :sofa         => "sofa "
-  :chair        => "chair"
-  :toy_box      => "toys "
-  :coffee_table => "table"
-  :piano        => "piano"
-  :pouf         => "pouf "
-  :stairs       => "stair"
+// A label that fills its square has a shorter form, which leaves a gap before a neighbor's.
+table labels(perch: Perch) -> (Str, Str) {
+  :furniture(:sofa)         => ("sofa ", "sofa ")
+  :furniture(:chair)        => ("chair", "chai ")
+  :furniture(:toy_box)      => ("toys ", "toys ")
+  :furniture(:coffee_table) => ("table", "tabl ")
+  :furniture(:piano)        => ("piano", "pian ")
+  :furniture(:pouf)         => ("pouf ", "pouf ")
+  :furniture(:stairs)       => ("stair", "stai ")
+  :cushion(_)               => ("(~~~)", "(~~) ")
+  :stool                    => ("stool", "stoo ")
+  :basket                   => (`\###/`, `\##/ `)
+  :door                     => ("door ", "door ")
 }
 
 table obstacle_art(obstacle: Obstacle) -> [Str; 2] {
@@ -54,25 +59,23 @@ pub fn draw(scene: Scene, beat: Size) -> Frame {
     for column in 0..room.columns { draw_tile(edit frame, Spot { column, row }, beat) }
   }
 
-  draw_props(edit frame, scene)
+  draw_door(edit frame, scene)
+  for row in 0..room.rows {
+    for column in 0..room.columns { draw_perch(edit frame, scene, Spot { column, row }) }
+  }
+
   put(edit frame, scene.boy, 1, 1, `\o/`, boy)
   frame
 }
 
-fn draw_props(edit frame: Frame, scene: Scene) {
+// The handle is drawn with the other things that he can stand on.
+fn draw_door(edit frame: Frame, scene: Scene) {
   // The other places that the door can swing to are marked on the floor.
   for door in Door.all {
     style = if door.handle.tile() is :rug { rug } else { lava }
     put(edit frame, door.handle, 1, 1, "(·)", Style { ..style, color: ink(Perch.door.color()) })
   }
 
-  for color in Color.all {
-    if scene.cushion(color) is some(spot) { draw_perch(edit frame, spot, "(~~~)", color) }
-  }
-
-  draw_perch(edit frame, scene.stool, "stool", Perch.stool.color())
-  draw_perch(edit frame, scene.basket, `\###/`, Perch.basket.color())
-  draw_perch(edit frame, scene.door.handle, "door ", Perch.door.color())
   (art, floor) = if scene.door is :middle {
     (["  █  ", "  █  "], rug)
   } else {
@@ -107,21 +110,10 @@ fn draw_tile(edit frame: Frame, spot: Spot, beat: Size) {
   match spot.tile() {
     :floor => paint(edit frame, spot, [bubble(spot, beat), "  ·  "], lava)
     :rug => paint(edit frame, spot, ["░░░░░", "░░·░░"], rug)
-    :furniture(furniture) => draw_furniture(edit frame, spot, furniture)
+    :furniture(_) => {}
     :obstacle(obstacle) =>
       paint(edit frame, spot, obstacle_art(obstacle), Style { ..lava, color: :numbered(255) })
   }
-}
-
-// A piece that covers several squares is named only on the first.
-fn draw_furniture(edit frame: Frame, spot: Spot, furniture: Furniture) {
-  is_first = spot.next(:left).tile() != spot.tile() and spot.next(:up).tile() != spot.tile()
-  draw_perch(
-    edit frame,
-    spot,
-    if is_first { furniture_label(furniture) } else { "     " },
-    furniture.color,
-  )
 }
 
 // Each square bubbles for a few beats in a long cycle, out of step with its neighbors.
@@ -136,9 +128,25 @@ fn bubble(spot: Spot, beat: Size) -> Str {
 }
 
 // The color's initial is there for those who can't see the color.
-fn draw_perch(edit frame: Frame, spot: Spot, label: Str, color: Color?) {
-  base = if color is some(known) { "{known.name[..1]}    " } else { "▁▂▄▆█" }
-  paint(edit frame, spot, [label, base[..]], solid(color))
+fn draw_perch(edit frame: Frame, scene: Scene, spot: Spot) {
+  perch = scene.perch_at(spot) else return
+  base = if perch.color() is some(color) { "{color.name[..1]}    " } else { "▁▂▄▆█" }
+  (full, short) = labels(perch)
+  label = if not is_labeled(scene, spot) {
+    "     "
+  } else if is_labeled(scene, spot.next(:right)) {
+    short
+  } else {
+    full
+  }
+
+  paint(edit frame, spot, [label, base[..]], solid(perch.color()))
+}
+
+// A piece that covers several squares is named only on the first.
+fn is_labeled(scene: Scene, spot: Spot) -> Bool {
+  perch = scene.perch_at(spot) else return false
+  scene.perch_at(spot.next(:left)) != perch and scene.perch_at(spot.next(:up)) != perch
 }
 
 fn paint(edit frame: Frame, spot: Spot, lines: [Str; 2], style: Style) {

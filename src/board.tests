@@ -22,7 +22,8 @@ test "the boy is drawn on what he's standing on, with his footprints behind him"
 // Her rules name things and colors, so he has to be able to tell them from the picture.
 test "whatever he stands on is drawn with the name and the color that the referee knows it by" {
   var seen = Set<Text>()
-  for step in (rambles(0) + rambles(1) + rambles(2)).join([]) {
+  back_to_chair = steps(">^^>^>> b< g< y^ <^")  // The door is no longer beside it.
+  for step in (rambles(0) + rambles(1) + rambles(2)).join([]) + back_to_chair {
     (thing, spot) = (referee.thing_under(step.after), step.after.boy)
     lines = draw(step.after, 0).text().lines().map(line => line.char_list())
     (left, top) = (1 + spot.column * 5, 1 + spot.row * 2)
@@ -32,10 +33,22 @@ test "whatever he stands on is drawn with the name and the color that the refere
     if not label.is_blank() { seen.add("{thing}: {label}") }
   }
 
-  expect seen == Set.of(labels)
+  expect seen.difference(Set.of(short_labels)) == Set.of(full_labels)
 }
 
-const labels: List<Text> = [
+const short_labels: List<Text> = [
+  "chair: chai ",
+  "table: tabl ",
+  "piano: pian ",
+  "stairs: stai ",
+  "stool: stoo ",
+  `basket: \##/ `,
+  "blue cushion: (~~) ",
+  "green cushion: (~~) ",
+  "yellow cushion: (~~) ",
+]
+
+const full_labels: List<Text> = [
   "sofa: sofa ",
   "chair: chair",
   "toy box: toys ",
@@ -50,3 +63,23 @@ const labels: List<Text> = [
   "green cushion: (~~~)",
   "yellow cushion: (~~~)",
 ]
+
+test "a label is shortened only while it has another right behind it" {
+  expect draw(Scene {}, 0).text().contains("chai door ")
+  expect draw(steps(">^^^")[3].after, 0).text().contains("stoo chai door ")
+  expect draw(steps(">^^^>>>")[6].after, 0).text().contains("stoo chair")
+}
+
+test "no label runs into its neighbor's" {
+  for step in rambles(each(0..3)).join([]) {
+    lines = draw(step.after, 0).text().lines().map(line => line.char_list())
+    for row in 0..room.rows {
+      for column in 1..room.columns {
+        pair = [Spot { column: column - 1, row }, Spot { column, row }]
+        if pair.all(spot => step.after.perch_at(spot) is not none) {
+          expect lines[1 + row * 2][column * 5..column * 5 + 2].has(' ')
+        }
+      }
+    }
+  }
+}
