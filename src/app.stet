@@ -94,7 +94,7 @@ pub fn App.press(edit self, key: Key) {
 
   // A possible step is refused if it breaks a rule, and otherwise it's made.
   claim if (old self).move_chosen(key) is some(move) {
-    match end_of(old @game.route).attempt(move) {
+    match end_of(old @game.room, old @game.route).attempt(move) {
       :blocked(hitch) => @notice == :blocked(hitch) and identical(@game, old @game)
       :made(step) => if (old @game.rules).any(rule => rule.forbids(step)) {
         @notice is some(:refused(refused, _)) and refused == step

@@ -1,14 +1,14 @@
 // The picture of the room, seen from above.
 import extra/tui { Frame, Style }
-import ./room { Color, Obstacle, Spot }
+import ./room { Color, Obstacle, Room, Spot, columns, rows }
 import ./scene { Door, Perch, Scene, Step }
 
 const square_width = 5
 const square_height = 2
 
 // These include the walls.
-pub const width = room.columns * square_width + 2
-pub const height = room.rows * square_height + 2
+pub const width = columns * square_width + 2
+pub const height = rows * square_height + 2
 
 const lava = Style { color: :numbered(208), background: :numbered(124) }
 const rug = Style { color: :numbered(131), background: :numbered(52) }
@@ -55,13 +55,15 @@ table obstacle_art(obstacle: Obstacle) -> [Str; 2] {
 pub fn draw(scene: Scene, beat: Size) -> Frame {
   var frame = Frame.new((width, height))
   draw_walls(edit frame)
-  for row in 0..room.rows {
-    for column in 0..room.columns { draw_tile(edit frame, Spot { column, row }, beat) }
+  for row in 0..rows {
+    for column in 0..columns {
+      draw_tile(edit frame, scene.room, Spot { column, row }, beat)
+    }
   }
 
   draw_door(edit frame, scene)
-  for row in 0..room.rows {
-    for column in 0..room.columns { draw_perch(edit frame, scene, Spot { column, row }) }
+  for row in 0..rows {
+    for column in 0..columns { draw_perch(edit frame, scene, Spot { column, row }) }
   }
 
   put(edit frame, scene.boy, 1, 1, `\o/`, boy)
@@ -72,17 +74,18 @@ pub fn draw(scene: Scene, beat: Size) -> Frame {
 fn draw_door(edit frame: Frame, scene: Scene) {
   // The other places that the door can swing to are marked on the floor.
   for door in Door.all {
-    style = if door.handle.tile() is :rug { rug } else { lava }
-    put(edit frame, door.handle, 1, 1, "(·)", Style { ..style, color: ink(Perch.door.color()) })
+    handle = door.handle(scene.room)
+    put(edit frame, handle, 1, 1, "(·)", door_style(scene.room, handle))
   }
 
-  (art, floor) = if scene.door is :middle {
-    (["  █  ", "  █  "], rug)
-  } else {
-    (["▄▄▄▄▄", "▀▀▀▀▀"], lava)
-  }
+  panel = scene.door.panel(scene.room)
+  art = if scene.door is :middle { ["  █  ", "  █  "] } else { ["▄▄▄▄▄", "▀▀▀▀▀"] }
+  paint(edit frame, panel, art, door_style(scene.room, panel))
+}
 
-  paint(edit frame, scene.door.panel, art, Style { ..floor, color: ink(Perch.door.color()) })
+fn door_style(room: Room, spot: Spot) -> Style {
+  floor = if room.tile(spot) is :rug { rug } else { lava }
+  Style { ..floor, color: ink(Perch.door.color()) }
 }
 
 // Leaves an arrow on each square that a step set out from.
@@ -106,8 +109,8 @@ fn draw_walls(edit frame: Frame) {
   }
 }
 
-fn draw_tile(edit frame: Frame, spot: Spot, beat: Size) {
-  match spot.tile() {
+fn draw_tile(edit frame: Frame, room: Room, spot: Spot, beat: Size) {
+  match room.tile(spot) {
     :floor => paint(edit frame, spot, [bubble(spot, beat), "  ·  "], lava)
     :rug => paint(edit frame, spot, ["░░░░░", "░░·░░"], rug)
     :furniture(_) => {}

@@ -2,13 +2,15 @@ import ./helpers { rambles, steps }
 import ./referee
 
 test "the room shows its furniture, each with its color's initial" {
-  lines = draw(Scene {}, 0).text().lines().map(line => Text(line))
+  lines = draw(Scene.start(:monday), 0).text().lines().map(line => Text(line))
   expect lines.size == 16
   expect lines[5].starts_with("▐sofa ") and lines[6].starts_with("▐b    ")
   expect lines[1].contains("piano") and lines[5].ends_with("stair▌")
 }
 
-test "the lava bubbles" { expect draw(Scene {}, 0).text() != draw(Scene {}, 1).text() }
+test "the lava bubbles" {
+  expect draw(Scene.start(:monday), 0).text() != draw(Scene.start(:monday), 1).text()
+}
 
 test "the boy is drawn on what he's standing on, with his footprints behind him" {
   route = steps("^ g>")
@@ -65,7 +67,7 @@ const full_labels: List<Text> = [
 ]
 
 test "a label is shortened only while it has another right behind it" {
-  expect draw(Scene {}, 0).text().contains("chai door ")
+  expect draw(Scene.start(:monday), 0).text().contains("chai door ")
   expect draw(steps(">^^^")[3].after, 0).text().contains("stoo chai door ")
   expect draw(steps(">^^^>>>")[6].after, 0).text().contains("stoo chair")
 }
@@ -73,8 +75,8 @@ test "a label is shortened only while it has another right behind it" {
 test "no label runs into its neighbor's" {
   for step in rambles(each(0..3)).join([]) {
     lines = draw(step.after, 0).text().lines().map(line => line.char_list())
-    for row in 0..room.rows {
-      for column in 1..room.columns {
+    for row in 0..rows {
+      for column in 1..columns {
         pair = [Spot { column: column - 1, row }, Spot { column, row }]
         if pair.all(spot => step.after.perch_at(spot) is not none) {
           expect lines[1 + row * 2][column * 5..column * 5 + 2].has(' ')

@@ -1,5 +1,6 @@
 // One game: the crossing in progress, the rules so far, and the animals that are safe.
 import random { Rng }
+import ./room { Room }
 import ./route { end_of, is_crossing, is_possible, obeys }
 import ./rules { Rule }
 import ./scene { Hitch, Move, Scene, Step, Trick }
@@ -20,6 +21,7 @@ pub const animals: [Str; 8] = [
 pub const snacks: [Str; 3] = ["cheese stick", "juice box", "last cookie"]
 
 pub type Game {
+  pub readonly room: Room,
   pub readonly rules: List<Rule> = [],
   pub readonly traded: List<Rule> = [],  // The rules that he bargained away, one for each snack.
   pub readonly route: List<Step> = [],
@@ -30,10 +32,10 @@ pub type Game {
   rng: Rng,
 }
   // There's always a way across that obeys all of the rules together.
-  claim is_crossing(@way, @rules)
+  claim is_crossing(@room, @way, @rules)
 
   // He never gets away with an impossible step, or with breaking a rule.
-  claim is_possible(@route) and obeys(@route, @rules)
+  claim is_possible(@room, @route) and obeys(@route, @rules)
 
   // A rule that was bargained away never comes back, and he can't spend snacks that he hasn't got.
   claim every rule in @rules {
@@ -48,6 +50,9 @@ pub type Game {
       (old @rules).has(rule) or not @traded.any(bought => rule.takes_back(bought))
     }
   }
+
+  // A game stays in its room.
+  claim every method { old @room == @room }
 
   // An animal that's safe stays safe.
   claim every method { old @rescued <= @rescued }
@@ -74,25 +79,25 @@ pub spec fn Game.is_fresh(self) -> Bool {
     and @steps() == 0
 }
 
-pub fn Game.new(seed: Int) -> Game {
-  claim result.is_fresh()
+pub fn Game.new(seed: Int, room: Room = :monday) -> Game {
+  claim result.is_fresh() and result.room == room
 
-  way = search.find_crossing([]) else panic("the room can't be crossed")
-  Game { way, rng: random.new(seed) }
+  way = search.find_crossing(room, []) else panic("the room can't be crossed")
+  Game { room, way, rng: random.new(seed) }
 }
 
 // A new game, whose seed follows from this one's.
 pub fn Game.rematch(edit self) -> Game {
-  claim result.is_fresh()
+  claim result.is_fresh() and result.room == @room
 
-  Game.new(@rng.below(Int.max_value()))
+  Game.new(@rng.below(Int.max_value()), @room)
 }
 
 pub fn Game.scene(self) -> Scene {
   // He's never in the lava.
   claim result.underfoot() is not none
 
-  end_of(@route)
+  end_of(@room, @route)
 }
 
 pub fn Game.is_won(self) -> Bool { @rescued >= animals.size }
@@ -109,7 +114,7 @@ pub spec fn names_exactly(named: [Size], in_force: [Rule], step: Step) -> Bool {
 
 pub fn Game.play(edit self, move: Move) -> Outcome {
   // A possible step is refused only for rules that it breaks, and all of those are named.
-  claim match end_of(old @route).attempt(move) {
+  claim match end_of(@room, old @route).attempt(move) {
     :blocked(hitch) => result == :blocked(hitch)
     :made(step) => if @rules.any(rule => rule.forbids(step)) {
       result is :breaks(refused, named) and refused == step and names_exactly(named, @rules, step)
@@ -159,12 +164,13 @@ pub fn Game.hint(edit self) -> Hint {
 
   // A step that's suggested can be made from here, and breaks no rule.
   claim if result is :next(step) {
-    end_of(@route).attempt(step.move) == :made(step) and not @rules.any(rule => rule.forbids(step))
+    end_of(@room, @route).attempt(step.move) == :made(step)
+      and not @rules.any(rule => rule.forbids(step))
   }
 
   // It's the next step of a way across, which is no longer than the search's way from here.
   claim if result is :next(step) { (@route + [step]).is_prefix_of(@way) }
-  claim if search.find_crossing(@rules, @route) is some(found) {
+  claim if search.find_crossing(@room, @rules, @route) is some(found) {
     result is :next(_) and @way.size <= found.size
   }
 
@@ -183,7 +189,7 @@ pub fn Game.hint(edit self) -> Hint {
   claim if result is :back_up(count) {
     every kept in @route.size - count + 1..@route.size + 1 {
       not @route[..kept].is_prefix_of(old @way)
-        and search.find_crossing(@rules, @route[..kept]) is none
+        and search.find_crossing(@room, @rules, @route[..kept]) is none
     }
   }
 
@@ -192,9 +198,9 @@ pub fn Game.hint(edit self) -> Hint {
 
   @hints += 1
   on_way = steps_in_common(@route, @way)
-  if search.find_crossing(@rules, @route) is some(found) {
+  if search.find_crossing(@room, @rules, @route) is some(found) {
     if on_way < @route.size or found.size < @way.size { @way = found }
-  } else if search.find_way_back(@rules, @route, on_way + 1) is some(found) {
+  } else if search.find_way_back(@room, @rules, @route, on_way + 1) is some(found) {
     @way = found
   }
 
@@ -260,7 +266,7 @@ pub fn Game.rescue(edit self) -> Verdict {
   // finds no fair rule against it.
   claim every trick: Trick {
     if is_spared(trick, old @route, result) {
-      sister.cannot_stop(trick, old @route, old @rules, rules.left_after(@traded))
+      sister.cannot_stop(@room, trick, old @route, old @rules, rules.left_after(@traded))
     }
   }
 
@@ -276,7 +282,8 @@ pub fn Game.rescue(edit self) -> Verdict {
   @earlier_steps += taken.size
   @rescued += 1
   if @is_won() { return :beaten }
-  ruling = sister.study(taken, @rules, rules.left_after(@traded), edit @rng) else return :stumped
+  ruling =
+    sister.study(@room, taken, @rules, rules.left_after(@traded), edit @rng) else return :stumped
   @rules.push(ruling.rule)
   @way = ruling.way
   :new_rule(ruling.rule, ruling.target)

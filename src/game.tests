@@ -10,8 +10,8 @@ fn Game.play_all(edit self, script: Str) {
 pub fn game_with(in_force: List<Rule>) -> Game {
   require in_force.size < animals.size, Set.of(in_force).size == in_force.size
 
-  way = search.find_crossing(in_force) else panic("these rules leave no way")
-  Game { rules: in_force, rescued: in_force.size, way, rng: random.new(1) }
+  way = search.find_crossing(:monday, in_force) else panic("these rules leave no way")
+  Game { room: :monday, rules: in_force, rescued: in_force.size, way, rng: random.new(1) }
 }
 
 test "a refused step names each rule that it breaks, and changes nothing" {
@@ -31,7 +31,7 @@ test "undoing a step gives back its cushion, and its share of a limit" {
   expect game.undo()
   game.play_all("b^")
   game.restart_crossing()
-  expect game.scene() == Scene {} and not game.undo()
+  expect game.scene() == Scene.start(:monday) and not game.undo()
 }
 
 test "after a rescue the room is put back, and the same route no longer works" {
@@ -39,7 +39,7 @@ test "after a rescue the room is put back, and the same route no longer works" {
   script = each(by_door, by_basket)
   game.play_all(script)
   :new_rule(rule, _) = game.rescue() else panic("she made no rule")
-  expect game.rescued == 1 and game.rules == [rule] and game.scene() == Scene {}
+  expect game.rescued == 1 and game.rules == [rule] and game.scene() == Scene.start(:monday)
   expect moves(script).map(move => game.play(move)).first_where(it => it != :moved)
     is some(:breaks(_, [0]))
 }
@@ -49,7 +49,7 @@ test "a whole game can be won, with the rules piling up" {
   var game = Game.new(seed)
   while not game.is_won() {
     (taken, before) = (game.way, game.rules)
-    expect is_crossing(taken, before)
+    expect is_crossing(:monday, taken, before)
     for step in taken { expect game.play(step.move) == :moved }
     match game.rescue() {
       :new_rule(rule, _) =>
@@ -178,7 +178,8 @@ test "she passes over no trick that her search could stop with ten times the bou
       }
 
       for rule in rules.catalog().filter(idea => sister.is_against(idea, spared, taken)) {
-        expect search.find_crossing(before + [rule], bound: 10 * search.max_positions) is none
+        expect search.find_crossing(:monday, before + [rule], bound: 10 * search.max_positions)
+          is none
       }
     }
   }
@@ -262,7 +263,7 @@ test "wherever he has rambled, a hint takes back enough steps, and no fewer woul
 test "a hint stops at the latest step with a way on, even if the search misses it from earlier ones" {
   var game = game_with([:speed_limit(4)])
   game.play_all("^vv^>vv<^^^vvv>v>><^v> y<^v><^v><><^v><^v g<>> b^")
-  expect search.find_crossing(game.rules, game.route[..game.route.size - 5]) is none
+  expect search.find_crossing(:monday, game.rules, game.route[..game.route.size - 5]) is none
   expect game.count_down() == 1
 }
 

@@ -36,7 +36,7 @@ pub fn moves(script: Str) -> List<Move> {
 
 // The steps that a script makes from the sofa, with no rules.
 pub fn steps(script: Str) -> List<Step> {
-  var made = List<Step>(), now = Scene {}
+  var made = List<Step>(), now = Scene.start(:monday)
   for at, move in moves(script) {
     :made(step) = now.attempt(move) else panic("move {at + 1} of {script} is blocked")
     made.push(step)
@@ -67,7 +67,7 @@ pub fn rambles(seed: Int) -> List<List<Step>> {
     var walk = steps(opening)
     for _ in 0..40 {
       move = choices[rng.below(choices.size)]
-      if end_of(walk).attempt(move) is :made(step) { walk.push(step) }
+      if end_of(:monday, walk).attempt(move) is :made(step) { walk.push(step) }
     }
 
     routes.push(walk)

@@ -5,7 +5,7 @@ import ./scene { Scene, Step }
 
 // Whether the rule with these words forbids `step`, after the `earlier` steps of the crossing.
 pub fn forbids(words: Str, earlier: [Step], step: Step) -> Bool {
-  to = step.after.boy
+  (room, to) = (step.after.room, step.after.boy)
   match words.words().list()[..] {
     ["No", color, "things", "twice", "running"] => goes_between(step, color, color)
     ["No", second, "things", "right", "after", first] => goes_between(step, first, second)
@@ -19,11 +19,11 @@ pub fn forbids(words: Str, earlier: [Step], step: Step) -> Bool {
       and earlier.last() is some(previous)
       and did(previous, doing)
       and heading(previous) == heading(step)
-    ["No", doing, "onto", "the", "rug"] => did(step, doing) and to.tile() is :rug
+    ["No", doing, "onto", "the", "rug"] => did(step, doing) and room.tile(to) is :rug
     ["No", doing, "to", "a", "square", "by", "a", "wall"] =>
-      did(step, doing) and around(to).any(spot => spot.tile() == :obstacle(:wall))
+      did(step, doing) and around(to).any(spot => room.tile(spot) == :obstacle(:wall))
     ["No", doing, "to", "a", "square", "by", "the", "cat"] =>
-      did(step, doing) and around(to).any(spot => spot.tile() == :obstacle(:cat))
+      did(step, doing) and around(to).any(spot => room.tile(spot) == :obstacle(:cat))
     ["No", doing, "once", "you've", done] => did(step, doing) and earlier.any(it => did(it, done))
     ["No", doing, "till", "you", "visit", "the", ..] =>
       did(step, doing) and not earlier.any(it => words.ends_with("the {thing_under(it.after)}"))
@@ -103,7 +103,7 @@ fn goes_between(step: Step, first: Str, second: Str) -> Bool {
 pub fn thing_under(now: Scene) -> Str {
   if now.boy == now.stool { return "stool" }
   if now.boy == now.basket { return "basket" }
-  if now.boy == now.door.handle { return "door" }
+  if now.boy == now.door.handle(now.room) { return "door" }
   for at, name in ["blue cushion", "green cushion", "yellow cushion"] {
     if now.cushions[at] == now.boy { return name }
   }

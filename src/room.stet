@@ -1,4 +1,4 @@
-// The parts of the living room that never move.
+// The rooms: the parts that never move, and where the rest starts.
 
 pub const columns = 11
 pub const rows = 7
@@ -41,47 +41,77 @@ pub table Obstacle | title: Str {
 // The bare floor and the rug are both lava.
 pub type Tile = floor | rug | furniture(Furniture) | obstacle(Obstacle)
 
-const plan: [Str; 7] = [
-  "*.C..|..P..",
-  "....~~~.P*.",
-  "S..~~~~~..E",
-  "S..~TTT~O.E",
-  "S..~~~~~...",
-  "..B~~~~~..@",
-  "V...~~~.*..",
-]
-
-pub const cat = Spot { column: 10, row: 5 }
-
-table tile_for(symbol: u8) -> Tile {
-  '.'  => :floor
-  '~'  => :rug
-  'S'  => :furniture(:sofa)
-  'C'  => :furniture(:chair)
-  'B'  => :furniture(:toy_box)
-  'T'  => :furniture(:coffee_table)
-  'P'  => :furniture(:piano)
-  'O'  => :furniture(:pouf)
-  'E'  => :furniture(:stairs)
-  '|'  => :obstacle(:doorpost)
-  '@'  => :obstacle(:cat)
-  '*'  => :obstacle(:plant)
-  'V'  => :obstacle(:television)
-  else => :obstacle(:wall)
+pub table Room | title: Str {
+  monday       | "Monday"
 }
 
-pub fn Spot.tile(self) -> Tile {
-  if not (0 <= @column < columns and 0 <= @row < rows) { return :obstacle(:wall) }
-  tile_for(plan[@row][@column])
+// The stool is s, the basket w, or W if it's on the rug, and the door's handle d.
+table plan(room: Room) -> [Str; 7] {
+  :monday => [
+    "*.Cd.|..P..",
+    "....~~~.P*.",
+    "S..~~~~~..E",
+    "Ss.~TTT~O.E",
+    "S..~~~~~...",
+    "..B~W~~~..@",
+    "V...~~~.*..",
+  ]
+}
+
+table tile_for(symbol: u8) -> Tile {
+  '.' or 's' or 'w' or 'd' => :floor
+  '~' or 'W'               => :rug
+  'S'                      => :furniture(:sofa)
+  'C'                      => :furniture(:chair)
+  'B'                      => :furniture(:toy_box)
+  'T'                      => :furniture(:coffee_table)
+  'P'                      => :furniture(:piano)
+  'O'                      => :furniture(:pouf)
+  'E'                      => :furniture(:stairs)
+  '|'                      => :obstacle(:doorpost)
+  '@'                      => :obstacle(:cat)
+  '*'                      => :obstacle(:plant)
+  'V'                      => :obstacle(:television)
+  else                     => :obstacle(:wall)
+}
+
+// Where things are at the start of a crossing.
+pub data Places { boy: Spot, stool: Spot, basket: Spot, handle: Spot, doorpost: Spot, cat: Spot }
+
+fn spots_marked(room: Room, symbols: Str) -> List<Spot> {
+  var found = List<Spot>()
+  for row, line in plan(room) {
+    for column, symbol in line.bytes {
+      if symbols.bytes.has(symbol) { found.push(Spot { column, row }) }
+    }
+  }
+
+  found
+}
+
+const places_by_room: List<Places> = Room.all.map(room => Places {
+  boy: spots_marked(room, "S")[1],  // The middle of the sofa.
+  stool: spots_marked(room, "s")[0],
+  basket: spots_marked(room, "wW")[0],
+  handle: spots_marked(room, "d")[0],
+  doorpost: spots_marked(room, "|")[0],
+  cat: spots_marked(room, "@")[0],
+})
+
+pub fn Room.places(self) -> Places { places_by_room[Int(self)] }
+
+pub fn Room.tile(self, spot: Spot) -> Tile {
+  if not (0 <= spot.column < columns and 0 <= spot.row < rows) { return :obstacle(:wall) }
+  tile_for(plan(self)[spot.row][spot.column])
 }
 
 pub fn Spot.next(self, direction: Direction) -> Spot {
   Spot { column: @column + direction.columns, row: @row + direction.rows }
 }
 
-expect plan.all(line => line.size == columns)
-expect cat.tile() == :obstacle(:cat)
-expect Spot { column: 0, row: 3 }.tile() == :furniture(:sofa)
-expect Spot { column: 0, row: 3 }.next(:right).tile() == :floor
-expect Spot { column: 0, row: 3 }.next(:left).tile() == :obstacle(:wall)
-expect Spot { column: 4, row: 6 }.next(:down).tile() == :obstacle(:wall)
+expect Room.all.all(room => plan(room).all(line => line.size == columns))
+expect Room.all.all(room => room.tile(room.places().cat) == :obstacle(:cat))
+expect Room.monday.tile(Spot { column: 0, row: 3 }) == :furniture(:sofa)
+expect Room.monday.tile(Spot { column: 0, row: 3 }.next(:right)) == :floor
+expect Room.monday.tile(Spot { column: 0, row: 3 }.next(:left)) == :obstacle(:wall)
+expect Room.monday.tile(Spot { column: 4, row: 6 }.next(:down)) == :obstacle(:wall)

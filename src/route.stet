@@ -1,15 +1,16 @@
 // A route is the steps of one crossing, from the sofa on.
+import ./room { Room }
 import ./rules { Rule }
 import ./scene { Scene, Step }
 
-pub fn end_of(route: [Step]) -> Scene {
-  if route.is_empty() { Scene {} } else { route[route.size - 1].after }
+pub fn end_of(room: Room, route: [Step]) -> Scene {
+  if route.is_empty() { Scene.start(room) } else { route[route.size - 1].after }
 }
 
 // Whether the boy could really make these steps, one after another, starting on the sofa.
-pub fn is_possible(route: [Step]) -> Bool {
+pub fn is_possible(room: Room, route: [Step]) -> Bool {
   every at in 0..route.size {
-    route[at].before == (if at == 0 { Scene {} } else { route[at - 1].after })
+    route[at].before == (if at == 0 { Scene.start(room) } else { route[at - 1].after })
       and route[at].before.attempt(route[at].move) == :made(route[at])
   }
 }
@@ -19,6 +20,6 @@ pub fn obeys(route: [Step], rules: [Rule]) -> Bool {
 }
 
 // Whether the route gets him to the stairs, with all of the rules in force.
-pub fn is_crossing(route: [Step], rules: [Rule]) -> Bool {
-  is_possible(route) and obeys(route, rules) and end_of(route).has_arrived()
+pub fn is_crossing(room: Room, route: [Step], rules: [Rule]) -> Bool {
+  is_possible(room, route) and obeys(route, rules) and end_of(room, route).has_arrived()
 }

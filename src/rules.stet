@@ -1,5 +1,5 @@
 // The rules that the sister can make: what each forbids, and how she words it.
-import ./room { Color, Direction, Furniture, Spot }
+import ./room { Color, Direction, Furniture, Room, Spot, columns, rows }
 import ./scene { Step, Trick }
 
 pub type Zone = rug | walls | cat
@@ -14,14 +14,13 @@ pub type Rule =
   | ticket(Trick, Furniture)   // The trick may not be used until he has stood there.
   | speed_limit(u8)            // A ride may cover only so many squares.
 
-fn Zone.has(self, spot: Spot) -> Bool {
+fn Zone.has(self, room: Room, spot: Spot) -> Bool {
+  cat = room.places().cat
   match self {
-    :rug => spot.tile() is :rug
-    :walls => spot.column == 0
-      or spot.column == room.columns - 1
-      or spot.row == 0
-      or spot.row == room.rows - 1
-    :cat => (spot.column - room.cat.column).abs() <= 1 and (spot.row - room.cat.row).abs() <= 1
+    :rug => room.tile(spot) is :rug
+    :walls =>
+      spot.column == 0 or spot.column == columns - 1 or spot.row == 0 or spot.row == rows - 1
+    :cat => (spot.column - cat.column).abs() <= 1 and (spot.row - cat.row).abs() <= 1
   }
 }
 
@@ -33,7 +32,7 @@ pub fn Rule.forbids(self, step: Step) -> Bool {
     :limit(trick, most) => step.trick == trick and past.uses[Int(trick)] >= most
     :heading(trick, banned) => step.trick == trick and direction == banned
     :zigzag(trick) => step.trick == trick and past.last == (trick, direction)
-    :keep_out(trick, zone) => step.trick == trick and zone.has(step.after.boy)
+    :keep_out(trick, zone) => step.trick == trick and zone.has(step.after.room, step.after.boy)
     :not_after(trick, earlier) => step.trick == trick and past.uses[Int(earlier)] > 0
     :ticket(trick, booth) => step.trick == trick and not past.stood_on[Int(booth)]
     :speed_limit(most) => step.trick == Trick.ride and step.distance() > most

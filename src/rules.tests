@@ -100,10 +100,10 @@ test "every broken rule is reported" {
 
 // Judges a step from the rule and the whole route, without the scene's own memory.
 fn model_forbids(rule: Rule, earlier: [Step], step: Step) -> Bool {
-  (from, to) = (step.before.boy, step.after.boy)
+  (room, from, to) = (step.before.room, step.before.boy, step.after.boy)
   match rule {
     :colors(first, second) => step.trick is none | some(:toss)
-      and not (from.tile() is :furniture(_) and from.tile() == to.tile())
+      and not (room.tile(from) is :furniture(_) and room.tile(from) == room.tile(to))
       and step.after.perch_at(from)?.color() == first
       and step.after.perch_at(to)?.color() == second
     :limit(trick, most) => step.trick == trick and earlier.count(it => it.trick == trick) + 1 > most
@@ -113,11 +113,12 @@ fn model_forbids(rule: Rule, earlier: [Step], step: Step) -> Bool {
       and previous.trick == trick
       and previous.move.direction() == step.move.direction()
     :keep_out(trick, zone) => step.trick == trick and match zone {
-      :rug => to.tile() is :rug
-      :walls => Direction.all.any(way => to.next(way).tile() == :obstacle(:wall))
+      :rug => room.tile(to) is :rug
+      :walls => Direction.all.any(way => room.tile(to.next(way)) == :obstacle(:wall))
       :cat => [-1, 0, 1].any(
         right => [-1, 0, 1].any(
-          down => Spot { column: to.column + right, row: to.row + down }.tile() == :obstacle(:cat)
+          down => room.tile(Spot { column: to.column + right, row: to.row + down })
+            == :obstacle(:cat)
         )
       )
     }
@@ -130,7 +131,7 @@ fn model_forbids(rule: Rule, earlier: [Step], step: Step) -> Bool {
 }
 
 test "every rule agrees with the model, and with its words" (tried: List<Move>) {
-  var route = List<Step>(), now = Scene {}
+  var route = List<Step>(), now = Scene.start(:monday)
   all_rules = catalog()
   for move in moves(each("", ">^^^>>>", ">^^^>>>>>", ">v>v b>>", by_basket)) + tried {
     :made(step) = now.attempt(move) else continue

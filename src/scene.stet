@@ -1,5 +1,5 @@
 // What the boy is able to do, whether or not his sister allows it.
-import ./room { Color, Direction, Furniture, Obstacle, Spot }
+import ./room { Color, Direction, Furniture, Obstacle, Places, Room, Spot, Tile }
 
 pub table Trick | plural: Str | doing: Str | done: Str {
   toss          | "tosses"    | "tossing"  | "tossed"
@@ -32,11 +32,16 @@ pub fn Perch.color(self) -> Color? {
 }
 
 // The door turns about its post, a quarter turn at a time, and he hangs from its handle.
-pub table Door | handle: Spot               | panel: Spot {
-  left         | Spot { column: 3, row: 0 } | Spot { column: 4, row: 0 }
-  middle       | Spot { column: 5, row: 2 } | Spot { column: 5, row: 1 }
-  right        | Spot { column: 7, row: 0 } | Spot { column: 6, row: 0 }
+// Its panel is one square from the post in this direction, and its handle is two.
+pub table Door | direction: Direction {
+  left         | :left
+  middle       | :down
+  right        | :right
 }
+
+pub fn Door.panel(self, room: Room) -> Spot { room.places().doorpost.next(@direction) }
+
+pub fn Door.handle(self, room: Room) -> Spot { @panel(room).next(@direction) }
 
 table swung(door: Door, direction: Direction) -> Door? {
   :left   | :right => :middle
@@ -53,14 +58,27 @@ pub data Past {
   last: (Trick, Direction)? = none,  // This is none after a plain hop.
 }
 
-// Everything that changes during a crossing. It's all put back for the next one.
+// The room, and everything in it that changes during a crossing. It's all put back for the next
+// one.
 pub data Scene {
-  boy: Spot = Spot { column: 0, row: 3 },
-  stool: Spot = Spot { column: 1, row: 3 },
-  basket: Spot = Spot { column: 4, row: 5 },
-  door: Door = :left,
+  room: Room,
+  boy: Spot,
+  stool: Spot,
+  basket: Spot,
+  door: Door,
   cushions: [Spot?; 3] = [none; 3],  // By color. He's carrying those that have no spot.
   past: Past = Past {},
+}
+
+pub fn Scene.start(room: Room) -> Scene {
+  Places { boy, stool, basket, handle, .. } = room.places()
+  Scene {
+    room,
+    boy,
+    stool,
+    basket,
+    door: if handle == Door.left.handle(room) { :left } else { :right },
+  }
 }
 
 // A move that was made. `trick` is none for a plain hop.
@@ -74,8 +92,8 @@ pub type Attempt = made(Step) | blocked(Hitch)
 pub fn Scene.perch_at(self, spot: Spot) -> Perch? {
   if spot == @stool { return :stool }
   if spot == @basket { return :basket }
-  if spot == @door.handle { return :door }
-  if spot.tile() is :furniture(furniture) { return :furniture(furniture) }
+  if spot == @door.handle(@room) { return :door }
+  if @room.tile(spot) is :furniture(furniture) { return :furniture(furniture) }
   if @cushion(:blue) == spot { return :cushion(:blue) }
   if @cushion(:green) == spot { return :cushion(:green) }
   if @cushion(:yellow) == spot { return :cushion(:yellow) }
@@ -86,19 +104,21 @@ pub fn Scene.cushion(self, color: Color) -> Spot? { @cushions[Int(color)] }
 
 pub fn Scene.underfoot(self) -> Perch? { @perch_at(@boy) }
 
-pub fn Scene.has_arrived(self) -> Bool { @boy.tile() == :furniture(:stairs) }
+pub fn Scene.has_arrived(self) -> Bool { @room.tile(@boy) == :furniture(:stairs) }
 
 // Returns what stops a thing from being put on this square, or none if it's open lava.
 fn Scene.hitch_at(self, spot: Spot) -> Hitch? {
-  if spot.tile() is :obstacle(obstacle) { return :obstacle(obstacle) }
-  if spot == @door.panel or @perch_at(spot) is not none { :in_the_way } else { none }
+  if @room.tile(spot) is :obstacle(obstacle) { return :obstacle(obstacle) }
+  if spot == @door.panel(@room) or @perch_at(spot) is not none { :in_the_way } else { none }
 }
 
 pub fn Scene.attempt(self, move: Move) -> Attempt {
   claim if result is :made(step) { step.before == self and step.move == move }
 
-  // No move leaves him in the lava.
-  claim if result is :made(step) { step.after.underfoot() is not none }
+  // No move leaves him in the lava, or in another room.
+  claim if result is :made(step) {
+    step.after.underfoot() is not none and step.after.room == @room
+  }
 
   // A step counts as a trick just when it moves that trick's prop, so she can't miss one.
   claim if result is :made(step) {
@@ -115,14 +135,14 @@ pub fn Scene.attempt(self, move: Move) -> Attempt {
 
   if @has_arrived() { return :blocked(:arrived) }
   (trick, moved) = @outcome(move) catch hitch { return :blocked(hitch) }
-  after = Scene { ..moved, past: @past.noting(trick, move.direction(), moved.boy) }
+  after = Scene { ..moved, past: @past.noting(trick, move.direction(), @room.tile(moved.boy)) }
   :made(Step { before: self, move, trick, after })
 }
 
-fn Past.noting(self, trick: Trick?, direction: Direction, landing: Spot) -> Past {
+fn Past.noting(self, trick: Trick?, direction: Direction, landing: Tile) -> Past {
   var past = Past { ..self, last: trick.map(used => (used, direction)) }
   if trick is some(used) { past.uses[Int(used)] += 1 }
-  if landing.tile() is :furniture(furniture) { past.stood_on[Int(furniture)] = true }
+  if landing is :furniture(furniture) { past.stood_on[Int(furniture)] = true }
   past
 }
 
@@ -150,7 +170,7 @@ fn Scene.after_toss(self, color: Color, target: Spot) -> Scene {
 
 fn Scene.after_scoot(self, target: Spot) -> Scene {
   if @hitch_at(target) is some(hitch) { fail hitch }
-  if target.tile() is :rug { fail Hitch.rug }
+  if @room.tile(target) is :rug { fail Hitch.rug }
   Scene { ..self, boy: target, stool: target }
 }
 
@@ -164,8 +184,9 @@ fn Scene.after_ride(self, direction: Direction) -> Scene {
 
 fn Scene.after_swing(self, direction: Direction) -> Scene {
   door = swung(@door, direction) else fail Hitch.hinge
-  if (@hitch_at(door.handle) else @hitch_at(door.panel)) is some(hitch) { fail hitch }
-  Scene { ..self, boy: door.handle, door }
+  handle = door.handle(@room)
+  if (@hitch_at(handle) else @hitch_at(door.panel(@room))) is some(hitch) { fail hitch }
+  Scene { ..self, boy: handle, door }
 }
 
 // How many squares the step covered. A swing covers two.

@@ -3,7 +3,7 @@ import ./helpers { moves, steps }
 fn last_step(script: Str) -> Step { steps(script).last() else panic("no moves") }
 
 fn hitch(script: Str, then: Str) -> Hitch? {
-  now = if script.is_empty() { Scene {} } else { last_step(script).after }
+  now = if script.is_empty() { Scene.start(:monday) } else { last_step(script).after }
   if now.attempt(moves(then)[0]) is :blocked(found) { found } else { none }
 }
 
@@ -59,12 +59,14 @@ test "a crossing ends at the stairs" {
 }
 
 test "he's never in the lava, and no two things share a square" (tried: List<Move>) {
-  var now = Scene {}
+  var now = Scene.start(:monday)
   for move in moves(each("", to_door, to_basket)) + tried {
     if now.attempt(move) is :made(step) { now = step.after }
-    things = [now.stool, now.basket, now.door.handle, now.door.panel].map(spot => spot)
-      + now.cushions.filter_map(spot => spot)
-    expect Set.of(things).size == things.size and things.all(spot => spot.tile() is :floor | :rug)
-    expect things.has(now.boy) or now.boy.tile() is :furniture(_)
+    things = [now.stool, now.basket, now.door.handle(now.room), now.door.panel(now.room)].map(
+      spot => spot
+    ) + now.cushions.filter_map(spot => spot)
+    expect Set.of(things).size == things.size
+      and things.all(spot => now.room.tile(spot) is :floor | :rug)
+    expect things.has(now.boy) or now.room.tile(now.boy) is :furniture(_)
   }
 }

@@ -1,5 +1,5 @@
 // A bounded, breadth-first search for a way to the stairs.
-import ./room { Color, Direction }
+import ./room { Color, Direction, Room, columns, rows }
 import ./route { end_of, is_crossing }
 import ./rules { Rule }
 import ./scene { Move, Past, Scene, Step }
@@ -22,7 +22,7 @@ type Position { things: Int, past: Int }
 fn position(scene: Scene, rules: [Rule]) -> Position {
   var things = Int(scene.door)
   for spot in [scene.boy, scene.stool, scene.basket] {
-    things = (things * room.rows + spot.row) * room.columns + spot.column
+    things = (things * rows + spot.row) * columns + spot.column
   }
 
   for cushion in scene.cushions {
@@ -60,27 +60,31 @@ fn relevant_past(past: Past, rules: [Rule]) -> Past {
 // Returns a whole crossing that begins with `start`, or none if it doesn't find one in time.
 // `start` has to obey the rules, and not yet be at the stairs.
 pub fn find_crossing(
+  room: Room,
   rules: [Rule],
   start: [Step] = [],
   bound: Size = max_positions,
 ) -> List<Step>? {
-  claim if result is some(found) { is_crossing(found, rules) and start.is_prefix_of(found) }
-  claim (result is none) == (explore(rules, outset(start, rules), bound) is none)
+  claim if result is some(found) {
+    is_crossing(room, found, rules) and start.is_prefix_of(found)
+  }
+
+  claim (result is none) == (explore(rules, outset(room, start, rules), bound) is none)
 
   var found = copy start
-  for move in try explore(rules, outset(start, rules), bound) {
-    :made(step) = end_of(found).attempt(move) else panic("the search's move can't be made")
+  for move in try explore(rules, outset(room, start, rules), bound) {
+    :made(step) = end_of(room, found).attempt(move) else panic("the search's move can't be made")
     found.push(step)
   }
 
-  if not is_crossing(found, rules) { panic("the search's route isn't a legal crossing") }
+  if not is_crossing(room, found, rules) { panic("the search's route isn't a legal crossing") }
   found
 }
 
 // The scene that a search sets out from, after these steps. Routes with the same outset have the
 // same moves ahead of them.
-fn outset(route: [Step], rules: [Rule]) -> Scene {
-  scene = end_of(route)
+fn outset(room: Room, route: [Step], rules: [Rule]) -> Scene {
+  scene = end_of(room, route)
   Scene { ..scene, past: relevant_past(scene.past, rules) }
 }
 
@@ -89,24 +93,24 @@ fn outset(route: [Step], rules: [Rule]) -> Scene {
 //
 // It can't halve the route, since the search may miss a way from one step and find it from a later
 // one. A long route keeps coming back to the same outsets, so each of those is searched only once.
-pub fn find_way_back(rules: [Rule], route: [Step], fewest: Size) -> List<Step>? {
+pub fn find_way_back(room: Room, rules: [Rule], route: [Step], fewest: Size) -> List<Step>? {
   claim if result is some(found) {
-    is_crossing(found, rules) and fewest < route.size and route[..fewest].is_prefix_of(found)
+    is_crossing(room, found, rules) and fewest < route.size and route[..fewest].is_prefix_of(found)
   }
 
   claim every kept in fewest..route.size {
     (result is some(found) and route[..kept].is_prefix_of(found))
-      or find_crossing(rules, route[..kept]) is none
+      or find_crossing(room, rules, route[..kept]) is none
   }
 
   var dead_ends = Set<Scene>()
   for kept in reverse fewest..route.size {
     invariant every tried in dead_ends { explore(rules, tried, max_positions) is none }
-    invariant every later in kept..route.size { dead_ends.has(outset(route[..later], rules)) }
+    invariant every later in kept..route.size { dead_ends.has(outset(room, route[..later], rules)) }
 
-    scene = outset(route[..kept], rules)
+    scene = outset(room, route[..kept], rules)
     if dead_ends.has(scene) { continue }
-    if find_crossing(rules, route[..kept]) is some(found) { return found }
+    if find_crossing(room, rules, route[..kept]) is some(found) { return found }
     dead_ends.add(scene)
   }
 

@@ -4,29 +4,29 @@ import ./scene { Perch }
 import ./rules
 
 test "each of the three things that move offers a way across" {
-  expect find_crossing([:limit(:swing, 0)]) is not none
-  expect find_crossing([:limit(:ride, 0)]) is not none
-  expect find_crossing([:limit(:scoot, 0)]) is not none
+  expect find_crossing(:monday, [:limit(:swing, 0)]) is not none
+  expect find_crossing(:monday, [:limit(:ride, 0)]) is not none
+  expect find_crossing(:monday, [:limit(:scoot, 0)]) is not none
 }
 
 test "there's no way across on cushions alone" {
-  expect find_crossing([:limit(:swing, 0), :limit(:ride, 0), :limit(:scoot, 0)]) is none
+  expect find_crossing(:monday, [:limit(:swing, 0), :limit(:ride, 0), :limit(:scoot, 0)]) is none
 }
 
 test "it makes the detour that a ticket needs" {
-  found = find_crossing([:limit(:swing, 0), :limit(:toss, 2), :ticket(:ride, :chair)])
+  found = find_crossing(:monday, [:limit(:swing, 0), :limit(:toss, 2), :ticket(:ride, :chair)])
     else panic("no way")
   expect found.any(step => step.after.underfoot() == :furniture(:chair))
 }
 
 test "it carries on from a route that's begun" {
   start = steps(">^^^>>>")
-  found = find_crossing([], start) else panic("no way")
+  found = find_crossing(:monday, [], start) else panic("no way")
   expect found[..start.size] == start
 }
 
 test "its bound leaves room for a way that takes 24,000 positions to find" {
-  expect find_crossing([
+  expect find_crossing(:monday, [
     :keep_out(:ride, :cat),
     :limit(:toss, 2),
     :ticket(:swing, :toy_box),
@@ -34,13 +34,15 @@ test "its bound leaves room for a way that takes 24,000 positions to find" {
   ]) is not none
 }
 
-test "it gives up at its bound" { expect find_crossing([], bound: 10) is none }
+test "it gives up at its bound" { expect find_crossing(:monday, [], bound: 10) is none }
 
 // The search checks its own answer, and panics if that's wrong.
 test "whatever it finds obeys all of the rules together" (picks: [u8; 5]) {
   all_rules = rules.catalog()
   chosen = picks.map(pick => all_rules[pick % all_rules.size])
-  if find_crossing(chosen, bound: 6_000) is some(found) { expect is_crossing(found, chosen) }
+  if find_crossing(:monday, chosen, bound: 6_000) is some(found) {
+    expect is_crossing(:monday, found, chosen)
+  }
 }
 
 test "it finds a way that leaves the stool and comes back to it" {
@@ -52,8 +54,8 @@ test "it finds a way that leaves the stool and comes back to it" {
     :zigzag(:scoot),
     :heading(:scoot, :left),
   ]
-  expect is_crossing(steps(">v<>v><^<>^<>^>^>^>>>v bv g> >"), in_force)
-  expect find_crossing(in_force) is not none
+  expect is_crossing(:monday, steps(">v<>v><^<>^<>^>^>^>>>v bv g> >"), in_force)
+  expect find_crossing(:monday, in_force) is not none
 }
 
 test "it finds a way that depends on where he left the basket" {
@@ -66,7 +68,7 @@ test "it finds a way that depends on where he left the basket" {
     :speed_limit(4),
     :colors(:green, :green),
   ]
-  expect exhaustive.can_cross(in_force) and find_crossing(in_force) is not none
+  expect exhaustive.can_cross(in_force) and find_crossing(:monday, in_force) is not none
 }
 
 test "it tells scenes apart by all that matters, except where he left the cushions" {
@@ -79,7 +81,10 @@ test "it tells scenes apart by all that matters, except where he left the cushio
   var first_seen = Map<Position, (exhaustive.Situation, Perch?)>()
   for step in List.filled_by(30, seed => rambles(seed)).join([]).join([]) {
     var found = exhaustive.situation(step.after, in_force)
-    for edit cushion in found.things.cushions { cushion = cushion.map(_ => room.cat) }
+    for edit cushion in found.things.cushions {
+      cushion = cushion.map(_ => step.after.room.places().cat)
+    }
+
     known = (found, step.after.underfoot())
     expect first_seen.get_or_insert(position(step.after, in_force), known) == known
   }

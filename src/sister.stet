@@ -1,5 +1,6 @@
 // How the sister studies a route, and picks her next rule.
 import random { Rng }
+import ./room { Room }
 import ./route { is_crossing }
 import ./rules { Rule }
 import ./scene { Perch, Step, Trick }
@@ -51,29 +52,41 @@ pub fn is_against(rule: Rule, trick: Trick, route: [Step]) -> Bool {
 }
 
 // Whether `way` is a crossing that obeys both this rule and those in force.
-pub spec fn is_fair(rule: Rule, in_force: [Rule], way: List<Step>) -> Bool {
-  is_crossing(way, in_force) and every step in way { not rule.forbids(step) }
+pub spec fn is_fair(room: Room, rule: Rule, in_force: [Rule], way: List<Step>) -> Bool {
+  is_crossing(room, way, in_force) and every step in way { not rule.forbids(step) }
 }
 
-fn way_with(rule: Rule, in_force: [Rule]) -> List<Step>? {
-  claim if result is some(way) { is_fair(rule, in_force, way) }
+fn way_with(room: Room, rule: Rule, in_force: [Rule]) -> List<Step>? {
+  claim if result is some(way) { is_fair(room, rule, in_force, way) }
 
-  search.find_crossing(in_force + [rule])
+  search.find_crossing(room, in_force + [rule])
 }
 
 // Whether the search finds no way across for any of her choices that's against this trick.
-pub spec fn cannot_stop(trick: Trick, route: [Step], in_force: [Rule], choices: [Rule]) -> Bool {
+pub spec fn cannot_stop(
+  room: Room,
+  trick: Trick,
+  route: [Step],
+  in_force: [Rule],
+  choices: [Rule],
+) -> Bool {
   every rule in choices {
-    if is_against(rule, trick, route) { way_with(rule, in_force) is none }
+    if is_against(rule, trick, route) { way_with(room, rule, in_force) is none }
   }
 }
 
 // Returns one of her choices to add to the rules in force, or none if she's stumped.
-pub fn study(route: [Step], in_force: [Rule], choices: [Rule], edit rng: Rng) -> Ruling? {
+pub fn study(
+  room: Room,
+  route: [Step],
+  in_force: [Rule],
+  choices: [Rule],
+  edit rng: Rng,
+) -> Ruling? {
   claim if result is some(ruling) {
     is_against(ruling.rule, ruling.target, route)
       and choices.has(ruling.rule)
-      and is_fair(ruling.rule, in_force, ruling.way)
+      and is_fair(room, ruling.rule, in_force, ruling.way)
   }
 
   // She passes over a trick that he relied on more only if she can't stop it, and she's stumped
@@ -81,21 +94,24 @@ pub fn study(route: [Step], in_force: [Rule], choices: [Rule], edit rng: Rng) ->
   claim every trick: Trick {
     if reliance(route, trick)
         > (if result is some(ruling) { reliance(route, ruling.target) } else { 0 }) {
-      cannot_stop(trick, route, in_force, choices)
+      cannot_stop(room, trick, route, in_force, choices)
     }
   }
 
   targets = favorites(route)
   for at, target in targets {
-    invariant every trick in targets[..at] { cannot_stop(trick, route, in_force, choices) }
+    invariant every trick in targets[..at] { cannot_stop(room, trick, route, in_force, choices) }
 
-    if ruling_against(target, route, in_force, choices, edit rng) is some(ruling) { return ruling }
+    if ruling_against(room, target, route, in_force, choices, edit rng) is some(ruling) {
+      return ruling
+    }
   }
 
   none
 }
 
 fn ruling_against(
+  room: Room,
   target: Trick,
   route: [Step],
   in_force: [Rule],
@@ -106,15 +122,15 @@ fn ruling_against(
     ruling.target == target
       and is_against(ruling.rule, target, route)
       and choices.has(ruling.rule)
-      and is_fair(ruling.rule, in_force, ruling.way)
+      and is_fair(room, ruling.rule, in_force, ruling.way)
   } else {
-    cannot_stop(target, route, in_force, choices)
+    cannot_stop(room, target, route, in_force, choices)
   }
 
   var ideas = choices.filter(rule => is_against(rule, target, route))
   rng.shuffle(edit ideas)
   ideas.sort_by(rule => dullness(rule, in_force))
-  (rule, way) = try best_fair_rule(ideas, in_force)
+  (rule, way) = try best_fair_rule(room, ideas, in_force)
   Ruling { rule, target, way }
 }
 
@@ -140,25 +156,25 @@ table kind(rule: Rule) -> Kind {
 // Shortlists the first few ideas of different kinds that leave a way across. Of those, it returns
 // the one whose way is nearest to a length that grows with each rule, so the game gets harder by
 // degrees.
-fn best_fair_rule(ideas: [Rule], in_force: [Rule]) -> (Rule, List<Step>)? {
-  claim if result is some((rule, way)) { ideas.has(rule) and is_fair(rule, in_force, way) }
+fn best_fair_rule(room: Room, ideas: [Rule], in_force: [Rule]) -> (Rule, List<Step>)? {
+  claim if result is some((rule, way)) { ideas.has(rule) and is_fair(room, rule, in_force, way) }
   claim if result is none {
-    every rule in ideas { way_with(rule, in_force) is none }
+    every rule in ideas { way_with(room, rule, in_force) is none }
   }
 
   var shortlist = List<(Rule, List<Step>)>()
   for at, rule in ideas {
     invariant if shortlist.is_empty() {
-      every tried in ideas[..at] { way_with(tried, in_force) is none }
+      every tried in ideas[..at] { way_with(room, tried, in_force) is none }
     }
 
     invariant every entry in shortlist {
-      ideas.has(entry.0) and is_fair(entry.0, in_force, entry.1)
+      ideas.has(entry.0) and is_fair(room, entry.0, in_force, entry.1)
     }
 
     if shortlist.size == shortlist_size or (is_ban(rule) and not shortlist.is_empty()) { break }
     if shortlist.any(((listed, _)) => kind(listed) == kind(rule)) { continue }
-    if way_with(rule, in_force) is some(way) { shortlist.push((rule, way)) }
+    if way_with(room, rule, in_force) is some(way) { shortlist.push((rule, way)) }
   }
 
   ideal_steps = 10 + 2 * in_force.size

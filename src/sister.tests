@@ -4,7 +4,13 @@ import ./route { is_crossing }
 
 fn ruling_on(script: Str, in_force: [Rule], left_out: [Rule], seed: Int) -> Ruling? {
   var rng = random.new(seed)
-  study(steps(script), in_force, rules.catalog().filter(rule => not left_out.has(rule)), edit rng)
+  study(
+    :monday,
+    steps(script),
+    in_force,
+    rules.catalog().filter(rule => not left_out.has(rule)),
+    edit rng,
+  )
 }
 
 test "reliance is counted in squares of lava" {
@@ -29,7 +35,7 @@ test "she goes after the favorite trick, with a rule that bites and is fair" {
   ruling = ruling_on(script, [], [], each(0..8)) else panic("she was stumped")
   expect ruling.target == favorite and not is_ban(ruling.rule)
   expect steps(script).any(step => ruling.rule.forbids(step))
-  expect is_crossing(ruling.way, [ruling.rule])
+  expect is_crossing(:monday, ruling.way, [ruling.rule])
 }
 
 test "she moves on to the next trick when no rule against the favorite is left" {
@@ -70,7 +76,7 @@ test "she doesn't ban the door in other words while a milder rule is fair" {
 test "she doesn't choose a ban even when it would make the crossing a better length" {
   in_force: List<Rule> = [:limit(:toss, 2)]
   ideas: List<Rule> = [:limit(:ride, 0), :colors(:blue, :green)]
-  expect ideas.map(rule => way_with(rule, in_force)?.size) == [13, 9]
+  expect ideas.map(rule => way_with(:monday, rule, in_force)?.size) == [13, 9]
   left_out = rules.catalog().filter(rule => not ideas.has(rule))
   expect ruling_on(by_basket, in_force, left_out, each(0..4))?.rule == ideas[1]
 }
@@ -78,7 +84,7 @@ test "she doesn't choose a ban even when it would make the crossing a better len
 test "she prefers a rule that makes the crossing a little longer to one that leaves it short" {
   in_force: List<Rule> = [:limit(:toss, 2), :limit(:swing, 0)]
   ideas: List<Rule> = [:colors(:blue, :green), :keep_out(:ride, :cat)]
-  expect ideas.map(rule => way_with(rule, in_force)?.size) == [9, 13]
+  expect ideas.map(rule => way_with(:monday, rule, in_force)?.size) == [9, 13]
   left_out = rules.catalog().filter(rule => not ideas.has(rule))
   expect ruling_on(by_basket, in_force, left_out, each(0..4))?.rule == ideas[1]
 }

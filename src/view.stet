@@ -111,7 +111,7 @@ fn draw_progress(edit frame: Frame, app: App) {
 
 fn draw_room(app: App, beats: Size) -> Frame {
   taken = shown_route(app)
-  var picture = board.draw(route.end_of(taken), beats)
+  var picture = board.draw(route.end_of(app.game.room, taken), beats)
   if app.notice is some(:refused(step, _)) { board.cross_out(edit picture, step) }
   if app.mode is :reviewing(_, verdict) {
     board.draw_footprints(edit picture, taken)
@@ -128,7 +128,7 @@ fn draw_room(app: App, beats: Size) -> Frame {
 fn draw_cushions(edit frame: Frame, app: App) {
   frame.put(1, status_row, "Cushions", plain)
   for number, color in Color.all {
-    is_held = route.end_of(shown_route(app)).cushion(color) is none
+    is_held = route.end_of(app.game.room, shown_route(app)).cushion(color) is none
     frame.append(if app.mode == :aiming(color) { " ▶" } else { "  " }, strong)
     frame.append(
       " {number + 1} {color.name} ",

@@ -12,7 +12,7 @@ pub fn can_cross(in_force: [Rule]) -> Bool {
   var moves = Direction.all.map(way => Move.go(way))
   for color in Color.all { moves += Direction.all.map(way => Move.toss(color, way)) }
 
-  var waiting: List<Scene> = [Scene {}], seen = Set<Situation>()
+  var waiting: List<Scene> = [Scene.start(:monday)], seen = Set<Situation>()
   while waiting.pop() is some(now) {
     for move in moves {
       :made(step) = now.attempt(move) else continue
@@ -55,7 +55,7 @@ pub fn spared_tricks(seed: Int) -> List<Spared> {
   var played = Game.new(seed), spared = List<Spared>()
   for rescue in 1..game.animals.size {
     before = copy played.rules
-    taken = search.find_crossing(before) else panic("there's no way across")
+    taken = search.find_crossing(:monday, before) else panic("there's no way across")
     for step in taken { _ = played.play(step.move) }
     target: Trick? = if played.rescue() is :new_rule(_, trick) { trick } else { none }
     for trick in sister.favorites(taken) {
