@@ -1,7 +1,7 @@
 // The state of the interface, and what each key does to it.
 import extra/tui { Key }
 import ./game { Game, Hint, Verdict, names_exactly }
-import ./room { Color, Direction }
+import ./room { Color, Direction, Room }
 import ./route { end_of }
 import ./scene { Hitch, Move, Step }
 
@@ -29,7 +29,7 @@ pub data App {
   has_quit: Bool = false,
 }
 
-pub fn App.new(seed: Int) -> App { App { game: Game.new(seed) } }
+pub fn App.new(seed: Int, room: Room = :monday) -> App { App { game: Game.new(seed, room) } }
 
 table direction_for(key: Key) -> Direction? {
   :left or :char('h')  => :left

@@ -7,14 +7,19 @@ import screen_io { ScreenIo }
 import terminal
 import extra/term_ui as ui
 import ./app { App }
+import ./room { Room, RoomNumber }
 import ./view
 
 // Cross the living room without touching the floor, or breaking your sister's rules.
 data Options {
-  seed: Int?,  // the same seed and the same moves get the same rules
+  seed: Int?,            // the same seed and the same moves get the same rules
+  room: RoomNumber = 1,  // the room to start in, from 1 for Monday to 5 for Friday
 }
 
-Options is cli.Cli { seed as "--seed N" }
+Options is cli.Cli {
+  seed as "--seed N"
+  room as "--room N"
+}
 
 // How long the program has to finish after a signal such as SIGTERM.
 const time_to_stop = 5s
@@ -36,7 +41,7 @@ fn run_on_screen(edit app: App) -> ui.Ending {
 
 fn main() -> u8 {
   options = cli.read<Options>("lava") catch e { return cli.report(e) }
-  var app = App.new(options.seed else Random.below(1_000_000))
+  var app = App.new(options.seed else Random.below(1_000_000), Room.numbered(options.room))
   ending = run_on_screen(edit app) catch e {
     return io.report(1, "lava: can't use the terminal: {e}")
   }

@@ -105,3 +105,25 @@ test "a key is ignored even if it comes before the signal that the window has sh
   app = after_typing(App.new(19), [" ll3l1j2ljlkl\r", "s", "1"])
   expect app.mode is :bargaining and app.game.snacks_left() == 3
 }
+
+test "--room chooses the day, which is Monday without it" {
+  run_as_written()
+  (arguments, day) = each(
+    ("", "Monday"),
+    ("--room 1", "Monday"),
+    ("--room 2", "Tuesday"),
+    ("--room 3", "Wednesday"),
+    ("--room 4", "Thursday"),
+    ("--room 5", "Friday"),
+  )
+  Env.arguments = arguments.words().map(word => Text(word))
+  Stdin.after(1s, " ")
+  Stdin.after(2s, "q")
+  expect main() == 0 and Stdout.out.contains(day)
+}
+
+test "a room that isn't 1 to 5 is refused before the game starts, as a bad seed is" {
+  (option, value) = each(("--room", "0"), ("--room", "6"), ("--room", "x"), ("--seed", "x"))
+  Env.arguments = [option, value]
+  expect main() == 2 and Log.lines.any(line => line.contains(option)) and Stdout.out.is_empty()
+}

@@ -43,11 +43,20 @@ pub type Tile = floor | rug | furniture(Furniture) | obstacle(Obstacle)
 
 pub table Room | title: Str {
   monday       | "Monday"
+  tuesday      | "Tuesday"
+  wednesday    | "Wednesday"
+  thursday     | "Thursday"
+  friday       | "Friday"
 }
+
+// The rooms are numbered from 1.
+pub type RoomNumber = Int where 1 <= it <= 5
+
+pub fn Room.numbered(number: RoomNumber) -> Room { Room.all[number - 1] }
 
 // The stool is s, the basket w, or W if it's on the rug, and the door's handle d.
 table plan(room: Room) -> [Str; 7] {
-  :monday => [
+  :monday    => [
     "*.Cd.|..P..",
     "....~~~.P*.",
     "S..~~~~~..E",
@@ -55,6 +64,42 @@ table plan(room: Room) -> [Str; 7] {
     "S..~~~~~...",
     "..B~W~~~..@",
     "V...~~~.*..",
+  ]
+  :tuesday   => [
+    "..@..|.d.*S",
+    "E.~T~~C..wS",
+    "E.~T~~...sS",
+    "..~T~~....*",
+    "..~~~~.....",
+    "........P.B",
+    ".O..V.*.P..",
+  ]
+  :wednesday => [
+    "*..O.d.|..E",
+    "PP.~~~~~..E",
+    "w..~~~~~.*@",
+    "...~~TTT...",
+    "C.s~~~~~..V",
+    "....B.....*",
+    "SSS........",
+  ]
+  :thursday  => [
+    "E....|.d.**",
+    "E.........V",
+    ".......O...",
+    "*.TTT~B.w..",
+    "..~~~~~..PP",
+    "..~~~~~C.s.",
+    "..~~@~~.SSS",
+  ]
+  :friday    => [
+    "Sd.|..B.V..",
+    "S....~~~~..",
+    "S....O~T~PP",
+    "...C.~~T~..",
+    "...w.~~T~@.",
+    "..s.......E",
+    ".**....*..E",
   ]
 }
 

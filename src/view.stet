@@ -86,7 +86,8 @@ fn draw(app: App, beats: Size) -> Frame {
 
   draw_progress(edit frame, app)
   frame.put_frame(0, 1, draw_room(app, beats))
-  frame.put(3, 1, " {app.game.steps().with_noun("step", "steps")} ", strong)
+  steps = app.game.steps().with_noun("step", "steps")
+  frame.put(3, 1, " {app.game.room.title}, {steps} ", strong)
   draw_cushions(edit frame, app)
   frame.append("   Snacks {app.game.snacks_left()}", plain)
   draw_reliance(edit frame, shown_route(app))

@@ -2,6 +2,7 @@
 import ./app { Mode, Notice }
 import ./helpers
 import ./referee
+import ./room { Room }
 import ./rules { Rule }
 import ./scene { Move }
 
@@ -433,7 +434,9 @@ test "her complaint is about the trick that he relied on" {
   expect said(app).contains(complaint)
 }
 
-fn seeded(seed: Int) -> App { App { ..App.new(seed), is_reading_help: false } }
+fn seeded(seed: Int, room: Room = :monday) -> App {
+  App { ..App.new(seed, room), is_reading_help: false }
+}
 
 test "a limit on a ride's length that he bought off isn't followed by a lower one, or a ban" {
   (seed, first, second) = each(
@@ -574,13 +577,13 @@ fn caption(app: App) -> Text {
 
 test "the screen counts the steps of the finished crossings, and of the one in progress" {
   var app = announcing()
-  expect caption(started()) == "0 steps" and caption(app) == "9 steps"
+  expect caption(started()) == "Monday, 0 steps" and caption(app) == "Monday, 9 steps"
   _ = screen_of(edit app, "s1 l l u h h")
-  expect caption(app) == "11 steps" and said(app) == "The wall is in the way."
+  expect caption(app) == "Monday, 11 steps" and said(app) == "The wall is in the way."
   _ = screen_of(edit app, "r")
-  expect caption(app) == "9 steps"
+  expect caption(app) == "Monday, 9 steps"
   _ = screen_of(edit app, by_door)
-  expect caption(app) == "22 steps"
+  expect caption(app) == "Monday, 22 steps"
 }
 
 test "a refused step, a hint and a bargain aren't steps" {
@@ -588,5 +591,31 @@ test "a refused step, a hint and a bargain aren't steps" {
   _ = screen_of(edit app, "k 1k")
   expect app.notice is some(:refused(_, _))
   _ = screen_of(edit app, "t s1")
-  expect caption(app) == "1 step"
+  expect caption(app) == "Monday, 1 step"
+}
+
+test "in each new room, she counts his tricks and goes after the one that he relied on" {
+  (room, keys, steps, tally, trick) = each(
+    (Room.tuesday, "h h k h h j 1h 2h h", 9, "toss 2 scoot 0 [swing 4] ride 2", Trick.swing),
+    (Room.wednesday, "h 1k k 2k k l k l l", 9, "toss 2 scoot 0 swing 0 [ride 11]", Trick.ride),
+    (Room.thursday, "k k 1k h k h h h 2h 3h h", 11, "toss 3 scoot 0 [swing 4] ride 3", Trick.swing),
+    (Room.friday, "k l l j j l l 1l 2j 3l l", 11, "[toss 3] scoot 0 swing 2 ride 3", Trick.toss),
+  )
+  var app = seeded(each(0..3), room)
+  screen = screen_of(edit app, keys).text()
+  expect caption(app) == "{room.title}, {steps} steps" and screen.contains("Teddy is safe!")
+  expect screen.lines()[status_row + 1].words().list().join(" ") == "She counts {tally}"
+  expect app.mode is :reviewing(_, :new_rule(_, target)) and target == trick
+}
+
+test "each room can be won from the keyboard, and the rematch is in the same room" {
+  set_time_limit(120s)
+  room = each(Room.all[1..])
+  var app = seeded(1, room)
+  while not app.game.is_won() {
+    if app.mode is :reviewing(_, _) { app.press(:enter) } else { follow_hint(edit app) }
+    expect_speech_fits(app)
+  }
+
+  expect screen_of(edit app, "\r").text() == draw(seeded(1, room), 0).text()
 }
