@@ -266,7 +266,7 @@ pub fn Game.rescue(edit self) -> Verdict {
   // finds no fair rule against it.
   claim every trick: Trick {
     if is_spared(trick, old @route, result) {
-      sister.cannot_stop(@room, trick, old @route, old @rules, rules.left_after(@traded))
+      sister.cannot_stop(@room, trick, old @route, old @rules, rules.left_after(@room, @traded))
     }
   }
 
@@ -282,8 +282,8 @@ pub fn Game.rescue(edit self) -> Verdict {
   @earlier_steps += taken.size
   @rescued += 1
   if @is_won() { return :beaten }
-  ruling =
-    sister.study(@room, taken, @rules, rules.left_after(@traded), edit @rng) else return :stumped
+  ruling = sister.study(@room, taken, @rules, rules.left_after(@room, @traded), edit @rng)
+    else return :stumped
   @rules.push(ruling.rule)
   @way = ruling.way
   :new_rule(ruling.rule, ruling.target)

@@ -177,7 +177,7 @@ test "she passes over no trick that her search could stop with ten times the bou
         continue
       }
 
-      for rule in rules.catalog().filter(idea => sister.is_against(idea, spared, taken)) {
+      for rule in rules.catalog(:monday).filter(idea => sister.is_against(idea, spared, taken)) {
         expect search.find_crossing(:monday, before + [rule], bound: 10 * search.max_positions)
           is none
       }
@@ -222,7 +222,7 @@ test "after a bargain she may make a looser limit, and a stricter one only in a 
   var game = game_with([bought])
   expect game.bargain(0)
   expect toss_limits_after(game) == left
-  expect not rules.left_after(game.traded).has(:limit(:toss, 0))
+  expect not rules.left_after(:monday, game.traded).has(:limit(:toss, 0))
   expect toss_limits_after(game.rematch()) == Set.of([one, two])
 }
 

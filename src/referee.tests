@@ -1,6 +1,6 @@
 // A referee who knows only a rule's words and what a player would see. It never looks at a Rule, a
 // step's trick or the scene's memory, so that it can't share their mistakes.
-import ./room { Spot }
+import ./room { Room, Spot }
 import ./scene { Scene, Step }
 
 // Whether the rule with these words forbids `step`, after the `earlier` steps of the crossing.
@@ -108,18 +108,46 @@ pub fn thing_under(now: Scene) -> Str {
     if now.cushions[at] == now.boy { return name }
   }
 
-  furniture_at(now.boy.column, now.boy.row)
+  furniture_at(now.room, now.boy.column, now.boy.row)
 }
 
-table furniture_at(column: Int, row: Int) -> Str {
-  0     | 2..=4 => "sofa"
-  2     | 0     => "chair"
-  2     | 5     => "toy box"
-  4..=6 | 3     => "table"
-  8     | 0..=1 => "piano"
-  8     | 3     => "pouf"
-  10    | 2..=3 => "stairs"
-  _     | _     => "lava"
+table furniture_at(room: Room, column: Int, row: Int) -> Str {
+  :monday    | 0      | 2..=4 => "sofa"
+  :monday    | 2      | 0     => "chair"
+  :monday    | 2      | 5     => "toy box"
+  :monday    | 4..=6  | 3     => "table"
+  :monday    | 8      | 0..=1 => "piano"
+  :monday    | 8      | 3     => "pouf"
+  :monday    | 10     | 2..=3 => "stairs"
+  :tuesday   | 10     | 0..=2 => "sofa"
+  :tuesday   | 6      | 1     => "chair"
+  :tuesday   | 10     | 5     => "toy box"
+  :tuesday   | 3      | 1..=3 => "table"
+  :tuesday   | 8      | 5..=6 => "piano"
+  :tuesday   | 1      | 6     => "pouf"
+  :tuesday   | 0      | 1..=2 => "stairs"
+  :wednesday | 0..=2  | 6     => "sofa"
+  :wednesday | 0      | 4     => "chair"
+  :wednesday | 4      | 5     => "toy box"
+  :wednesday | 5..=7  | 3     => "table"
+  :wednesday | 0..=1  | 1     => "piano"
+  :wednesday | 3      | 0     => "pouf"
+  :wednesday | 10     | 0..=1 => "stairs"
+  :thursday  | 8..=10 | 6     => "sofa"
+  :thursday  | 7      | 5     => "chair"
+  :thursday  | 6      | 3     => "toy box"
+  :thursday  | 2..=4  | 3     => "table"
+  :thursday  | 9..=10 | 4     => "piano"
+  :thursday  | 7      | 2     => "pouf"
+  :thursday  | 0      | 0..=1 => "stairs"
+  :friday    | 0      | 0..=2 => "sofa"
+  :friday    | 3      | 3     => "chair"
+  :friday    | 6      | 0     => "toy box"
+  :friday    | 7      | 2..=4 => "table"
+  :friday    | 9..=10 | 2     => "piano"
+  :friday    | 5      | 2     => "pouf"
+  :friday    | 10     | 5..=6 => "stairs"
+  _          | _      | _     => "lava"
 }
 
 pub fn color_of(thing: Str) -> Str? {

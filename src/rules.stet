@@ -1,6 +1,6 @@
 // The rules that the sister can make: what each forbids, and how she words it.
 import ./room { Color, Direction, Furniture, Room, Spot, columns, rows }
-import ./scene { Step, Trick }
+import ./scene { Door, Scene, Step, Trick }
 
 pub type Zone = rug | walls | cat
 
@@ -104,18 +104,31 @@ fn Rule.names(self, trick: Trick) -> Bool {
   }
 }
 
-// In this room, each of these stops just the same steps as a limit does. She leaves them out, or a
+// In its room, each of these stops just the same steps as a limit does. She leaves them out, or a
 // rule that he bought off could come back in other words, and a ban could pass for a mild rule.
-const limits_in_disguise: List<Rule> = [
-  :ticket(:toss, :pouf),      // He can't reach the pouf without a toss,
-  :not_after(:ride, :toss),   // nor the basket.
-  :heading(:swing, :right),   // The first swing is to the right,
-  :keep_out(:swing, :rug),    // and onto the rug.
-  :keep_out(:swing, :walls),  // The second ends by a wall.
-]
+fn limits_in_disguise(room: Room) -> List<Rule> {
+  // The first swing can go only one way, and ends in the middle. The second ends by a wall.
+  first_way = if Scene.start(room).door is :left { Direction.right } else { Direction.left }
+  var disguised: List<Rule> = [:heading(:swing, first_way), :keep_out(:swing, :walls)]
+  if room.tile(Door.middle.handle(room)) is :rug { disguised.push(:keep_out(:swing, :rug)) }
 
-// Every rule that she could think of. Many of them never come up, since nothing breaks them.
-pub fn catalog() -> List<Rule> {
+  disguised + match room {
+    // He can't reach the pouf or the basket without a toss.
+    :monday => [Rule.ticket(:toss, :pouf), :not_after(:ride, :toss)]
+    // He can't even leave the sofa without one.
+    :wednesday => Furniture.all.map(booth => Rule.ticket(:toss, booth))
+      + Trick.all.map(trick => Rule.not_after(trick, :toss))
+    :tuesday | :thursday | :friday => []
+  }
+}
+
+// Every rule that she could think of in this room. Many never come up, since nothing breaks them.
+pub fn catalog(room: Room) -> List<Rule> {
+  disguised = limits_in_disguise(room)
+  every_wording().filter(rule => not disguised.has(rule))
+}
+
+fn every_wording() -> List<Rule> {
   var rules = List<Rule>()
   for first in Color.all {
     for second in Color.all { rules.push(:colors(first, second)) }
@@ -136,14 +149,15 @@ pub fn catalog() -> List<Rule> {
   }
 
   for most in 2..=5 { rules.push(:speed_limit(u8(most))) }
-  rules.filter(rule => not limits_in_disguise.has(rule))
+  rules
 }
 
 // The rules that she may still make, once he has bought off these.
-pub fn left_after(traded: [Rule]) -> List<Rule> {
+pub fn left_after(room: Room, traded: [Rule]) -> List<Rule> {
   claim every rule: Rule {
-    result.has(rule) == (catalog().has(rule) and not traded.any(bought => rule.takes_back(bought)))
+    result.has(rule)
+      == (catalog(room).has(rule) and not traded.any(bought => rule.takes_back(bought)))
   }
 
-  catalog().filter(rule => not traded.any(bought => rule.takes_back(bought)))
+  catalog(room).filter(rule => not traded.any(bought => rule.takes_back(bought)))
 }

@@ -1,4 +1,4 @@
-import ./helpers { by_basket, by_door, moves, rambles, steps }
+import ./helpers { by_basket, by_door, moves, steps, tour }
 import ./referee
 import ./scene { Move, Scene }
 
@@ -56,40 +56,47 @@ test "orders, tickets and speed limits" {
 }
 
 test "no two rules are worded alike" {
-  expect Set.of(catalog().map(rule => rule.text())).size == catalog().size
+  expect Set.of(every_wording().map(rule => rule.text())).size == every_wording().size
 }
 
-// Each of these goes somewhere without a trick, and comes back to use it, as rambles seldom do.
-const errands: List<Text> = [
-  "^ b> g^ y^ > <vvv >",                // The chair, and then a scoot.
-  "v b> g> v ^<^ >",                    // The toy box, and then a scoot.
-  "> b> g> > <<< ^",                    // The table, and then a scoot.
-  "> b> g> >>> y> > <<<<<<< ^",         // The pouf, and then a scoot.
-  "^ b> g^ y^ >>>>> <<<<<vvv >",        // The piano, and then a scoot.
-  ">^^>>^ >",                           // A swing without the chair.
-  ">> b> > <<^^^> >",                   // The table, and then a swing.
-  ">> b> >>> g> > <<<<<<^^^> >",        // The pouf, and then a swing.
-  ">> b> >>> g> > y^ ^vv<<<<<<^^^> >",  // The piano, and then a swing.
-  ">> b> >>> g> > <<<< yv v >",         // The pouf, and then a ride.
-  ">^^^>>>>> <<v< bv v >",              // The piano, and then a ride.
-]
+// The step at which the rule first stops each route.
+fn stops(rule: Rule, routes: [List<Step>]) -> List<Int?> {
+  routes.map(route => route.find_where(step => rule.forbids(step)))
+}
 
 // If this fails for two rules that do differ, add an errand that tells them apart.
 test "no rule is another in other words" {
-  routes = List.filled_by(12, seed => rambles(seed)).join([]) + errands.map(it => steps(it))
+  room = each(Room.all)
+  routes = tour(room)
   var wordings = Map<List<Int?>, List<Text>>()
-  for rule in catalog() {
-    stops = routes.map(route => route.find_where(step => rule.forbids(step)))
-    if stops.any(at => at is not none) { wordings.get_or_insert(stops, []).push(rule.text()) }
+  for rule in catalog(room) {
+    stopped = stops(rule, routes)
+    if stopped.any(at => at is not none) { wordings.get_or_insert(stopped, []).push(rule.text()) }
   }
 
   expect wordings.values().filter(alike => alike.size > 1) == []
 }
 
+test "she leaves a rule out only where it's a limit that she knows, in other words" {
+  room = each(Room.all)
+  routes = tour(room)
+  limits = catalog(room).filter(rule => rule is :limit(_, _)).map(rule => stops(rule, routes))
+  for rule in every_wording() {
+    expect catalog(room).has(rule) or limits.has(stops(rule, routes))
+  }
+}
+
+test "on Tuesday, no swinging to the left is a ban in other words, and to the right it isn't" {
+  (left, right, ban) =
+    (Rule.heading(:swing, :left), Rule.heading(:swing, :right), Rule.limit(:swing, 0))
+  expect not left_after(:tuesday, [ban]).has(left) and not left_after(:tuesday, [left]).has(ban)
+  expect left_after(:tuesday, [each(left, ban)]).has(right)
+}
+
 test "a rule takes back a bargain just when its words are the same, or stricter" {
-  for bought in catalog() {
-    expect catalog().filter(rule => rule.takes_back(bought))
-      == catalog().filter(rule => rule == bought or referee.is_stricter(rule.text(), bought.text()))
+  for bought in every_wording() {
+    expect every_wording().filter(rule => rule.takes_back(bought)) == every_wording()
+      .filter(rule => rule == bought or referee.is_stricter(rule.text(), bought.text()))
   }
 }
 
@@ -132,7 +139,7 @@ fn model_forbids(rule: Rule, earlier: [Step], step: Step) -> Bool {
 
 test "every rule agrees with the model, and with its words" (tried: List<Move>) {
   var route = List<Step>(), now = Scene.start(:monday)
-  all_rules = catalog()
+  all_rules = catalog(:monday)
   for move in moves(each("", ">^^^>>>", ">^^^>>>>>", ">v>v b>>", by_basket)) + tried {
     :made(step) = now.attempt(move) else continue
     for rule in all_rules {
@@ -145,10 +152,11 @@ test "every rule agrees with the model, and with its words" (tried: List<Move>) 
   }
 }
 
-test "every rule forbids just what its words say, all over the room" {
-  routes = List.filled_by(12, seed => rambles(seed)).join([])
-  var idle = List<Text>()
-  for rule in catalog() {
+test "every rule forbids just what its words say, all over each room" {
+  room = each(Room.all)
+  routes = tour(room)
+  var idle = Set<Text>()
+  for rule in catalog(room) {
     words = rule.text()
     for route in routes {
       for at, step in route {
@@ -156,19 +164,28 @@ test "every rule forbids just what its words say, all over the room" {
       }
     }
 
-    if not routes.any(route => route.any(step => rule.forbids(step))) { idle.push(words) }
+    if not routes.any(route => route.any(step => rule.forbids(step))) { idle.add(words) }
   }
 
-  // Every other rule was seen to forbid something. No step in this room can break these.
-  expect idle == [
-    "Only 3 tosses per crossing",
-    "Only 4 tosses per crossing",
-    "Only 5 tosses per crossing",
-    "No scooting onto the rug",
-    "No scooting to a square by the cat",
-    "No swinging upward",
-    "No swinging downward",
-    "No swinging to a square by the cat",
-    "No riding the same way twice running",
-  ]
+  // Every other rule was seen to forbid something.
+  expect idle == Set.of(idle_everywhere + idle_in(room))
+}
+
+// No step can break these.
+const idle_everywhere: List<Text> = [
+  "Only 3 tosses per crossing",
+  "Only 4 tosses per crossing",
+  "Only 5 tosses per crossing",
+  "No scooting onto the rug",
+  "No swinging upward",
+  "No swinging downward",
+  "No riding the same way twice running",
+]
+
+table idle_in(room: Room) -> List<Text> {
+  :monday    => ["No scooting to a square by the cat", "No swinging to a square by the cat"]
+  :tuesday   => []
+  :wednesday => ["No swinging to a square by the cat"]
+  :thursday  => ["No scooting to a square by the cat", "No swinging to a square by the cat", "No swinging onto the rug"]
+  :friday    => ["No swinging to a square by the cat", "No swinging onto the rug"]
 }

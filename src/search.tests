@@ -38,7 +38,7 @@ test "it gives up at its bound" { expect find_crossing(:monday, [], bound: 10) i
 
 // The search checks its own answer, and panics if that's wrong.
 test "whatever it finds obeys all of the rules together" (picks: [u8; 5]) {
-  all_rules = rules.catalog()
+  all_rules = rules.catalog(:monday)
   chosen = picks.map(pick => all_rules[pick % all_rules.size])
   if find_crossing(:monday, chosen, bound: 6_000) is some(found) {
     expect is_crossing(:monday, found, chosen)

@@ -8,7 +8,7 @@ fn ruling_on(script: Str, in_force: [Rule], left_out: [Rule], seed: Int) -> Ruli
     :monday,
     steps(script),
     in_force,
-    rules.catalog().filter(rule => not left_out.has(rule)),
+    rules.catalog(:monday).filter(rule => not left_out.has(rule)),
     edit rng,
   )
 }
@@ -39,14 +39,14 @@ test "she goes after the favorite trick, with a rule that bites and is fair" {
 }
 
 test "she moves on to the next trick when no rule against the favorite is left" {
-  left_out = rules.catalog().filter(rule => is_against(rule, :swing, steps(by_door)))
+  left_out = rules.catalog(:monday).filter(rule => is_against(rule, :swing, steps(by_door)))
   ruling = ruling_on(by_door, [], left_out, 1) else panic("she was stumped")
   expect ruling.target == :scoot and not left_out.has(ruling.rule)
 }
 
 test "she drops a rule that's fair alone, but not with the others" {
   only_idea = Rule.limit(:swing, 0)
-  left_out = rules.catalog().filter(rule => rule != only_idea)
+  left_out = rules.catalog(:monday).filter(rule => rule != only_idea)
   expect ruling_on(by_door, [], left_out, 1)?.rule == only_idea
   expect ruling_on(by_door, [:limit(:ride, 0), :limit(:toss, 2)], left_out, 1) is none
 }
@@ -58,7 +58,12 @@ test "different seeds give different rules" {
 
 // Her ruling on `by_door`, if these are her only choices.
 fn choice_among(ideas: [Rule], in_force: [Rule], seed: Int) -> Rule? {
-  ruling_on(by_door, in_force, rules.catalog().filter(rule => not ideas.has(rule)), seed)?.rule
+  ruling_on(
+    by_door,
+    in_force,
+    rules.catalog(:monday).filter(rule => not ideas.has(rule)),
+    seed,
+  )?.rule
 }
 
 test "she bans a trick outright only if nothing else against it is fair" {
@@ -77,7 +82,7 @@ test "she doesn't choose a ban even when it would make the crossing a better len
   in_force: List<Rule> = [:limit(:toss, 2)]
   ideas: List<Rule> = [:limit(:ride, 0), :colors(:blue, :green)]
   expect ideas.map(rule => way_with(:monday, rule, in_force)?.size) == [13, 9]
-  left_out = rules.catalog().filter(rule => not ideas.has(rule))
+  left_out = rules.catalog(:monday).filter(rule => not ideas.has(rule))
   expect ruling_on(by_basket, in_force, left_out, each(0..4))?.rule == ideas[1]
 }
 
@@ -85,7 +90,7 @@ test "she prefers a rule that makes the crossing a little longer to one that lea
   in_force: List<Rule> = [:limit(:toss, 2), :limit(:swing, 0)]
   ideas: List<Rule> = [:colors(:blue, :green), :keep_out(:ride, :cat)]
   expect ideas.map(rule => way_with(:monday, rule, in_force)?.size) == [9, 13]
-  left_out = rules.catalog().filter(rule => not ideas.has(rule))
+  left_out = rules.catalog(:monday).filter(rule => not ideas.has(rule))
   expect ruling_on(by_basket, in_force, left_out, each(0..4))?.rule == ideas[1]
 }
 

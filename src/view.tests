@@ -114,7 +114,7 @@ test "a hint doesn't lead him back along a detour that he has taken back" {
 }
 
 test "any seven rules fit beside the room" {
-  for rule in rules.catalog() {
+  for rule in rules.catalog(each(Room.all)) {
     expect tui.wrap([Run { text: rule.text() }], width - rules_column - 2).size <= 3
   }
 }

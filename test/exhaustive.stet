@@ -60,7 +60,7 @@ pub fn spared_tricks(seed: Int) -> List<Spared> {
     target: Trick? = if played.rescue() is :new_rule(_, trick) { trick } else { none }
     for trick in sister.favorites(taken) {
       if trick == target { break }
-      ideas = rules.catalog().filter(rule => sister.is_against(rule, trick, taken))
+      ideas = rules.catalog(:monday).filter(rule => sister.is_against(rule, trick, taken))
       spared.push(Spared {
         rescue,
         trick,
