@@ -24,8 +24,8 @@ test "the boy is drawn on what he's standing on, with his footprints behind him"
 // Her rules name things and colors, so he has to be able to tell them from the picture.
 test "whatever he stands on is drawn with the name and the color that the referee knows it by" {
   var seen = Set<Text>()
-  back_to_chair = steps(">^^>^>> b< g< y^ <^")  // The door is no longer beside it.
-  for step in (rambles(0) + rambles(1) + rambles(2)).join([]) + back_to_chair {
+  walks = Room.all.flat_map(room => rambles(0, room) + rambles(1, room) + rambles(2, room))
+  for step in walks.join([]) {
     (thing, spot) = (referee.thing_under(step.after), step.after.boy)
     lines = draw(step.after, 0).text().lines().map(line => line.char_list())
     (left, top) = (1 + spot.column * 5, 1 + spot.row * 2)
@@ -73,7 +73,7 @@ test "a label is shortened only while it has another right behind it" {
 }
 
 test "no label runs into its neighbor's" {
-  for step in rambles(each(0..3)).join([]) {
+  for step in rambles(each(0..3), each(Room.all)).join([]) {
     lines = draw(step.after, 0).text().lines().map(line => line.char_list())
     for row in 0..rows {
       for column in 1..columns {
@@ -84,4 +84,11 @@ test "no label runs into its neighbor's" {
       }
     }
   }
+}
+
+test "the door stands on the rug or on the floor, whichever is there" {
+  (room, script, floor) = each((Room.tuesday, "<<^<", rug), (Room.friday, "^>>", lava))
+  swung = steps(script, room).last() else panic("no moves")
+  panel = draw(swung.after, 0).runs()[3].filter(run => run.text.contains("█"))
+  expect panel.map(run => run.style.background) == [floor.background]
 }

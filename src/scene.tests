@@ -59,8 +59,17 @@ test "a crossing ends at the stairs" {
 }
 
 test "he's never in the lava, and no two things share a square" (tried: List<Move>) {
-  var now = Scene.start(:monday)
-  for move in moves(each("", to_door, to_basket)) + tried {
+  (room, opening) = each(
+    (Room.monday, ""),
+    (Room.monday, to_door[..]),
+    (Room.monday, to_basket[..]),
+    (Room.tuesday, "<<^"),
+    (Room.wednesday, "> b^ ^^^<<v"),
+    (Room.thursday, "^<^^^<"),
+    (Room.friday, "^>>vv"),
+  )
+  var now = Scene.start(room)
+  for move in moves(opening) + tried {
     if now.attempt(move) is :made(step) { now = step.after }
     things = [now.stool, now.basket, now.door.handle(now.room), now.door.panel(now.room)].map(
       spot => spot
@@ -69,4 +78,18 @@ test "he's never in the lava, and no two things share a square" (tried: List<Mov
       and things.all(spot => now.room.tile(spot) is :floor | :rug)
     expect things.has(now.boy) or now.room.tile(now.boy) is :furniture(_)
   }
+}
+
+test "in each room he starts in the middle of the sofa, with the props in their places" {
+  (room, boy, stool, basket, handle) = each(
+    (Room.monday, at(0, 3), at(1, 3), at(4, 5), at(3, 0)),
+    (Room.tuesday, at(10, 1), at(9, 2), at(9, 1), at(7, 0)),
+    (Room.wednesday, at(1, 6), at(2, 4), at(0, 2), at(5, 0)),
+    (Room.thursday, at(9, 6), at(9, 5), at(8, 3), at(7, 0)),
+    (Room.friday, at(0, 1), at(2, 5), at(3, 4), at(1, 0)),
+  )
+  start = Scene.start(room)
+  expect (start.boy, start.stool, start.basket, start.door.handle(room))
+    == (boy, stool, basket, handle)
+  expect start.underfoot() == :furniture(:sofa)
 }
