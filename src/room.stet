@@ -145,9 +145,13 @@ const places_by_room: List<Places> = Room.all.map(room => Places {
 
 pub fn Room.places(self) -> Places { places_by_room[Int(self)] }
 
+// The search looks at tiles all the time, so each room's are worked out in advance, row by row.
+const tiles: List<Tile> =
+  Room.all.flat_map(room => plan(room).flat_map(line => line.bytes.map(tile_for)))
+
 pub fn Room.tile(self, spot: Spot) -> Tile {
   if not (0 <= spot.column < columns and 0 <= spot.row < rows) { return :obstacle(:wall) }
-  tile_for(plan(self)[spot.row][spot.column])
+  tiles[(Int(self) * rows + spot.row) * columns + spot.column]
 }
 
 pub fn Spot.next(self, direction: Direction) -> Spot {

@@ -41,7 +41,10 @@ pub table Door | direction: Direction {
 
 pub fn Door.panel(self, room: Room) -> Spot { room.places().doorpost.next(@direction) }
 
-pub fn Door.handle(self, room: Room) -> Spot { @panel(room).next(@direction) }
+pub fn Door.handle(self, room: Room) -> Spot { handles[Int(room) * 3 + Int(self)] }
+
+const handles: List<Spot> =
+  Room.all.flat_map(room => Door.all.map(door => door.panel(room).next(door.direction)))
 
 table swung(door: Door, direction: Direction) -> Door? {
   :left   | :right => :middle

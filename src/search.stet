@@ -10,8 +10,8 @@ pub const max_positions = 50_000
 const all_moves: List<Move> = Direction.all.map(way => Move.go(way))
   + Color.all.flat_map(color => Direction.all.map(way => Move.toss(color, way)))
 
-// A step, and the node that it follows, if it isn't the search's first step.
-type Node { step: Step, parent: Size? }
+// A move, the scene after it, and the node that it follows, if it isn't the search's first step.
+type Node { move: Move, scene: Scene, parent: Size? }
 
 // Scenes with the same position are explored only once. A position leaves out just where the
 // cushions that he left behind are lying. So the search may miss a way, but can't invent one.
@@ -122,27 +122,30 @@ fn explore(rules: [Rule], start: Scene, bound: Size) -> List<Move>? {
   var scene = start, parent: Size? = none, next = 0
   loop {
     for move in all_moves {
+      if move is :toss(color, _) and scene.cushion(color) is not none { continue }
       :made(step) = scene.attempt(move) else continue
       if rules.any(rule => rule.forbids(step)) { continue }
-      if step.after.has_arrived() { return moves_to(nodes, Node { step, parent }) }
+      if step.after.has_arrived() {
+        return moves_to(nodes, Node { move, scene: step.after, parent })
+      }
 
       reached = position(step.after, rules)
       if seen.has(reached) { continue }
       if seen.size >= bound { return none }
       seen.add(reached)
-      nodes.push(Node { step, parent })
+      nodes.push(Node { move, scene: step.after, parent })
     }
 
-    scene = (try nodes.get(next)).step.after
+    scene = (try nodes.get(next)).scene
     parent = next
     next += 1
   }
 }
 
 fn moves_to(nodes: [Node], last: Node) -> List<Move> {
-  var moves: List<Move> = [last.step.move], parent = last.parent
+  var moves: List<Move> = [last.move], parent = last.parent
   while parent is some(at) {
-    moves.push(nodes[at].step.move)
+    moves.push(nodes[at].move)
     parent = nodes[at].parent
   }
 
