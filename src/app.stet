@@ -1,7 +1,7 @@
 // The state of the interface, and what each key does to it.
 import extra/tui { Key }
 import ./game { Game, Hint, Verdict, names_exactly }
-import ./room { Color, Direction, Room }
+import ./room { Color, Direction, Room, RoomNumber }
 import ./route { end_of }
 import ./scene { Hitch, Move, Step }
 
@@ -20,10 +20,14 @@ pub type Notice =
   | no_snacks
   | no_rules
 
+// The list of rooms is shown over the game, which waits behind it.
+pub type RoomList = choosing | confirming(Room)
+
 pub data App {
   game: Game,
   mode: Mode = :crossing,
   notice: Notice? = none,
+  room_list: RoomList? = none,
   is_reading_help: Bool = true,
   is_asked_to_quit: Bool = false,
   has_quit: Bool = false,
@@ -46,8 +50,16 @@ table cushion_for(key: Key) -> Color? {
   else                     => none
 }
 
-// Whether keys go to the game, and not to the help or the question about quitting.
-spec fn App.is_playing(self) -> Bool { not @is_reading_help and not @is_asked_to_quit }
+fn room_for(key: Key) -> Room? {
+  :char(typed) = key else return none
+  Room.numbered(try RoomNumber.of(try typed.to_digit(10)))
+}
+
+// Whether keys go to the game, and not to the help, the list of rooms or the question about
+// quitting.
+spec fn App.is_playing(self) -> Bool {
+  not @is_reading_help and not @is_asked_to_quit and @room_list is none
+}
 
 // The number of the rule that this key would buy off, as it's shown in her list.
 spec fn App.rule_chosen(self, key: Key) -> Int? {
@@ -60,8 +72,19 @@ spec fn App.rule_chosen(self, key: Key) -> Int? {
   }
 }
 
-spec fn App.starts_over(self, key: Key) -> Bool {
-  @is_playing() and @mode is :reviewing(_, _) and @game.is_won() and key is :enter | :char(' ')
+// The room in which this key starts a new game. With an animal safe in an unfinished game, only the
+// number that she's asking about does.
+spec fn App.starts_over_in(self, key: Key) -> Room? {
+  if @is_reading_help or @is_asked_to_quit { return none }
+  match @room_list {
+    none => if @mode is :reviewing(_, _) and @game.is_won() and key is :enter | :char(' ') {
+      @game.room
+    } else {
+      none
+    }
+    some(:choosing) => if 1 <= @game.rescued <= 7 { none } else { room_for(key) }
+    some(:confirming(room)) => if room_for(key) == room { room } else { none }
+  }
 }
 
 // The move that this key asks for.
@@ -81,14 +104,21 @@ pub fn App.press(edit self, key: Key) {
     @game.rules == (old @game.rules)[..number - 1] + (old @game.rules)[number..]
       and @game.traded == old @game.traded + [(old @game.rules)[number - 1]]
       and @game.route == old @game.route
-  } else if (old self).starts_over(key) {
-    @game.is_fresh()
+  } else if (old self).starts_over_in(key) is some(room) {
+    @game.is_fresh() and @game.room == room and @mode is :crossing and @room_list is none
   } else {
     @game.traded == old @game.traded and (old @game.rules).is_prefix_of(@game.rules)
   }
 
+  // Unless it starts a new game, a key that opens the list of rooms, or is pressed there, leaves
+  // the game as it was.
+  claim if (old @room_list is not none or @room_list is not none)
+      and (old self).starts_over_in(key) is none {
+    identical(@game, old @game) and @mode == old @mode
+  }
+
   // Until he starts a new game, only a move changes how many animals are safe, or adds a rule.
-  claim if not (old self).starts_over(key) and (old self).move_chosen(key) is none {
+  claim if (old self).starts_over_in(key) is none and (old self).move_chosen(key) is none {
     @game.rescued == old @game.rescued and @game.rules.size <= old @game.rules.size
   }
 
@@ -131,6 +161,10 @@ pub fn App.press(edit self, key: Key) {
     @press_about_quitting(key)
   } else if @is_reading_help or key == :char('?') {
     @is_reading_help = not @is_reading_help
+  } else if @room_list.take() is some(list) {
+    @press_in_room_list(key, list)
+  } else if key == :char('m') and @mode is :crossing | :reviewing(_, _) {
+    @room_list = :choosing
   } else {
     @press_in_game(key)
   }
@@ -156,9 +190,24 @@ pub fn App.press_about_quitting(edit self, key: Key) {
   was_asked = replace(edit @is_asked_to_quit, false)
   if key != :char('q') { return }
 
-  // Nothing is saved, and q is close to the cushions' keys, so it asks if there's much to lose.
-  @has_quit = was_asked or @game.rescued == 0 or @game.is_won()
+  // An unfinished game isn't saved, and q is close to the cushions' keys.
+  @has_quit = was_asked or not @game.has_much_to_lose()
   @is_asked_to_quit = not @has_quit
+}
+
+// The list has been closed, and opens again only if she has to ask.
+fn App.press_in_room_list(edit self, key: Key, list: RoomList) {
+  room = room_for(key) else return
+  match list {
+    :choosing if @game.has_much_to_lose() => @room_list = :confirming(room)
+    :choosing => @start_over(room)
+    :confirming(asked) => if room == asked { @start_over(room) }
+  }
+}
+
+fn App.start_over(edit self, room: Room) {
+  @game = @game.rematch(room)
+  @mode = :crossing
 }
 
 fn App.press_in_game(edit self, key: Key) {
@@ -173,10 +222,7 @@ fn App.press_in_game(edit self, key: Key) {
 // An arrow that's still held down mustn't skip what she has to say.
 fn App.press_while_reviewing(edit self, key: Key) {
   match key {
-    :enter | :char(' ') => {
-      if @game.is_won() { @game = @game.rematch() }
-      @mode = :crossing
-    }
+    :enter | :char(' ') => if @game.is_won() { @start_over(@game.room) } else { @mode = :crossing }
     :char('s') if not @game.is_won() => {
       @mode = :crossing
       @offer_snack()

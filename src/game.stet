@@ -87,10 +87,10 @@ pub fn Game.new(seed: Int, room: Room = :monday) -> Game {
 }
 
 // A new game, whose seed follows from this one's.
-pub fn Game.rematch(edit self) -> Game {
-  claim result.is_fresh() and result.room == @room
+pub fn Game.rematch(edit self, room: Room) -> Game {
+  claim result.is_fresh() and result.room == room
 
-  Game.new(@rng.below(Int.max_value()), @room)
+  Game.new(@rng.below(Int.max_value()), room)
 }
 
 pub fn Game.scene(self) -> Scene {
@@ -101,6 +101,9 @@ pub fn Game.scene(self) -> Scene {
 }
 
 pub fn Game.is_won(self) -> Bool { @rescued >= animals.size }
+
+// Whether he'd give up an animal that's safe, if he left this game now.
+pub fn Game.has_much_to_lose(self) -> Bool { @rescued > 0 and not @is_won() }
 
 // His steps so far, in the finished crossings and the one in progress.
 pub fn Game.steps(self) -> Int { @earlier_steps + @route.size }

@@ -65,7 +65,7 @@ test "a whole game can be won, with the rules piling up" {
 test "one rematch after another doesn't open with the same rule each time" {
   var game = Game.new(1), openings = Set<Rule>()
   for _ in 0..6 {
-    game = game.rematch()
+    game = game.rematch(:monday)
     game.play_all(by_door)
     _ = game.rescue()
     openings.extend(game.rules)
@@ -223,7 +223,7 @@ test "after a bargain she may make a looser limit, and a stricter one only in a 
   expect game.bargain(0)
   expect toss_limits_after(game) == left
   expect not rules.left_after(:monday, game.traded).has(:limit(:toss, 0))
-  expect toss_limits_after(game.rematch()) == Set.of([one, two])
+  expect toss_limits_after(game.rematch(:monday)) == Set.of([one, two])
 }
 
 test "a stricter rule that's already in force stays, when he buys off the looser one" {

@@ -54,6 +54,8 @@ pub type RoomNumber = Int where 1 <= it <= 5
 
 pub fn Room.numbered(number: RoomNumber) -> Room { Room.all[number - 1] }
 
+pub fn Room.number(self) -> RoomNumber { Int(self) + 1 }
+
 // The stool is s, the basket w, or W if it's on the rug, and the door's handle d.
 table plan(room: Room) -> [Str; 7] {
   :monday    => [

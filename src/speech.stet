@@ -1,5 +1,5 @@
 // The words under the picture of the room.
-import ./app { App }
+import ./app { App, RoomList }
 import ./game { Game, Hint, Verdict, animals, snacks }
 import ./scene { Hitch, Perch, Step, Trick }
 import ./sister
@@ -12,6 +12,7 @@ pub fn speech(app: App) -> Speech {
     return Speech { text: "Giving up? Then the animals are MINE. Press q again.", is_hers: true }
   }
 
+  if app.room_list is some(list) { return about_rooms(list) }
   match app.notice {
     some(:blocked(hitch)) => Speech { text: hitch_text(hitch) }
     some(:refused(_, broken)) => Speech { text: refusal(app.game, broken), is_hers: true }
@@ -29,6 +30,16 @@ pub fn speech(app: App) -> Speech {
         is_hers: true,
       }
       :reviewing(route, verdict) => Speech { text: review(app.game, route, verdict), is_hers: true }
+    }
+  }
+}
+
+fn about_rooms(list: RoomList) -> Speech {
+  match list {
+    :choosing => Speech { text: "Press a room's number to start a new game there." }
+    :confirming(room) => Speech {
+      text: "Starting over on {room.title}? Then the animals are MINE. Press {room.number()} again.",
+      is_hers: true,
     }
   }
 }

@@ -4,7 +4,7 @@ import extra/tui { Frame, Run, Style }
 import ./app { App }
 import ./board
 import ./game { animals }
-import ./room { Color }
+import ./room { Color, Room }
 import ./route
 import ./scene { Step, Trick }
 import ./sister
@@ -42,6 +42,7 @@ const help = """
   s        Give up one of your three snacks to be rid of a rule.
   t        Ask the animal for a hint.
   u  r     Undo a step, or restart the crossing. Both are free.
+  m        List the rooms, one for each weekday, and start a new game in one.
   """
 
 // This runs again after every key or timer, so change the state only inside a handler.
@@ -85,15 +86,37 @@ fn draw(app: App, beats: Size) -> Frame {
   }
 
   draw_progress(edit frame, app)
+  if app.room_list is none {
+    draw_crossing(edit frame, app, beats)
+  } else {
+    draw_room_list(edit frame, app)
+  }
+
+  _ = put_speech(edit frame, 1, speech_row + 1, board.width - 2, app)
+  draw_rules(edit frame, app)
+  frame
+}
+
+fn draw_crossing(edit frame: Frame, app: App, beats: Size) {
   frame.put_frame(0, 1, draw_room(app, beats))
   steps = app.game.steps().with_noun("step", "steps")
   frame.put(3, 1, " {app.game.room.title}, {steps} ", strong)
   draw_cushions(edit frame, app)
   frame.append("   Snacks {app.game.snacks_left()}", plain)
   draw_reliance(edit frame, shown_route(app))
-  _ = put_speech(edit frame, 1, speech_row + 1, board.width - 2, app)
-  draw_rules(edit frame, app)
-  frame
+}
+
+fn draw_room_list(edit frame: Frame, app: App) {
+  frame.put(1, 2, "ROOMS", strong)
+  for at, room in Room.all {
+    is_here = room == app.game.room
+    frame.put(
+      1,
+      4 + 2 * at,
+      "{if is_here { "▶" } else { " " }} {room.number()} {room.title}",
+      strong,
+    )
+  }
 }
 
 fn shown_route(app: App) -> [Step] {
@@ -186,12 +209,19 @@ fn is_lit(app: App, at: Size) -> Bool {
 fn key_help(app: App) -> Str {
   if app.is_asked_to_quit { return "q quit  any other key to stay" }
   if app.is_reading_help { return "Press any key to play" }
+  if app.room_list is some(list) {
+    return match list {
+      :choosing => "1-5 start a new game  Esc back to this one  ? help  q quit"
+      :confirming(_) => "The same number starts over  Esc back to this game  ? help  q quit"
+    }
+  }
+
   match app.mode {
-    :crossing => "←↑↓→ move  1 2 3 toss  u undo  r restart  s bargain  t hint  ? help  q quit"
+    :crossing => "←↑↓→  1-3 toss  u undo  r restart  s bargain  t hint  m rooms  ? help  q quit"
     :aiming(_) => "←↑↓→ toss it  Esc keep it"
     :bargaining => "1-9 the rule to buy off  Esc keep the snack"
-    :reviewing(_, :beaten) => "Enter play again  q quit"
-    :reviewing(_, _) => "Enter fetch the next animal  s bargain  q quit"
+    :reviewing(_, :beaten) => "Enter play again  m rooms  q quit"
+    :reviewing(_, _) => "Enter fetch the next animal  s bargain  m rooms  q quit"
   }
 }
 

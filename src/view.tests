@@ -1,5 +1,5 @@
 // A Session runs the view with no terminal.
-import ./app { Mode, Notice }
+import ./app { Mode, Notice, RoomList }
 import ./helpers
 import ./referee
 import ./room { Room }
@@ -188,7 +188,7 @@ test "a whole game is won from the keyboard, and Enter starts another" {
 
 test "no keys can break the screen" (picks: List<u8>) {
   var app = after_one_rescue()
-  keys = "hjklllbgy0129urst?q\r".char_list()
+  keys = "hjklllbgy0129urstm?q\r".char_list()
   for pick in picks {
     typed = keys[pick % keys.size]
     app.press(if typed == '\r' { :enter } else { :char(typed) })
@@ -498,14 +498,17 @@ test "a small window shows the question about quitting, which another key only w
 // Every kind of key but q.
 const other_keys: List<Text> = [
   "\r", " ", "\x1b", "\x7f", "\x1b[C", "h", "j", "k", "l", "1", "2", "g", "u", "r", "s", "t", "?",
-  "x",
+  "m", "3", "x",
 ]
 
-fn state_of(app: App) -> (Mode, Notice?, Bool, List<Step>, List<Rule>, List<Rule>, Size, Size) {
+fn state_of(
+  app: App,
+) -> (Mode, Notice?, RoomList?, Bool, List<Step>, List<Rule>, List<Rule>, Size, Size) {
   now = app.game
   (
     app.mode,
     app.notice,
+    app.room_list,
     app.is_reading_help,
     now.route,
     now.rules,
@@ -519,9 +522,12 @@ test "whatever he types in a small window, enlarging it shows what he left" (pic
   set_time_limit(120s)
   var app = last_crossing(), session = ui.Session.new((80, 24))
 
-  // He leaves it in mid-crossing, aiming, bargaining, refused, with a hint, in the help, or
-  // winning.
-  session.send_keys(each("lj", "k2", "s", "k1k", "t", "?", "s3s4ljljblllkl"), uses_alt: false)
+  // He leaves it in mid-crossing, aiming, bargaining, refused, with a hint, in the help, in the
+  // list of rooms, or winning.
+  session.send_keys(
+    each("lj", "k2", "s", "k1k", "t", "?", "m", "m3", "s3s4ljljblllkl"),
+    uses_alt: false,
+  )
   left = render(edit session, edit app).text()
   before = state_of(app)
 
@@ -618,4 +624,68 @@ test "each room can be won from the keyboard, and the rematch is in the same roo
   }
 
   expect screen_of(edit app, "\r").text() == draw(seeded(1, room), 0).text()
+}
+
+// He has just won Monday, with no hints, in 9 steps and with 1 snack left.
+fn won() -> App {
+  var app = last_crossing()
+  expect screen_of(edit app, "s3 s4 ljlj bl l l k l").text().contains("YOU WIN")
+  app
+}
+
+test "with an animal safe she asks first, and another number only closes the list" {
+  var app = announcing()
+  left = screen_of(edit app, "").text()
+  _ = screen_of(edit app, "m 3")
+  expect said(app) == "“Starting over on Wednesday? Then the animals are MINE. Press 3 again.”"
+  expect screen_of(edit app, "4").text() == left
+  _ = screen_of(edit app, "m 3 3", too_small)
+  expect screen_of(edit app, "").text() == left
+}
+
+test "the same number again starts that room from nothing, and then she needn't ask" {
+  var app = announcing()
+  _ = screen_of(edit app, each("", "s1 t l"))
+  expect screen_of(edit app, "m 3 3").text() == draw(seeded(1, :wednesday), 0).text()
+  expect caption(app) == "Wednesday, 0 steps" and app.game.hints == 0
+  _ = screen_of(edit app, "h m 5")
+  expect caption(app) == "Friday, 0 steps"
+}
+
+test "after a win, a room's number starts a game there without asking" {
+  var app = won()
+  (key, day) = each(("1", "Monday"), ("2", "Tuesday"), ("4", "Thursday"))
+  _ = screen_of(edit app, "m {key}")
+  expect caption(app) == "{day}, 0 steps" and app.game.rescued == 0 and app.mode is :crossing
+}
+
+test "any other key closes the list, and leaves the game as it was" {
+  var app = each(pressed("lk"), announcing(), won())
+  left = screen_of(edit app, "").text()
+  expect screen_of(edit app, "m").text().contains("5 Friday")
+  if app.game.rescued == 1 { _ = screen_of(edit app, each("", "2")) }
+  key = each("\r", "\x1b", "\x7f", "l", "g", "u", "r", "s", "t", "m", "0", "6")
+  expect screen_of(edit app, key).text() == left and app.game.hints == 0
+}
+
+test "q and ? work in the list, which is then as he left it" {
+  var app = announcing()
+  list = screen_of(edit app, each("m", "m3")).text()
+  expect screen_of(edit app, "?").text().contains("List the rooms")
+  expect screen_of(edit app, "3").text() == list
+  expect screen_of(edit app, "q").text().contains("Giving up?")
+  expect screen_of(edit app, "3").text() == list
+  _ = screen_of(edit app, "qq")
+  expect app.has_quit
+}
+
+test "m only calls off a toss or a bargain" {
+  expect screen_after("k2m") == screen_after("k")
+  expect screen_after("{by_door} sm") == screen_after("{by_door}\r")
+}
+
+test "the line of keys always fits" {
+  for keys in ["", "1", "m", "q", "?", by_door, "{by_door}s", "{by_door}m2"] {
+    expect key_help(pressed(keys)).char_count() < width
+  }
 }
