@@ -4,6 +4,7 @@ import ./game { Game, Hint, Verdict, names_exactly }
 import ./room { Color, Direction, Room, RoomNumber }
 import ./route { end_of }
 import ./scene { Hitch, Move, Step }
+import ./scoreboard { Scoreboard }
 
 pub type Mode =
   | crossing
@@ -25,6 +26,7 @@ pub type RoomList = choosing | confirming(Room)
 
 pub data App {
   game: Game,
+  scores: Scoreboard = Scoreboard.new(),
   mode: Mode = :crossing,
   notice: Notice? = none,
   room_list: RoomList? = none,
@@ -96,6 +98,13 @@ spec fn App.move_chosen(self, key: Key) -> Move? {
     :aiming(color) => :toss(color, direction)
     :bargaining | :reviewing(_, _) => none
   }
+}
+
+// Does what the key does, and then keeps the score if it won the game.
+pub fn App.press_and_keep_score(edit self, key: Key) {
+  was_won = @game.is_won()
+  @press(key)
+  if @game.is_won() and not was_won { @scores.record_win(@game) }
 }
 
 pub fn App.press(edit self, key: Key) {

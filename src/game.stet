@@ -4,6 +4,7 @@ import ./room { Room }
 import ./route { end_of, is_crossing, is_possible, obeys }
 import ./rules { Rule }
 import ./scene { Hitch, Move, Scene, Step, Trick }
+import ./scores { Score }
 import ./search
 import ./sister
 
@@ -225,6 +226,12 @@ pub fn Game.snacks_left(self) -> Int {
   claim result == 3 - @traded.size
 
   snacks.size - @traded.size
+}
+
+pub fn Game.score(self) -> Score {
+  require @is_won()
+
+  Score { hints: @hints, steps: @steps(), snacks_left: @snacks_left() }
 }
 
 // Gives up a snack to be rid of the rule at this position. Returns false if there's no snack, or no

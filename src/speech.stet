@@ -1,7 +1,9 @@
 // The words under the picture of the room.
 import ./app { App, RoomList }
 import ./game { Game, Hint, Verdict, animals, snacks }
+import ./room { Room }
 import ./scene { Hitch, Perch, Step, Trick }
+import ./scoreboard { Standing }
 import ./sister
 
 // `is_hers` says whether it's the sister who is speaking.
@@ -116,9 +118,14 @@ fn review(game: Game, route: [Step], verdict: Verdict) -> Text {
       "{saved} {reason}\nNEW RULE: {rule.text()}!"
     }
     :stumped => "{saved} And the new rule is... um... Ugh! I can't think of a fair one."
-    :beaten => {
-      score = "{game.snacks_left().with_noun("snack", "snacks")} left and {game.hints.with_noun("hint", "hints")} used"
-      "{saved} That's all of them.\nYOU WIN, with {score}.\nTomorrow the CEILING is lava."
-    }
+    :beaten => "{saved} That's all of them.\nYOU WIN, with {game.score().text()}. Tomorrow the CEILING is lava."
+  }
+}
+
+pub fn standing_text(room: Room, standing: Standing) -> Text {
+  if standing.is_new {
+    "That's a new best for {room.title}!"
+  } else {
+    "{room.title}'s best is {standing.best.text()}."
   }
 }

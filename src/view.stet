@@ -8,7 +8,7 @@ import ./room { Color, Room }
 import ./route
 import ./scene { Step, Trick }
 import ./sister
-import ./speech { speech }
+import ./speech { speech, standing_text }
 
 const width = 80
 const height = 24
@@ -43,6 +43,8 @@ const help = """
   t        Ask the animal for a hint.
   u  r     Undo a step, or restart the crossing. Both are free.
   m        List the rooms, one for each weekday, and start a new game in one.
+           Each keeps your best win: the fewest hints, then the fewest steps,
+           then the most snacks left.
   """
 
 // This runs again after every key or timer, so change the state only inside a handler.
@@ -50,7 +52,7 @@ const help = """
 pub fn show(edit app: App, window: (Int, Int)) {
   ui.on_event(event => {
     :key(key, :plain) = event else return false
-    if fits(window) { app.press(key) } else { app.press_about_quitting(key) }
+    if fits(window) { app.press_and_keep_score(key) } else { app.press_about_quitting(key) }
     if app.has_quit { ui.quit() }
     true
   })
@@ -103,19 +105,21 @@ fn draw_crossing(edit frame: Frame, app: App, beats: Size) {
   frame.put(3, 1, " {app.game.room.title}, {steps} ", strong)
   draw_cushions(edit frame, app)
   frame.append("   Snacks {app.game.snacks_left()}", plain)
-  draw_reliance(edit frame, shown_route(app))
+  if not app.game.is_won() {
+    draw_reliance(edit frame, shown_route(app))
+  } else if app.scores.standing is some(standing) {
+    text = standing_text(app.game.room, standing)
+    _ = put_wrapped(edit frame, 1, status_row + 1, board.width - 2, text, strong)
+  }
 }
 
 fn draw_room_list(edit frame: Frame, app: App) {
-  frame.put(1, 2, "ROOMS", strong)
+  frame.put(1, 2, "ROOMS          YOUR BEST", strong)
   for at, room in Room.all {
-    is_here = room == app.game.room
-    frame.put(
-      1,
-      4 + 2 * at,
-      "{if is_here { "▶" } else { " " }} {room.number()} {room.title}",
-      strong,
-    )
+    row = 4 + 2 * at
+    marker = if room == app.game.room { "▶" } else { " " }
+    frame.put(1, row, "{marker} {room.number()} {room.title}", strong)
+    frame.put(16, row, app.scores.best(room)?.text() else "not won yet", plain)
   }
 }
 

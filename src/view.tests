@@ -182,7 +182,8 @@ test "a whole game is won from the keyboard, and Enter starts another" {
     expect_speech_fits(app)
   }
 
-  expect words(screen_of(edit app, "").text()).contains("YOU WIN, with 3 snacks left")
+  expect said(app)
+    .contains("YOU WIN, with {app.game.hints} hints, {app.game.steps()} steps and 3 snacks left.")
   expect screen_of(edit app, "\r").text() == screen_after("")
 }
 
@@ -247,13 +248,7 @@ fn listed_rules(app: App) -> List<Listed> {
 }
 
 // The words under the room, without the rules that are listed beside them.
-fn said(app: App) -> Text {
-  lines = draw(app, 0).text().lines().map(line => line.char_list())
-  under = lines[speech_row..height - 1].map(
-    line => line.first_items(board.width).map(it => "{it}").join("")
-  )
-  under.flat_map(line => line.words().list()).join(" ")
-}
+fn said(app: App) -> Text { words_on(app, speech_row + 1, height - 1) }
 
 // Some steps break three of these at once.
 const seven_rules: List<Rule> = [
@@ -361,11 +356,11 @@ test "undo, restart, a hint, the help and a change of mind leave the rest of the
   expect app.game.route == helpers.steps(left) and app.game.hints == hints
 }
 
-test "the ending counts the snacks that are left, and the hints that were used" {
+test "the ending counts the hints, the steps and the snacks that are left" {
   var app = last_crossing()
   _ = screen_of(edit app, "s3 s4 t l t r ljlj bl l l k l")
   expect said(app)
-    == "“Fine, Big Whale is safe. That's all of them. YOU WIN, with 1 snack left and 2 hints used. Tomorrow the CEILING is lava.”"
+    == "“Fine, Big Whale is safe. That's all of them. YOU WIN, with 2 hints, 9 steps and 1 snack left. Tomorrow the CEILING is lava.”"
 }
 
 test "the review crosses out just the steps that the new rule's words forbid" {
@@ -688,4 +683,47 @@ test "the line of keys always fits" {
   for keys in ["", "1", "m", "q", "?", by_door, "{by_door}s", "{by_door}m2"] {
     expect key_help(pressed(keys)).char_count() < width
   }
+}
+
+// The words on these rows of the screen, without the rules that are listed beside them.
+fn words_on(app: App, first_row: Size, end_row: Size) -> Text {
+  lines = draw(app, 0).text().lines().map(line => line.char_list())
+  left =
+    lines[first_row..end_row].map(line => line.first_items(board.width).map(it => "{it}").join(""))
+  left.flat_map(line => line.words().list()).join(" ")
+}
+
+fn standing_shown(app: App) -> Text { words_on(app, status_row + 1, speech_row + 1) }
+
+// Wins Monday in 9 steps and with 1 snack left, after these keys.
+fn win_after(edit app: App, keys: Str) {
+  (app.game, app.mode) = (last_crossing().game, :crossing)
+  _ = screen_of(edit app, "{keys} s3 s4 ljlj bl l l k l")
+}
+
+test "the ending says that it's a new best, or what the room's best is" {
+  var app = started()
+  win_after(edit app, "t")
+  expect standing_shown(app) == "That's a new best for Monday!"
+  win_after(edit app, each("t", "tt"))
+  expect standing_shown(app) == "Monday's best is 1 hint, 9 steps and 1 snack left."
+  win_after(edit app, "")
+  ending = draw(app, 0).text()
+  expect standing_shown(app) == "That's a new best for Monday!"
+
+  // Later keys don't enter the same win again, as a tie with itself.
+  expect screen_of(edit app, "x l m x ? x").text() == ending
+}
+
+test "the list gives each room's best" {
+  var app = won()
+  _ = screen_of(edit app, "m")
+  expect words_on(app, 4, 13)
+    == "▶ 1 Monday 0 hints, 9 steps and 1 snack left 2 Tuesday not won yet 3 Wednesday not won yet 4 Thursday not won yet 5 Friday not won yet"
+}
+
+test "the help explains rooms and scores, and all of it fits" {
+  expect screen_after("?").contains("one for each weekday")
+    and screen_after("?").contains("fewest hints")
+  expect tui.wrap([Run { text: help }], width - 2).size <= height - 3
 }
