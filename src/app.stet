@@ -100,11 +100,14 @@ spec fn App.move_chosen(self, key: Key) -> Move? {
   }
 }
 
-// Does what the key does, and then keeps the score if it won the game.
-pub fn App.press_and_keep_score(edit self, key: Key) {
-  was_won = @game.is_won()
+// Does what the key does. If that wins the game, the score is saved before the next key is taken.
+// If it opens the list of rooms, the bests are read afresh, since another game may have changed
+// them.
+pub fn App.press_and_keep_score(edit self, key: Key, scores_file: Path?) {
+  (was_won, was_listing) = (@game.is_won(), @room_list is not none)
   @press(key)
-  if @game.is_won() and not was_won { @scores.record_win(@game) }
+  if @game.is_won() and not was_won { @scores.record_win(@game, scores_file) }
+  if @room_list is not none and not was_listing { @scores.reload(scores_file) }
 }
 
 pub fn App.press(edit self, key: Key) {

@@ -55,7 +55,7 @@ test "--seed chooses the rules that she makes" {
 fn after_typing(take app: App, pieces: [Str]) -> App {
   for at, piece in pieces { Stdin.after(1s * (at + 1), piece) }
   Stdin.after(1s * (pieces.size + 1), "\x03")
-  expect run_on_screen(edit app) is :interrupted
+  expect run_on_screen(edit app, none) is :interrupted
   app
 }
 

@@ -1,21 +1,66 @@
-// What the list of rooms and the ending know about his bests.
+// What the list of rooms and the ending know about his bests. Wherever a `file` is none, he has no
+// home folder to keep one in.
 import ./game { Game }
 import ./room { Room }
+import ./score_file
 import ./scores { Bests, Score }
 
+// What became of a room's best. `no_file` means that the file can't be read, or doesn't hold
+// scores.
+pub type Saving = saved | failed | no_file
+
 // How the latest win compares. `best` is the room's best, which is that win if `is_new`.
-pub data Standing { best: Score, is_new: Bool }
+pub data Standing { best: Score, is_new: Bool, saving: Saving }
 
-pub type Scoreboard { bests: Bests, pub readonly standing: Standing? = none }
+pub type Scoreboard {
+  saved: Bests? = none,          // What the file held when it was last read, if it held scores.
+  unsaved: Bests = Bests.new(),  // His wins that haven't reached the file.
+  pub readonly standing: Standing? = none,
+}
 
-pub fn Scoreboard.new() -> Scoreboard { Scoreboard { bests: Bests.new() } }
+pub fn Scoreboard.new() -> Scoreboard { Scoreboard {} }
 
-pub fn Scoreboard.best(self, room: Room) -> Score? { @bests.get(room) }
+pub fn Scoreboard.best(self, room: Room) -> Score? {
+  if @is_unsaved(room) { @unsaved.get(room) } else { @saved?.get(room) }
+}
 
-pub fn Scoreboard.record_win(edit self, game: Game) {
+// Whether this room's best would be lost if he quit now.
+fn Scoreboard.is_unsaved(self, room: Room) -> Bool {
+  @unsaved.get(room) is some(score) and score.beats(@saved?.get(room))
+}
+
+pub fn Scoreboard.has_file(self) -> Bool { @saved is not none }
+
+pub fn Scoreboard.reload(edit self, file: Path?) {
+  @saved = if file is some(path) { score_file.load(path) } else { none }
+}
+
+// Saves this win if it's a best, along with any earlier ones that couldn't be saved.
+pub fn Scoreboard.record_win(edit self, game: Game, file: Path?) {
   require game.is_won()
 
-  is_new = game.score().beats(@best(game.room))
-  @bests.record(game.room, game.score())
-  @standing = Standing { best: @best(game.room) else panic("the win wasn't recorded"), is_new }
+  (room, score) = (game.room, game.score())
+  var wins = copy @unsaved
+  wins.record(room, score)
+
+  @reload(file)
+  found = if file is some(path) and @has_file() { try_to_save(path, wins) } else { none }
+  if found is not none { @saved = found }
+  is_new = score.beats(@best(room))
+  if found is some(bests) {
+    (@saved, @unsaved) = (bests.merged(wins), Bests.new())
+  } else {
+    @unsaved = wins
+  }
+
+  best = @best(room) else panic("the win wasn't recorded")
+  @standing = Standing { best, is_new, saving: @saving(room) }
+}
+
+fn try_to_save(file: Path, wins: Bests) -> Bests? {
+  score_file.save(file, wins) catch _ { return none }
+}
+
+pub fn Scoreboard.saving(self, room: Room) -> Saving {
+  if not @has_file() { :no_file } else if @is_unsaved(room) { :failed } else { :saved }
 }

@@ -1,4 +1,5 @@
 // The score of a win, and the best in each room.
+import json { Json }
 import ./room { Room }
 
 pub type SnacksLeft = Int where 0 <= it <= 3
@@ -32,7 +33,13 @@ pub fn Score.text(self) -> Text {
   "{hints}, {steps} and {@snacks_left.with_noun("snack", "snacks")} left"
 }
 
+// The field has no default, so that another program's JSON isn't taken for a file with no bests.
 pub type Bests { by_room: Map<Room, Score> }
+
+pub Bests is Json {
+  is_saved = true
+  by_room as "bests"
+}
 
 pub fn Bests.new() -> Bests {
   claim every room: Room { result.get(room) is none }
@@ -54,4 +61,16 @@ pub fn Bests.record(edit self, room: Room, score: Score) {
   }
 
   if score.beats(@get(room)) { @by_room.put(room, score) }
+}
+
+// These bests, with each of the wins recorded.
+pub fn Bests.merged(self, wins: Bests) -> Bests {
+  claim every room: Room {
+    result.get(room)
+      == if wins.get(room) is some(win) and win.beats(@get(room)) { win } else { @get(room) }
+  }
+
+  var merged = copy self
+  for room, score in wins.by_room { merged.record(room, score) }
+  merged
 }

@@ -122,10 +122,18 @@ fn review(game: Game, route: [Step], verdict: Verdict) -> Text {
   }
 }
 
+pub const not_saving = "Scores aren't being saved."
+
 pub fn standing_text(room: Room, standing: Standing) -> Text {
-  if standing.is_new {
+  verdict = if standing.is_new {
     "That's a new best for {room.title}!"
   } else {
     "{room.title}'s best is {standing.best.text()}."
+  }
+
+  match standing.saving {
+    :saved => verdict
+    :failed => "{verdict} But it wasn't saved."
+    :no_file => "{verdict} {not_saving}"
   }
 }

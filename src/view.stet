@@ -8,7 +8,7 @@ import ./room { Color, Room }
 import ./route
 import ./scene { Step, Trick }
 import ./sister
-import ./speech { speech, standing_text }
+import ./speech { not_saving, speech, standing_text }
 
 const width = 80
 const height = 24
@@ -44,15 +44,20 @@ const help = """
   u  r     Undo a step, or restart the crossing. Both are free.
   m        List the rooms, one for each weekday, and start a new game in one.
            Each keeps your best win: the fewest hints, then the fewest steps,
-           then the most snacks left.
+           then the most snacks left. Only those bests are saved.
   """
 
 // This runs again after every key or timer, so change the state only inside a handler.
 // `window` is the terminal's size at this moment, which the canvas may not have caught up with.
-pub fn show(edit app: App, window: (Int, Int)) {
+pub fn show(edit app: App, window: (Int, Int), scores_file: Path?) {
   ui.on_event(event => {
     :key(key, :plain) = event else return false
-    if fits(window) { app.press_and_keep_score(key) } else { app.press_about_quitting(key) }
+    if fits(window) {
+      app.press_and_keep_score(key, scores_file)
+    } else {
+      app.press_about_quitting(key)
+    }
+
     if app.has_quit { ui.quit() }
     true
   })
@@ -120,7 +125,10 @@ fn draw_room_list(edit frame: Frame, app: App) {
     marker = if room == app.game.room { "▶" } else { " " }
     frame.put(1, row, "{marker} {room.number()} {room.title}", strong)
     frame.put(16, row, app.scores.best(room)?.text() else "not won yet", plain)
+    if app.scores.saving(room) is :failed { frame.put(16, row + 1, "(not saved)", faint) }
   }
+
+  if not app.scores.has_file() { frame.put(1, 15, not_saving, strong) }
 }
 
 fn shown_route(app: App) -> [Step] {

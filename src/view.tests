@@ -1,10 +1,13 @@
 // A Session runs the view with no terminal.
+import system { FakeDisk }
 import ./app { Mode, Notice, RoomList }
 import ./helpers
 import ./referee
 import ./room { Room }
 import ./rules { Rule }
 import ./scene { Move }
+
+with Fs, Disk, FileInfo, FileControl = FakeDisk.new()
 
 // These scripts use the keys h, j, k and l, and b, g and y.
 const by_door = "lkkklllll j bj gl l"
@@ -17,7 +20,7 @@ fn screen_of(edit app: App, keys: Str, size: (Int, Int) = (80, 24)) -> Frame {
 
 fn render(edit session: ui.Session, edit app: App, size: (Int, Int) = (80, 24)) -> Frame {
   session.resize(size)
-  session.render((edit provider) => with ui.View = edit provider { show(edit app, size) })
+  session.render((edit provider) => with ui.View = edit provider { show(edit app, size, "scores") })
 }
 
 fn started() -> App { App { ..App.new(1), is_reading_help: false } }
@@ -726,4 +729,80 @@ test "the help explains rooms and scores, and all of it fits" {
   expect screen_after("?").contains("one for each weekday")
     and screen_after("?").contains("fewest hints")
   expect tui.wrap([Run { text: help }], width - 2).size <= height - 3
+}
+
+fn list_shown(edit app: App) -> Text {
+  _ = screen_of(edit app, "m")
+  list = words_on(app, 4, speech_row)
+  _ = screen_of(edit app, "x")
+  list
+}
+
+test "a best is still there for the next game, and doesn't change her rules" {
+  _ = won()
+  var app = announcing()
+  expect said(app).ends_with("NEW RULE: No rides longer than 4 squares!”")
+  expect list_shown(edit app).starts_with("▶ 1 Monday 0 hints, 9 steps and 1 snack left 2 Tuesday")
+  win_after(edit app, "t")
+  expect standing_shown(app) == "Monday's best is 0 hints, 9 steps and 1 snack left."
+}
+
+test "a file that doesn't hold scores is left untouched, and the list and the ending say so" {
+  contents = each(
+    "milk, eggs",
+    "",
+    "\{}",
+    "[]",
+    `{"bests":[],"milk":2}`,
+    `{"bests":[["monday",{"hints":0,"steps":9,"snacks_left":4}]]}`,
+    "x".repeat(200_000),
+  )
+  Fs.files["scores"] = copy contents.bytes
+  var app = started()
+  expect list_shown(edit app).ends_with("Friday not won yet Scores aren't being saved.")
+  win_after(edit app, "")
+  expect standing_shown(app) == "That's a new best for Monday! Scores aren't being saved."
+  win_after(edit app, "t")
+  expect standing_shown(app)
+    == "Monday's best is 0 hints, 9 steps and 1 snack left. Scores aren't being saved."
+  expect Fs.files.size == 1 and Fs.files.get("scores") == contents.bytes and Fs.changes_tried == 0
+}
+
+test "so is a file that can't be read" {
+  if each(true, false) {
+    Fs.folders["scores"] = true
+  } else {
+    (Fs.files["scores"], Fs.denied) = ([], ["scores"])
+  }
+
+  var app = won()
+  expect standing_shown(app).ends_with("Scores aren't being saved.") and Fs.changes_tried == 0
+  expect list_shown(edit app).ends_with("Scores aren't being saved.")
+}
+
+test "if saving fails, the win stands, and it's saved with the next one" {
+  Fs.free_bytes = 0
+  var app = won()
+  expect standing_shown(app) == "That's a new best for Monday! But it wasn't saved."
+  expect list_shown(edit app).contains("Monday 0 hints, 9 steps and 1 snack left (not saved) 2")
+
+  Fs.free_bytes = 1_000_000
+  win_after(edit app, "t")
+  expect standing_shown(app) == "Monday's best is 0 hints, 9 steps and 1 snack left."
+  var later = started()
+  expect list_shown(edit later).contains("Monday 0 hints, 9 steps and 1 snack left 2")
+}
+
+test "nothing but a win writes to the file" {
+  var app = last_crossing()
+  _ = screen_of(edit app, "s3 s4 ljlj bl l l k m x t ? x m22 m3 qq")
+  expect app.has_quit and Fs.files.is_empty() and Fs.changes_tried == 0
+}
+
+test "bests that he has deleted stay deleted" {
+  var app = won()
+  Fs.files.clear()
+  expect list_shown(edit app).count("not won yet") == 5
+  win_after(edit app, "t")
+  expect standing_shown(app) == "That's a new best for Monday!"
 }

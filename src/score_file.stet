@@ -1,0 +1,39 @@
+// The file that keeps his bests, which several games may have open at once.
+import io
+import json
+import ./scores { Bests }
+
+// Five scores take well under a thousand bytes, so a longer file than this holds something else.
+const max_bytes = 100_000
+
+// The screen is frozen while a save waits its turn, and another game may be suspended in its own.
+const max_wait = 5s
+
+pub data NotScores {}
+
+// A missing file means no bests yet.
+fn decode(contents: [u8]?) -> Bests fails NotScores {
+  saved = contents else return Bests.new()
+  json.decode_saved<Bests>(saved) catch _ { fail NotScores {} }
+}
+
+// Returns none if the file can't be read, or doesn't hold scores.
+pub fn load(file: Path) -> Bests? {
+  decode(read(file)) catch _ { return none }
+}
+
+fn read(file: Path) -> List<u8>? {
+  io.read(file, max_bytes) catch io.Error { reason: :missing, .. } { return none }
+}
+
+// Saves each of these wins that beats its room's best in the file. Returns the bests that the file
+// held just before, which another game may have changed since they were loaded.
+pub fn save(file: Path, wins: Bests) -> Bests {
+  var found = Bests.new()
+  io.update(file, max_bytes, max_wait, contents => {
+    found = decode(contents)
+    json.encode(found.merged(wins)).into_bytes()
+  })
+
+  found
+}
