@@ -47,7 +47,7 @@ fn scores_at_home() -> Path? {
   settings.path("HOME/.little-sisters-lava") catch _ { none }
 }
 
-fn main() -> u8 {
+pub fn main() -> u8 {
   options = cli.read<Options>("lava") catch e { return cli.report(e) }
   var app = App.new(options.seed else Random.below(1_000_000), Room.numbered(options.room))
   scores_file = options.scores?.path() else scores_at_home()

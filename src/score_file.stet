@@ -6,9 +6,6 @@ import ./scores { Bests }
 // Five scores take well under a thousand bytes, so a longer file than this holds something else.
 const max_bytes = 100_000
 
-// The screen is frozen while a save waits its turn, and another game may be suspended in its own.
-const max_wait = 5s
-
 pub data NotScores {}
 
 // A missing file means no bests yet.
@@ -27,10 +24,11 @@ fn read(file: Path) -> List<u8>? {
 }
 
 // Saves each of these wins that beats its room's best in the file. Returns the bests that the file
-// held just before, which another game may have changed since they were loaded.
+// held just before, which another game may have changed since they were loaded. It waits for
+// another game's save however long that takes, since giving up would lose the win.
 pub fn save(file: Path, wins: Bests) -> Bests {
   var found = Bests.new()
-  io.update(file, max_bytes, max_wait, contents => {
+  io.update(file, max_bytes, f: contents => {
     found = decode(contents)
     json.encode(found.merged(wins)).into_bytes()
   })

@@ -3,7 +3,7 @@ import ./app { App, RoomList }
 import ./game { Game, Hint, Verdict, animals, snacks }
 import ./room { Room }
 import ./scene { Hitch, Perch, Step, Trick }
-import ./scoreboard { Standing }
+import ./scoreboard { Saving, Standing }
 import ./sister
 
 // `is_hers` says whether it's the sister who is speaking.
@@ -122,18 +122,16 @@ fn review(game: Game, route: [Step], verdict: Verdict) -> Text {
   }
 }
 
-pub const not_saving = "Scores aren't being saved."
-
 pub fn standing_text(room: Room, standing: Standing) -> Text {
-  verdict = if standing.is_new {
+  if standing.is_new {
     "That's a new best for {room.title}!"
   } else {
-    "{room.title}'s best is {standing.best.text()}."
+    "Room's best: {standing.best.text()}."
   }
+}
 
-  match standing.saving {
-    :saved => verdict
-    :failed => "{verdict} But it wasn't saved."
-    :no_file => "{verdict} {not_saving}"
-  }
+pub table saving_text(saving: Saving) -> Str {
+  :saved   => ""
+  :failed  => "But it wasn't saved."
+  :no_file => "Scores aren't being saved."
 }

@@ -8,7 +8,7 @@ import ./room { Color, Room }
 import ./route
 import ./scene { Step, Trick }
 import ./sister
-import ./speech { not_saving, speech, standing_text }
+import ./speech { saving_text, speech, standing_text }
 
 const width = 80
 const height = 24
@@ -113,8 +113,8 @@ fn draw_crossing(edit frame: Frame, app: App, beats: Size) {
   if not app.game.is_won() {
     draw_reliance(edit frame, shown_route(app))
   } else if app.scores.standing is some(standing) {
-    text = standing_text(app.game.room, standing)
-    _ = put_wrapped(edit frame, 1, status_row + 1, board.width - 2, text, strong)
+    frame.put(1, status_row + 1, standing_text(app.game.room, standing), strong)
+    frame.put(1, status_row + 2, saving_text(standing.saving), strong)
   }
 }
 
@@ -128,7 +128,7 @@ fn draw_room_list(edit frame: Frame, app: App) {
     if app.scores.saving(room) is :failed { frame.put(16, row + 1, "(not saved)", faint) }
   }
 
-  if not app.scores.has_file() { frame.put(1, 15, not_saving, strong) }
+  if not app.scores.has_file() { frame.put(1, 15, saving_text(:no_file), strong) }
 }
 
 fn shown_route(app: App) -> [Step] {

@@ -709,7 +709,7 @@ test "the ending says that it's a new best, or what the room's best is" {
   win_after(edit app, "t")
   expect standing_shown(app) == "That's a new best for Monday!"
   win_after(edit app, each("t", "tt"))
-  expect standing_shown(app) == "Monday's best is 1 hint, 9 steps and 1 snack left."
+  expect standing_shown(app) == "Room's best: 1 hint, 9 steps and 1 snack left."
   win_after(edit app, "")
   ending = draw(app, 0).text()
   expect standing_shown(app) == "That's a new best for Monday!"
@@ -744,7 +744,7 @@ test "a best is still there for the next game, and doesn't change her rules" {
   expect said(app).ends_with("NEW RULE: No rides longer than 4 squares!”")
   expect list_shown(edit app).starts_with("▶ 1 Monday 0 hints, 9 steps and 1 snack left 2 Tuesday")
   win_after(edit app, "t")
-  expect standing_shown(app) == "Monday's best is 0 hints, 9 steps and 1 snack left."
+  expect standing_shown(app) == "Room's best: 0 hints, 9 steps and 1 snack left."
 }
 
 test "a file that doesn't hold scores is left untouched, and the list and the ending say so" {
@@ -764,7 +764,7 @@ test "a file that doesn't hold scores is left untouched, and the list and the en
   expect standing_shown(app) == "That's a new best for Monday! Scores aren't being saved."
   win_after(edit app, "t")
   expect standing_shown(app)
-    == "Monday's best is 0 hints, 9 steps and 1 snack left. Scores aren't being saved."
+    == "Room's best: 0 hints, 9 steps and 1 snack left. Scores aren't being saved."
   expect Fs.files.size == 1 and Fs.files.get("scores") == contents.bytes and Fs.changes_tried == 0
 }
 
@@ -788,7 +788,7 @@ test "if saving fails, the win stands, and it's saved with the next one" {
 
   Fs.free_bytes = 1_000_000
   win_after(edit app, "t")
-  expect standing_shown(app) == "Monday's best is 0 hints, 9 steps and 1 snack left."
+  expect standing_shown(app) == "Room's best: 0 hints, 9 steps and 1 snack left."
   var later = started()
   expect list_shown(edit later).contains("Monday 0 hints, 9 steps and 1 snack left 2")
 }
