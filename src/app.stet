@@ -104,6 +104,11 @@ spec fn App.move_chosen(self, key: Key) -> Move? {
 // If it opens the list of rooms, the bests are read afresh, since another game may have changed
 // them.
 pub fn App.press_and_keep_score(edit self, key: Key, scores_file: Path?) {
+  // A win is recorded once, by the key that saves the eighth animal, and no other key writes.
+  claim Scoreboard.record_win.calls.size
+    == if old @game.rescued < 8 and @game.rescued == 8 { 1 } else { 0 }
+  claim never uses files except [files.read, Scoreboard.record_win]
+
   (was_won, was_listing) = (@game.is_won(), @room_list is not none)
   @press(key)
   if @game.is_won() and not was_won { @scores.record_win(@game, scores_file) }

@@ -230,6 +230,9 @@ pub fn Game.snacks_left(self) -> Int {
 
 pub fn Game.score(self) -> Score {
   require @is_won()
+  claim result.hints == @hints
+    and result.steps == @steps()
+    and result.snacks_left == 3 - @traded.size
 
   Score { hints: @hints, steps: @steps(), snacks_left: @snacks_left() }
 }

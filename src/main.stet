@@ -24,6 +24,9 @@ Options is cli.Cli {
   scores as "--scores PATH"
 }
 
+// Nothing but a win writes to a file.
+claim never uses files except [files.read, App.press_and_keep_score]
+
 // How long the program has to finish after a signal such as SIGTERM.
 const time_to_stop = 5s
 

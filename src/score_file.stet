@@ -27,11 +27,20 @@ fn read(file: Path) -> List<u8>? {
 // held just before, which another game may have changed since they were loaded. It waits for
 // another game's save however long that takes, since giving up would lose the win.
 pub fn save(file: Path, wins: Bests) -> Bests {
+  claim never uses files except [io.update]
+
   var found = Bests.new()
   io.update(file, max_bytes, f: contents => {
     found = decode(contents)
-    json.encode(found.merged(wins)).into_bytes()
+    with_wins(found, wins)
   })
 
   found
+}
+
+fn with_wins(found: Bests, wins: Bests) -> List<u8> {
+  // What's written reads back as the bests that were found, with the wins recorded.
+  claim json.try_decode<Bests>(result) == found.merged(wins)
+
+  json.encode(found.merged(wins)).into_bytes()
 }

@@ -35,13 +35,38 @@ pub fn Scoreboard.reload(edit self, file: Path?) {
   @saved = if file is some(path) { score_file.load(path) } else { none }
 }
 
+spec fn has_only(wins: Bests, earlier: Bests, game: Game) -> Bool {
+  game.is_won() and every room: Room {
+    wins.get(room) == earlier.get(room) or (room == game.room and wins.get(room) == game.score())
+  }
+}
+
 // Saves this win if it's a best, along with any earlier ones that couldn't be saved.
 pub fn Scoreboard.record_win(edit self, game: Game, file: Path?) {
   require game.is_won()
 
+  // It saves no score but this game's, under its own room, and his earlier unsaved wins.
+  claim before score_file.save(_, wins) { has_only(wins, old @unsaved, game) }
+  claim @unsaved == Bests.new() or has_only(@unsaved, old @unsaved, game)
+
+  // The ending calls it a new best only if it's the best, and otherwise gives one that's no worse.
+  claim @standing is some(standing)
+    and standing.best == @best(game.room)
+    and if standing.is_new {
+      standing.best == game.score()
+    } else {
+      not game.score().beats(standing.best)
+    }
+
+  // A new best passes for saved only if the save succeeded.
+  claim if @standing is some(Standing { is_new: true, saving: :saved, .. }) {
+    score_file.save returned _
+  }
+
   (room, score) = (game.room, game.score())
   var wins = copy @unsaved
   wins.record(room, score)
+  prove has_only(wins, @unsaved, game)
 
   @reload(file)
   found = if file is some(path) and @has_file() { try_to_save(path, wins) } else { none }

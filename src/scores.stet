@@ -70,6 +70,11 @@ pub fn Bests.merged(self, wins: Bests) -> Bests {
       == if wins.get(room) is some(win) and win.beats(@get(room)) { win } else { @get(room) }
   }
 
+  // No best is lost or made worse, whatever the wins are.
+  claim every room: Room {
+    if @get(room) is some(best) { result.get(room) is some(now) and not best.beats(now) }
+  }
+
   var merged = copy self
   for room, score in wins.by_room { merged.record(room, score) }
   merged
