@@ -20,6 +20,8 @@ pub fn load(file: Path) -> Bests? {
 }
 
 fn read(file: Path) -> List<u8>? {
+  // Reading a pipe or a terminal would freeze the game.
+  if io.stat(file) is some(found) and found.kind is not :file { fail NotScores {} }
   io.read(file, max_bytes) catch io.Error { reason: :missing, .. } { return none }
 }
 

@@ -1,7 +1,7 @@
 // Types into the built program, PROGRAM, on a terminal of its own, and checks what it draws.
 //
-// It asks for a hint after a thousand steps at a dead end, rescues one animal and quits. Whole
-// screens are tested in src/view.tests.
+// This is for what the fakes can't show: real speed, and the real disk within the program's limits.
+// Whole screens are tested in src/view.tests.
 import exec
 import net
 import settings
@@ -22,27 +22,52 @@ fn wait_for(terminal: net.Conn, edit screen: tui.Pane, text: Str) {
   }
 }
 
-fn main() {
-  program = settings.program("PROGRAM") else panic("PROGRAM isn't set")
+// Starts the program with this folder as its home, and closes the help. It types each of the keys
+// and waits for the text beside them, and then quits.
+fn play(command: exec.Command, script: [(Text, Text)], quit_keys: Str = "q") {
   options = exec.Start {
     input: :terminal,
     output: :terminal,
     rows: 24,
     columns: 80,
     input_permit: exec.any_input(),
+    settings: [exec.EnvVar { name: "HOME", value: "." }],
   }
 
-  :started(child) = exec.start(program, options) else panic("it didn't start")
+  :started(child) = exec.start(command, options) else panic("it didn't start")
   terminal = Exec.stream(child, :input) else panic("it has no terminal")
   var screen = tui.Pane.new(80, 24, 0)
   wait_for(terminal, edit screen, "The floor is lava")
-  terminal.add(" kbkglyl{"hl".repeat(500)}t".bytes)
-  wait_for(terminal, edit screen, "1,001 steps.")
-  terminal.add("rlkkkllllljbjgll".bytes)
-  wait_for(terminal, edit screen, "NEW RULE")
-  terminal.add("qq".bytes)
+  terminal.add(" ".bytes)
+  for (keys, expected) in script {
+    terminal.add(keys.bytes)
+    wait_for(terminal, edit screen, expected)
+  }
+
+  terminal.add(quit_keys.bytes)
 
   // Read to the end, since it can't end while the terminal's buffer is full.
   while tasks.limit_waits(10s, () => terminal.next()) is not none {}
   if not exec.wait_for_end(child) is :exited(0) { panic("it didn't end cleanly") }
+}
+
+// The eight crossings of a game on Monday with --seed 2.
+const crossings: List<Text> = [
+  "lljjblllkl", "lljjblllgkylk", "llbllllgllyll", "kgljlkklkllljyjbll", "kgljlkklkljlbllyll",
+  "kgljlkhlklkljlbllyll", "kyljlkhlklkljlgllbll", "kyljlkhlkklljlgllbll",
+]
+
+fn main() {
+  program = settings.text("PROGRAM") else panic("PROGRAM isn't set")
+
+  // A hint after a thousand steps at a dead end, and then a rescue.
+  dead_end = "kbkglyl{"hl".repeat(500)}t"
+  play("{program}", [(dead_end, "1,001 steps."), ("rlkkkllllljbjgll", "NEW RULE")], "qq")
+
+  // A win is saved in the home folder, where the next game finds it.
+  play("{program} --seed 2", [(crossings.join(" "), "new best")])
+  play("{program}", [("m", "Monday     0 hints, 110 steps and 3 snacks left")])
+
+  // Its own terminal is no place for scores, and it mustn't wait to read them there.
+  play("{program} --scores /dev/stdin", [("m", "Scores aren't being saved.")])
 }
