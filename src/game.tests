@@ -7,11 +7,11 @@ fn Game.play_all(edit self, script: Str) {
   for move in moves(script) { expect @play(move) == :moved }
 }
 
-pub fn game_with(in_force: List<Rule>) -> Game {
+pub fn game_with(in_force: List<Rule>, room: Room = :monday) -> Game {
   require in_force.size < animals.size, Set.of(in_force).size == in_force.size
 
-  way = search.find_crossing(:monday, in_force) else panic("these rules leave no way")
-  Game { room: :monday, rules: in_force, rescued: in_force.size, way, rng: random.new(1) }
+  way = search.find_crossing(room, in_force) else panic("these rules leave no way")
+  Game { room, rules: in_force, rescued: in_force.size, way, rng: random.new(1) }
 }
 
 test "a refused step names each rule that it breaks, and changes nothing" {
@@ -185,7 +185,7 @@ test "she passes over no trick that her search could stop with ten times the bou
   }
 }
 
-// Her search is bounded, so this doesn't hold of every game. slow/passed_over.stet plays 80.
+// Her search is bounded, so this doesn't hold of every game. slow/passed_over.stet plays more.
 test "in these games, trying every way across finds no fair rule that she passed over" {
   set_time_limit(120s)
   spared = exhaustive.spared_tricks(each(3, 7, 10, 18, 21, 26))
@@ -272,4 +272,19 @@ test "a hint comes quickly after a thousand steps at a dead end" {
   var game = game_with([:limit(:toss, 2), :speed_limit(3), :limit(:swing, 2), :limit(:ride, 5)])
   game.play_all(">^^^>> ><" + "<>".repeat(500))
   expect game.hint() == :back_up(1001)
+}
+
+test "in the other rooms too, a hint takes back just enough steps, and then leads across" {
+  set_time_limit(120s)
+  room = each(Room.all[1..])
+  var game = game_with([:limit(:toss, 2), :heading(:ride, :down), :zigzag(:swing)], room)
+  var dead_ends = 0
+  for ramble in helpers.rambles(0, room) + helpers.rambles(1, room) {
+    (game.route, game.hints) = ([], 0)
+    for step in ramble { _ = game.play(step.move) }
+    if not game.scene().has_arrived() and game.count_down() > 0 { dead_ends += 1 }
+  }
+
+  _ = game.follow_hints()
+  expect dead_ends >= 1 and is_crossing(room, game.route, game.rules)
 }

@@ -1,6 +1,6 @@
 // Checks the game's own search, and her choice of trick, by trying every way across.
 import /src/game { Game }
-import /src/room { Color, Direction }
+import /src/room { Color, Direction, Room }
 import /src/rules { Rule }
 import /src/scene { Move, Past, Scene, Trick }
 import /src/search
@@ -8,11 +8,11 @@ import /src/sister
 
 // Whether any crossing at all obeys these rules. This has no bound, shares no code with the game's
 // search, and tells scenes apart by where everything is, so it's far too slow to play with.
-pub fn can_cross(in_force: [Rule]) -> Bool {
+pub fn can_cross(in_force: [Rule], room: Room = :monday) -> Bool {
   var moves = Direction.all.map(way => Move.go(way))
   for color in Color.all { moves += Direction.all.map(way => Move.toss(color, way)) }
 
-  var waiting: List<Scene> = [Scene.start(:monday)], seen = Set<Situation>()
+  var waiting: List<Scene> = [Scene.start(room)], seen = Set<Situation>()
   while waiting.pop() is some(now) {
     for move in moves {
       :made(step) = now.attempt(move) else continue
@@ -51,20 +51,20 @@ fn memory(rule: Rule, past: Past) -> Int {
 pub data Spared { rescue: Int, trick: Trick, fair_rules: List<Rule> }
 
 // Plays a whole game by the routes that the game's search finds.
-pub fn spared_tricks(seed: Int) -> List<Spared> {
-  var played = Game.new(seed), spared = List<Spared>()
+pub fn spared_tricks(seed: Int, room: Room = :monday) -> List<Spared> {
+  var played = Game.new(seed, room), spared = List<Spared>()
   for rescue in 1..game.animals.size {
     before = copy played.rules
-    taken = search.find_crossing(:monday, before) else panic("there's no way across")
+    taken = search.find_crossing(room, before) else panic("there's no way across")
     for step in taken { _ = played.play(step.move) }
     target: Trick? = if played.rescue() is :new_rule(_, trick) { trick } else { none }
     for trick in sister.favorites(taken) {
       if trick == target { break }
-      ideas = rules.catalog(:monday).filter(rule => sister.is_against(rule, trick, taken))
+      ideas = rules.catalog(room).filter(rule => sister.is_against(rule, trick, taken))
       spared.push(Spared {
         rescue,
         trick,
-        fair_rules: ideas.filter(rule => can_cross(copy before + [rule])),
+        fair_rules: ideas.filter(rule => can_cross(copy before + [rule], room)),
       })
     }
   }
