@@ -1,7 +1,11 @@
 # Notes
 
 ## Open questions
-None.
+1. Should her search try harder on Tuesday and Friday? It's the same bounded search as on Monday, as
+   the ticket asks, but more ways across those rooms depend on just where a cushion lies. Late in a
+   game she passes over a trick that she could fairly have stopped in 4 of 20 games on Tuesday and 8
+   of 20 on Friday, against 2 of 80 on Monday. A hint can miss the same ways. Trying every way took up
+   to nine seconds a game, so for now her rules stay quick.
 
 ## What must always hold
 These hold in each of the five rooms.
@@ -68,5 +72,7 @@ These hold in each of the five rooms.
   is read afresh for each list and each win. A missing one means no bests yet.
 - A file that can't be read, or doesn't hold scores, is left untouched, and the list and the ending
   say that scores aren't being saved. An empty file doesn't hold scores.
+- A save waits for any other game's to finish. A pipe, a device or a folder isn't a file of scores,
+  and with no home folder and no --scores, they aren't saved either. No folder is made for the file.
 - If saving fails, the win stands, and the ending says that it wasn't saved. That best still counts
   until he quits, and is saved with his next win if it can be.
