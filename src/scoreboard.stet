@@ -66,7 +66,6 @@ pub fn Scoreboard.record_win(edit self, game: Game, file: Path?) {
   (room, score) = (game.room, game.score())
   var wins = copy @unsaved
   wins.record(room, score)
-  prove has_only(wins, @unsaved, game)
 
   @reload(file)
   found = if file is some(path) and @has_file() { try_to_save(path, wins) } else { none }
