@@ -1,11 +1,12 @@
 # Notes
 
 ## Open questions
-1. Should her search try harder on Tuesday and Friday? It's the same bounded search as on Monday, as
-   the ticket asks, but more ways across those rooms depend on just where a cushion lies. Late in a
-   game she passes over a trick that she could fairly have stopped in 4 of 20 games on Tuesday and 8
-   of 20 on Friday, against 2 of 80 on Monday. A hint can miss the same ways. Trying every way took up
-   to nine seconds a game, so for now her rules stay quick.
+1. Should `w` be refused when the rule would leave no way across? Her later rules were made without
+   it, so together they may block every way. The ticket would trade back "however many rescues ago",
+   but rule 1 below comes first. So she refuses and says why, and he keeps his chance.
+2. Should `w` be refused when the crossing in progress has already done what the rule forbids? He has
+   to stay where he is, and by rule 5 he can't get away with it, as he would by buying a rule off for
+   one step. So she refuses, and says how many steps to take back first.
 
 ## What must always hold
 These hold in each of the five rooms.
@@ -17,16 +18,20 @@ These hold in each of the five rooms.
 4. A refused step names exactly the rules that it breaks, and costs me nothing. A possible step that
    breaks no rule is never refused.
 5. I never end up in the lava, and never get away with breaking a rule.
-6. One snack buys off exactly the rule that I chose, and that rule never comes back, in the same
-   words, in other words or in a stricter form. Which are the same in other words depends on the room.
+6. One snack buys off exactly the rule that I chose. Unless I ask to trade it back, that rule never
+   comes back, in the same words, in other words or in a stricter form. Which are the same in other
+   words depends on the room.
 7. Undo and restart change only the crossing in progress, a hint only the count of hints, and a
-   bargain only the rules and the snacks. An animal that's safe stays safe, until I start a new game.
+   bargain or a trade back only the rules and the snacks. An animal that's safe stays safe, until I
+   start a new game.
 8. Each rule forbids just what its words say.
 9. A hint that says to back up leads me to a way across, and no further back than it must to find
    one.
 10. Nothing in my game changes while the window is too small to show it.
 11. A room's best is a game that I really won in that room, and only a better one replaces it.
 12. A saved best is never lost, even if the program is killed while saving, or two games are open.
+13. Trading back returns exactly one snack, and exactly the rule that it bought, at most once in a game.
+14. A game in which I never press w plays as if there were no such key.
 
 ## Other rules
 - If no rule against his favorite trick leaves a way across, she tries his next favorite, and so on.
@@ -40,7 +45,8 @@ These hold in each of the five rooms.
   longer. She bans a trick outright only if nothing else against it is fair. Other rules may still
   put it out of reach, as "No tossing onto the rug" does Monday's basket.
 - The search gives up after 50,000 positions, and the rule that it was trying is then dropped. That
-  keeps her quick, and she may now and then miss a fair rule.
+  keeps her quick, and she may now and then miss a fair rule. The owner prefers that, so long as the
+  README says how often she misses.
 - Where several rules are the same in other words, she knows just one of them in that room. So on
   Tuesday she may say "No swinging at all", but never "No swinging to the left".
 - Her rule should come within about a second, in every room.
@@ -54,6 +60,15 @@ These hold in each of the five rooms.
 - If a step breaks several rules, she quotes the first, gives the others' numbers, and all are lit up.
 - He can bargain at any point in a crossing. The later rules are then renumbered. After any rescue
   but the last, s acts as Enter and then s.
+- w trades back his latest bargain during a crossing. After any rescue but the last, it acts as Enter
+  and then w, even if she refuses. Anywhere else it's like any key that has no use there.
+- The rule that's traded back goes last in her list, and is lit up until the next key. It's then as if
+  he had never bought it off, so it returns even if it's stricter than one that he bought off earlier.
+- When she won't trade back, nothing changes, and he keeps his chance. She gives the first reason that
+  applies: she has done it already, she holds no snack, she finds no way across with that rule, or
+  this crossing has broken it.
+- Before she refuses for want of a way, she searches more carefully than for a new rule, for about a
+  second at most. The way may start from the sofa, so trading back can leave him at a dead end.
 - Hints are free, but the ending counts them. One that says to back up counts as one, and should
   come within about a second, even after hundreds of steps.
 - Esc counts even if another key comes right behind it. So Alt with a key acts as Esc, then that key.
