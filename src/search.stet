@@ -1,4 +1,5 @@
 // A bounded, breadth-first search for a way to the stairs.
+import arrays
 import ./room { Color, Direction, Room, columns, rows }
 import ./route { end_of, is_crossing }
 import ./rules { Rule }
@@ -7,26 +8,38 @@ import ./scene { Move, Past, Scene, Step }
 // The search gives up when it has reached this many positions.
 pub const max_positions = 50_000
 
+// The same for a careful search, which takes about a second to get that far.
+const max_exact_positions = 1_000_000
+
 const all_moves: List<Move> = Direction.all.map(way => Move.go(way))
   + Color.all.flat_map(color => Direction.all.map(way => Move.toss(color, way)))
 
 // A move, the scene after it, and the node that it follows, if it isn't the search's first step.
 type Node { move: Move, scene: Scene, parent: Size? }
 
-// Scenes with the same position are explored only once. A position leaves out just where the
-// cushions that he left behind are lying. So the search may miss a way, but can't invent one.
+// A rough position leaves out just where the cushions that he left behind are lying. So the search
+// may miss a way, but can't invent one. An exact one leaves out nothing that matters, but there are
+// far more of them.
+pub type Detail = rough | exact
+
+// Scenes with the same position are explored only once.
 //
 // Its parts are the digits of two numbers, since hashing them one by one took a third of the time.
 type Position { things: Int, past: Int }
 
-fn position(scene: Scene, rules: [Rule]) -> Position {
+fn position(scene: Scene, rules: [Rule], detail: Detail) -> Position {
   var things = Int(scene.door)
   for spot in [scene.boy, scene.stool, scene.basket] {
     things = (things * rows + spot.row) * columns + spot.column
   }
 
-  for cushion in scene.cushions {
-    things = things * 3 + if cushion is none { 0 } else if cushion == scene.boy { 1 } else { 2 }
+  match detail {
+    :rough => for cushion in scene.cushions {
+      things = things * 3 + if cushion is none { 0 } else if cushion == scene.boy { 1 } else { 2 }
+    }
+    :exact => for square in cushion_squares(scene, rules) {
+      things = things * (rows * columns + 1) + square
+    }
   }
 
   kept = relevant_past(scene.past, rules)
@@ -37,6 +50,17 @@ fn position(scene: Scene, rules: [Rule]) -> Position {
   }
 
   Position { things, past }
+}
+
+// Numbers the square that each cushion lies on from 1, and gives 0 for one that he's carrying.
+// Without a rule about colors, it doesn't matter which cushion is which.
+fn cushion_squares(scene: Scene, rules: [Rule]) -> [Int; 3] {
+  var squares = arrays.map(scene.cushions, cushion => {
+    if cushion is some(spot) { 1 + spot.row * columns + spot.column } else { 0 }
+  })
+
+  if not rules.any(rule => rule is :colors(_, _)) { squares.sort() }
+  squares
 }
 
 // Returns just the part of the past that these rules ask about.
@@ -64,21 +88,32 @@ pub fn find_crossing(
   rules: [Rule],
   start: [Step] = [],
   bound: Size = max_positions,
+  detail: Detail = :rough,
 ) -> List<Step>? {
   claim if result is some(found) {
     is_crossing(room, found, rules) and start.is_prefix_of(found)
   }
 
-  claim (result is none) == (explore(rules, outset(room, start, rules), bound) is none)
+  claim (result is none) == (explore(rules, outset(room, start, rules), bound, detail) is none)
 
   var found = copy start
-  for move in try explore(rules, outset(room, start, rules), bound) {
+  for move in try explore(rules, outset(room, start, rules), bound, detail) {
     :made(step) = end_of(room, found).attempt(move) else panic("the search's move can't be made")
     found.push(step)
   }
 
   if not is_crossing(room, found, rules) { panic("the search's route isn't a legal crossing") }
   found
+}
+
+// If the usual search finds no crossing, this tries again with exact positions. That's too slow for
+// choosing among many rules, but it misses a way only by giving up.
+pub fn find_crossing_carefully(room: Room, rules: [Rule]) -> List<Step>? {
+  claim if result is some(found) { is_crossing(room, found, rules) }
+  claim if result is none { find_crossing(room, rules) is none }
+
+  find_crossing(room, rules)
+    else find_crossing(room, rules, bound: max_exact_positions, detail: :exact)
 }
 
 // The scene that a search sets out from, after these steps. Routes with the same outset have the
@@ -105,7 +140,7 @@ pub fn find_way_back(room: Room, rules: [Rule], route: [Step], fewest: Size) -> 
 
   var dead_ends = Set<Scene>()
   for kept in reverse fewest..route.size {
-    invariant every tried in dead_ends { explore(rules, tried, max_positions) is none }
+    invariant every tried in dead_ends { explore(rules, tried, max_positions, :rough) is none }
     invariant every later in kept..route.size { dead_ends.has(outset(room, route[..later], rules)) }
 
     scene = outset(room, route[..kept], rules)
@@ -117,8 +152,8 @@ pub fn find_way_back(room: Room, rules: [Rule], route: [Step], fewest: Size) -> 
   none
 }
 
-fn explore(rules: [Rule], start: Scene, bound: Size) -> List<Move>? {
-  var nodes = List<Node>(), seen = Set.of([position(start, rules)])
+fn explore(rules: [Rule], start: Scene, bound: Size, detail: Detail) -> List<Move>? {
+  var nodes = List<Node>(), seen = Set.of([position(start, rules, detail)])
   var scene = start, parent: Size? = none, next = 0
   loop {
     for move in all_moves {
@@ -129,7 +164,7 @@ fn explore(rules: [Rule], start: Scene, bound: Size) -> List<Move>? {
         return moves_to(nodes, Node { move, scene: step.after, parent })
       }
 
-      reached = position(step.after, rules)
+      reached = position(step.after, rules, detail)
       if seen.has(reached) { continue }
       if seen.size >= bound { return none }
       seen.add(reached)

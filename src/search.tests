@@ -1,3 +1,4 @@
+import random
 import /test/exhaustive
 import ./helpers { rambles, steps }
 import ./scene { Perch }
@@ -86,7 +87,7 @@ test "it tells scenes apart by all that matters, except where he left the cushio
     }
 
     known = (found, step.after.underfoot())
-    expect first_seen.get_or_insert(position(step.after, in_force), known) == known
+    expect first_seen.get_or_insert(position(step.after, in_force, :rough), known) == known
   }
 }
 
@@ -100,4 +101,54 @@ test "the exhaustive search sees a way that depends on just where a cushion lies
     :limit(:scoot, 4),
   ])
   expect not exhaustive.can_cross([:limit(:toss, 0)])
+}
+
+test "a careful search finds the ways that the usual one misses" {
+  (room, in_force): (Room, List<Rule>) = each(
+    (
+      :wednesday,
+      [:colors(:green, :green), :speed_limit(4), :colors(:green, :yellow), :zigzag(:swing)],
+    ),
+    (
+      :wednesday,
+      [:ticket(:ride, :toy_box), :colors(:green, :yellow), :zigzag(:swing), :limit(:ride, 1)],
+    ),
+    (:friday, [:colors(:green, :yellow), :colors(:green, :blue)]),
+  )
+  expect find_crossing(room, in_force) is none
+  expect find_crossing_carefully(room, in_force) is some(found)
+    and is_crossing(room, found, in_force)
+}
+
+test "exact positions find a way just when trying every way does" {
+  set_time_limit(120s)
+  room = each(Room.all)
+  var rng = random.new(1), answers = Set<Bool>()
+  for _ in 0..20 {
+    // One toss, or two without the stool, keeps trying every way quick.
+    var in_force: List<Rule> = if rng.below(2) == 0 {
+      [:limit(:toss, 1)]
+    } else {
+      [:limit(:toss, 2), :limit(:scoot, 0)]
+    }
+
+    for _ in 0..rng.below(5) {
+      in_force.push(rng.choice(rules.catalog(room)) else panic("no rules"))
+    }
+
+    can_cross = exhaustive.can_cross(in_force, room)
+    expect (find_crossing(room, in_force, detail: :exact) is not none) == can_cross
+    answers.add(can_cross)
+  }
+
+  expect answers.size == 2
+}
+
+test "an exact position tells where the cushions lie, and which is which if a rule cares" {
+  (in_force, cares): (List<Rule>, Bool) =
+    each(([:limit(:toss, 2)], false), ([:colors(:blue, :green)], true))
+  [first, elsewhere, swapped] = ["^ b> g^ v<", "^ b^ g> <v", "^ g> b^ v<"].map(
+    script => position(end_of(:monday, steps(script)), in_force, :exact)
+  )[..] else panic("there are three")
+  expect first != elsewhere and (first != swapped) == cares
 }
