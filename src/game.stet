@@ -25,6 +25,7 @@ pub type Game {
   pub readonly room: Room,
   pub readonly rules: List<Rule> = [],
   pub readonly traded: List<Rule> = [],  // The rules that he bargained away, one for each snack.
+  pub readonly has_traded_back: Bool = false,
   pub readonly route: List<Step> = [],
   pub readonly rescued: Size = 0,
   pub readonly hints: Size = 0,
@@ -38,17 +39,25 @@ pub type Game {
   // He never gets away with an impossible step, or with breaking a rule.
   claim is_possible(@room, @route) and obeys(@route, @rules)
 
-  // A rule that was bargained away never comes back, and he can't spend snacks that he hasn't got.
+  // A rule that's bargained away isn't in force, and he can't spend snacks that he hasn't got.
   claim every rule in @rules {
     not @traded.has(rule) and @rules.count(other => other == rule) == 1
   }
+  claim every rule in @traded { @traded.count(other => other == rule) == 1 }
   claim @traded.size <= snacks.size
-  claim every method { (old @traded).is_prefix_of(@traded) }
 
-  // Nor does a stricter form of it, though one that was already in force may stay.
+  // The latest bargain may be traded back, once in a game. Otherwise every bargain stands, and no
+  // stricter form of its rule is added, though one that was already in force may stay.
   claim every method {
-    every rule in @rules {
-      (old @rules).has(rule) or not @traded.any(bought => rule.takes_back(bought))
+    if old @has_traded_back { @has_traded_back }
+  }
+  claim every method {
+    if @has_traded_back and not old @has_traded_back {
+      is_traded_back(old @rules, old @traded, @rules, @traded)
+    } else {
+      (old @traded).is_prefix_of(@traded) and every rule in @rules {
+        (old @rules).has(rule) or not @traded.any(bought => rule.takes_back(bought))
+      }
     }
   }
 
@@ -70,10 +79,26 @@ pub type Verdict = new_rule(Rule, target: Trick) | stumped | beaten
 // The step to take next, or how many steps to take back first.
 pub type Hint = next(Step) | back_up(Size)
 
+// Why she won't trade back. `broken` holds how many steps he'd have to take back first.
+pub type Objection = only_once | holds_no_snack | no_way | broken(Size)
+
+// Whether just the latest rule that was bought off has gone back in force, at the end of her list.
+pub spec fn is_traded_back(
+  old_rules: [Rule],
+  old_traded: [Rule],
+  new_rules: [Rule],
+  new_traded: [Rule],
+) -> Bool {
+  old_traded.last() is some(rule)
+    and new_rules == old_rules + [rule]
+    and new_traded == old_traded[..old_traded.size - 1]
+}
+
 // Whether nothing has happened yet.
 pub spec fn Game.is_fresh(self) -> Bool {
   @rules.is_empty()
     and @traded.is_empty()
+    and not @has_traded_back
     and @route.is_empty()
     and @rescued == 0
     and @hints == 0
@@ -256,6 +281,63 @@ pub fn Game.bargain(edit self, at: Size) -> Bool {
   true
 }
 
+// Whether this is a true reason not to trade back.
+spec fn Game.justifies(self, objection: Objection) -> Bool {
+  match objection {
+    :only_once => @has_traded_back
+    :holds_no_snack => @traded.is_empty()
+    :no_way => @traded.last() is some(rule) and not obeys(@way, [rule]) and @way_with(rule) is none
+    // Taking back that many steps leaves none that the rule forbids, and no fewer would.
+    :broken(count) => @traded.last() is some(rule)
+      and 1 <= count <= @route.size
+      and rule.forbids(@route[@route.size - count])
+      and every step in @route[..@route.size - count] { not rule.forbids(step) }
+  }
+}
+
+// Returns the snack of his latest bargain, and puts its rule back in force, or says why not.
+pub fn Game.trade_back(edit self) -> Objection? {
+  // It returns one snack and the rule that it bought, and changes nothing else but the way that's
+  // kept for hints.
+  claim if result is none {
+    is_traded_back(old @rules, old @traded, @rules, @traded)
+      and @snacks_left() == old @snacks_left() + 1
+      and not old @has_traded_back
+      and identical(self, Game {
+        ..old self,
+        rules: @rules,
+        traded: @traded,
+        has_traded_back: true,
+        way: @way,
+      })
+  }
+
+  // She refuses only for a reason that's true, and that costs him nothing.
+  claim if result is some(objection) {
+    (old self).justifies(objection) and identical(self, old self)
+  }
+
+  if @has_traded_back { return :only_once }
+  rule = @traded.last() else return :holds_no_snack
+
+  // Her later rules were made without this one, and so were his steps since the bargain.
+  way = @way_with(rule) else return :no_way
+  if @route.find_where(step => rule.forbids(step)) is some(at) { return :broken(@route.size - at) }
+
+  @rules.push(rule)
+  @traded.truncate(@traded.size - 1)
+  @has_traded_back = true
+  @way = way
+  none
+}
+
+// A crossing that obeys this rule as well as those in force.
+fn Game.way_with(self, rule: Rule) -> List<Step>? {
+  claim if result is some(way) { sister.is_fair(@room, rule, @rules, way) }
+
+  if obeys(@way, [rule]) { @way } else { search.find_crossing_carefully(@room, @rules + [rule]) }
+}
+
 spec fn is_spared(trick: Trick, taken: List<Step>, verdict: Verdict) -> Bool {
   match verdict {
     :new_rule(_, target) => sister.reliance(taken, trick) > sister.reliance(taken, target)
@@ -287,6 +369,7 @@ pub fn Game.rescue(edit self) -> Verdict {
 
   claim @rescued == old @rescued + 1 and @traded == old @traded and @route.is_empty()
   claim @hints == old @hints and (result is :beaten) == (@rescued == 8)
+  claim @has_traded_back == old @has_traded_back
 
   // The steps of this crossing still count, and only once.
   claim @steps() == old @steps()

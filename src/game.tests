@@ -288,3 +288,86 @@ test "in the other rooms too, a hint takes back just enough steps, and then lead
   _ = game.follow_hints()
   expect dead_ends >= 1 and is_crossing(room, game.route, game.rules)
 }
+
+test "trading back returns the latest snack and its rule, once in a game" {
+  (first, second, third) =
+    (Rule.limit(:ride, 1), Rule.colors(:blue, :blue), Rule.heading(:toss, :up))
+  var game = game_with([first, second, third])
+  expect game.trade_back() == :holds_no_snack
+  expect game.bargain(2) and game.bargain(0)
+  game.play_all("^")
+  expect game.trade_back() is none
+  expect game.rules == [second, first] and game.traded == [third] and game.snacks_left() == 2
+  expect game.route == steps("^") and game.hints == 0
+  expect game.trade_back() == :only_once and game.traded == [third]
+  expect game.bargain(1) and game.trade_back() == :only_once and game.rules == [second]
+}
+
+test "she won't trade back a rule that this crossing has broken, until he takes back those steps" {
+  var game = game_with([:limit(:toss, 1)])
+  expect game.bargain(0)
+  game.play_all("^ b> g^ y^ v")
+  for count in [3, 2, 1] {
+    expect game.trade_back() == :broken(count) and game.rules.is_empty() and game.snacks_left() == 2
+    expect game.undo()
+  }
+
+  expect game.trade_back() is none and game.route == steps("^ b>")
+
+  // The toss that he made without the rule counts toward its limit.
+  expect game.play(:toss(:green, :up)) is :breaks(_, [0])
+}
+
+// He bought off one rule, and she has made these since.
+pub fn game_after_buying(bought: Rule, in_force: List<Rule>, room: Room = :monday) -> Game {
+  Game { ..game_with(in_force, room), traded: [bought], rescued: in_force.size + 1 }
+}
+
+test "she won't trade back a rule that would leave no way across, and he keeps his chance" {
+  var game = game_after_buying(:limit(:scoot, 0), [:limit(:swing, 0), :limit(:ride, 0)])
+  game.play_all(each("", ">^"))  // Taking back that scoot wouldn't help, so she doesn't ask him to.
+  expect not exhaustive.can_cross(game.rules + game.traded)
+  expect game.trade_back() == :no_way and game.rules.size == 2 and game.snacks_left() == 2
+  expect game.bargain(0) and game.trade_back() is none
+}
+
+test "she trades back when only a careful search finds a way, and the hints then lead along it" {
+  var game = game_after_buying(:colors(:green, :blue), [:colors(:green, :yellow)], :friday)
+  game.play_all(each("", "^>", "v b> y> g>"))
+  expect game.trade_back() is none and search.find_crossing(:friday, game.rules) is none
+  _ = game.follow_hints()
+  expect is_crossing(:friday, game.route, game.rules)
+}
+
+// Whether she says "Only 1 ride" after two rides, in any of ten games that go on from this one.
+fn ever_allows_one_ride(game: Game) -> Bool {
+  for seed in 0..10 {
+    var next = Game { ..game, rng: random.new(seed) }
+    next.play_all(by_basket)
+    if next.rescue() is :new_rule(:limit(:ride, 1), _) { return true }
+  }
+
+  false
+}
+
+test "once a rule is traded back, she may make its stricter forms" {
+  var game = game_with([:zigzag(:ride)])
+  expect game.bargain(0) and not ever_allows_one_ride(game)
+  expect game.trade_back() is none and ever_allows_one_ride(game)
+}
+
+test "a rule is traded back even if it's stricter than one that stays bought off" {
+  var game = game_with([:limit(:toss, 2), :limit(:toss, 1)])
+  expect game.bargain(0) and game.bargain(0) and game.trade_back() is none
+  expect game.rules == [:limit(:toss, 1)] and game.traded == [:limit(:toss, 2)]
+}
+
+test "trading back at once leaves her to make the rule that she would have made anyway" {
+  var plain = Game.new(each(0..4))
+  plain.play_all(by_door)
+  _ = plain.rescue()
+  var changed_mind = copy plain
+  expect changed_mind.bargain(0) and changed_mind.trade_back() is none
+  expect changed_mind.follow_hints() == plain.follow_hints()
+  expect changed_mind.rescue() == plain.rescue()
+}
