@@ -1,6 +1,6 @@
 // The state of the interface, and what each key does to it.
 import extra/tui { Key }
-import ./game { Game, Hint, Verdict, names_exactly }
+import ./game { Game, Hint, Objection, Verdict, is_traded_back, names_exactly }
 import ./room { Color, Direction, Room, RoomNumber }
 import ./route { end_of }
 import ./scene { Hitch, Move, Step }
@@ -20,6 +20,8 @@ pub type Notice =
   | traded
   | no_snacks
   | no_rules
+  | traded_back
+  | no_trade_back(Objection)
 
 // The list of rooms is shown over the game, which waits behind it.
 pub type RoomList = choosing | confirming(Room)
@@ -74,6 +76,15 @@ spec fn App.rule_chosen(self, key: Key) -> Int? {
   }
 }
 
+// Whether this key asks her to trade back.
+spec fn App.asks_to_trade_back(self, key: Key) -> Bool {
+  key == :char('w') and @is_playing() and match @mode {
+    :crossing => true
+    :reviewing(_, _) => not @game.is_won()
+    :aiming(_) | :bargaining => false
+  }
+}
+
 // The room in which this key starts a new game. With an animal safe in an unfinished game, only the
 // number that she's asking about does.
 spec fn App.starts_over_in(self, key: Key) -> Room? {
@@ -116,15 +127,40 @@ pub fn App.press_and_keep_score(edit self, key: Key, scores_file: Path?) {
 }
 
 pub fn App.press(edit self, key: Key) {
-  // A rule's number buys off that very rule for one snack. No other key spends a snack.
+  // A rule's number buys off that very rule for one snack. No other key spends a snack, and none
+  // gets one back unless she says that she has traded back.
   claim if (old self).rule_chosen(key) is some(number) and old @game.snacks_left() > 0 {
     @game.rules == (old @game.rules)[..number - 1] + (old @game.rules)[number..]
       and @game.traded == old @game.traded + [(old @game.rules)[number - 1]]
       and @game.route == old @game.route
   } else if (old self).starts_over_in(key) is some(room) {
     @game.is_fresh() and @game.room == room and @mode is :crossing and @room_list is none
-  } else {
+  } else if @notice is not some(:traded_back) {
     @game.traded == old @game.traded and (old @game.rules).is_prefix_of(@game.rules)
+  }
+
+  // She trades back only when he asks, and only once in a game. He keeps his place, his steps and
+  // his count of hints.
+  claim if @notice is some(:traded_back) {
+    (old self).asks_to_trade_back(key)
+      and is_traded_back(old @game.rules, old @game.traded, @game.rules, @game.traded)
+      and not old @game.has_traded_back
+      and @game.has_traded_back
+      and @game.route == old @game.route
+      and @game.steps() == old @game.steps()
+      and @game.hints == old @game.hints
+  } else if (old self).starts_over_in(key) is none {
+    @game.has_traded_back == old @game.has_traded_back
+  }
+
+  // When he asks, she either trades back, or gives a true reason and leaves the game as it was.
+  claim if (old self).asks_to_trade_back(key) {
+    @mode is :crossing and match @notice {
+      some(:traded_back) => true
+      some(:no_trade_back(objection)) =>
+        (old @game).justifies(objection) and identical(@game, old @game)
+      else => false
+    }
   }
 
   // Unless it starts a new game, a key that opens the list of rooms, or is pressed there, leaves
@@ -134,9 +170,11 @@ pub fn App.press(edit self, key: Key) {
     identical(@game, old @game) and @mode == old @mode
   }
 
-  // Until he starts a new game, only a move changes how many animals are safe, or adds a rule.
+  // Until he starts a new game, only a move changes how many animals are safe, and only a move or a
+  // trade back adds a rule.
   claim if (old self).starts_over_in(key) is none and (old self).move_chosen(key) is none {
-    @game.rescued == old @game.rescued and @game.rules.size <= old @game.rules.size
+    @game.rescued == old @game.rescued
+      and (@game.rules.size <= old @game.rules.size or @notice is some(:traded_back))
   }
 
   // A possible step is refused if it breaks a rule, and otherwise it's made.
@@ -244,6 +282,10 @@ fn App.press_while_reviewing(edit self, key: Key) {
       @mode = :crossing
       @offer_snack()
     }
+    :char('w') if not @game.is_won() => {
+      @mode = :crossing
+      @ask_to_trade_back()
+    }
     else => {}
   }
 }
@@ -255,6 +297,7 @@ fn App.press_while_crossing(edit self, key: Key) {
     :char('u') | :backspace => _ = @game.undo()
     :char('r') => @game.restart_crossing()
     :char('s') => @offer_snack()
+    :char('w') => @ask_to_trade_back()
     :char('t') => @notice = :hint(@game.hint())
     else => {}
   }
@@ -291,6 +334,14 @@ fn App.press_while_bargaining(edit self, key: Key) {
   :char(typed) = key else return
   number = typed.to_digit(10) else return
   if number >= 1 and @game.bargain(number - 1) { @notice = :traded }
+}
+
+fn App.ask_to_trade_back(edit self) {
+  @notice = if @game.trade_back() is some(objection) {
+    :no_trade_back(objection)
+  } else {
+    :traded_back
+  }
 }
 
 fn App.play(edit self, move: Move) {

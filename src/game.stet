@@ -282,7 +282,7 @@ pub fn Game.bargain(edit self, at: Size) -> Bool {
 }
 
 // Whether this is a true reason not to trade back.
-spec fn Game.justifies(self, objection: Objection) -> Bool {
+pub spec fn Game.justifies(self, objection: Objection) -> Bool {
   match objection {
     :only_once => @has_traded_back
     :holds_no_snack => @traded.is_empty()

@@ -1,6 +1,6 @@
 // The words under the picture of the room.
 import ./app { App, RoomList }
-import ./game { Game, Hint, Verdict, animals, snacks }
+import ./game { Game, Hint, Objection, Verdict, animals, snacks }
 import ./room { Room }
 import ./scene { Hitch, Perch, Step, Trick }
 import ./scoreboard { Saving, Standing }
@@ -22,6 +22,11 @@ pub fn speech(app: App) -> Speech {
     some(:traded) => Speech { text: deal(app.game), is_hers: true }
     some(:no_snacks) => Speech { text: "No snack, no deal.", is_hers: true }
     some(:no_rules) => Speech { text: "I haven't even made any rules. Yet.", is_hers: true }
+    some(:traded_back) => Speech { text: deal_undone(app.game), is_hers: true }
+    some(:no_trade_back(objection)) => Speech {
+      text: objection_text(app.game, objection),
+      is_hers: true,
+    }
     none => match app.mode {
       :crossing => Speech { text: advice(app.game.scene().underfoot() else panic("he's in lava")) }
       :aiming(color) => Speech {
@@ -96,6 +101,25 @@ fn deal(game: Game) -> Text {
   latest = game.traded.size - 1
   "Mmm, your {snacks[latest]}. Deal. You can forget this one:\n{game.traded[latest].text()}."
 }
+
+fn deal_undone(game: Game) -> Text {
+  rule = game.rules[game.rules.size - 1]
+  "Fine, here's your {snacks[game.traded.size]}. This rule is back:\n{rule.text()}!"
+}
+
+fn objection_text(game: Game, objection: Objection) -> Text {
+  match objection {
+    :only_once => "Not again. I only trade back once in a game."
+    :holds_no_snack => "Trade what back? I'm holding none of your snacks."
+    :no_way => "No trade. I can't find a way across with that rule:\n{latest_bought(game)}."
+    :broken(count) => {
+      remedy = "Take back {count.with_noun("step", "steps")} first."
+      "No trade. You've broken that rule on this crossing:\n{latest_bought(game)}. {remedy}"
+    }
+  }
+}
+
+fn latest_bought(game: Game) -> Text { game.traded[game.traded.size - 1].text() }
 
 table complaint(trick: Trick) -> Str {
   :toss  => "you and those cushions"

@@ -26,7 +26,6 @@ const hers = Style { color: :magenta, bold: true }
 const help = """
   The floor is lava, and so is the rug. Carry eight stuffed animals from the
   sofa to the stairs, one at a time.
-
   Arrows   Hop onto whatever is next to you. With only lava ahead:
   or hjkl    the stool SCOOTS one square, but not onto the rug,
              the door SWINGS left and right about its post,
@@ -40,6 +39,7 @@ const help = """
   show each thing's color, since she has opinions about colors.
 
   s        Give up one of your three snacks to be rid of a rule.
+  w        Trade back your latest snack for its rule, once in a game.
   t        Ask the animal for a hint.
   u  r     Undo a step, or restart the crossing. Both are free.
   m        List the rooms, one for each weekday, and start a new game in one.
@@ -215,6 +215,7 @@ fn draw_rules(edit frame: Frame, app: App) {
 // Whether the rule at this position is the one being talked about.
 fn is_lit(app: App, at: Size) -> Bool {
   if app.notice is some(:refused(_, broken)) { return broken.has(at) }
+  if app.notice is some(:traded_back) { return at == app.game.rules.size - 1 }
   app.mode is :reviewing(_, :new_rule(rule, _)) and app.game.rules[at] == rule
 }
 
