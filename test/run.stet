@@ -64,6 +64,17 @@ fn main() {
   dead_end = "kbkglyl{"hl".repeat(500)}t"
   play("{program}", [(dead_end, "1,001 steps."), ("rlkkkllllljbjgll", "NEW RULE")], "qq")
 
+  // A trade back whose search runs to its bound, and then one that she makes.
+  first_four = "kkbkhkhhhghyhh s1kkbkhkhhhghyhh khkhkkbkkhhyhghh khkhkkyljlkhkhh"
+  play(
+    "{program} --room 4 --seed 20",
+    [
+      ("{first_four} kkjhkhkkbkkhhyhghh w", "I can't find a way across"),
+      ("s1w", "here's your juice box"),
+    ],
+    "qq",
+  )
+
   // A win is saved in the home folder, where the next game finds it.
   play("{program} --seed 2", [(crossings.join(" "), "new best")])
   play("{program}", [("m", "Monday     0 hints, 110 steps and 3 snacks left")])
