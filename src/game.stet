@@ -286,7 +286,9 @@ pub spec fn Game.justifies(self, objection: Objection) -> Bool {
   match objection {
     :only_once => @has_traded_back
     :holds_no_snack => @traded.is_empty()
-    :no_way => @traded.last() is some(rule) and not obeys(@way, [rule]) and @way_with(rule) is none
+    :no_way => @traded.last() is some(rule)
+      and not obeys(@way, [rule])
+      and search.find_crossing_carefully(@room, @rules + [rule]) is none
     // Taking back that many steps leaves none that the rule forbids, and no fewer would.
     :broken(count) => @traded.last() is some(rule)
       and 1 <= count <= @route.size
