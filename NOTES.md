@@ -67,8 +67,9 @@ These hold in each of the five rooms.
 - When she won't trade back, nothing changes, and he keeps his chance. She gives the first reason that
   applies: she has done it already, she holds no snack, she finds no way across with that rule, or
   this crossing has broken it.
-- Before she refuses for want of a way, she searches more carefully than for a new rule, for about a
-  second at most. The way may start from the sofa, so trading back can leave him at a dead end.
+- Before she refuses for want of a way, she searches more carefully than for a new rule, and gives
+  up after a million positions, so she answers within about a second. Any way from the sofa will do,
+  so trading back can leave him at a dead end.
 - Hints are free, but the ending counts them. One that says to back up counts as one, and should
   come within about a second, even after hundreds of steps.
 - Esc counts even if another key comes right behind it. So Alt with a key acts as Esc, then that key.
