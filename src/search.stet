@@ -1,5 +1,4 @@
 // A bounded, breadth-first search for a way to the stairs.
-import arrays
 import ./room { Color, Direction, Room, columns, rows }
 import ./route { end_of, is_crossing }
 import ./rules { Rule }
@@ -55,9 +54,10 @@ fn position(scene: Scene, rules: [Rule], detail: Detail) -> Position {
 // Numbers the square that each cushion lies on from 1, and gives 0 for one that he's carrying.
 // Without a rule about colors, it doesn't matter which cushion is which.
 fn cushion_squares(scene: Scene, rules: [Rule]) -> [Int; 3] {
-  var squares = arrays.map(scene.cushions, cushion => {
-    if cushion is some(spot) { 1 + spot.row * columns + spot.column } else { 0 }
-  })
+  var squares = [0; 3]
+  for at, cushion in scene.cushions {
+    if cushion is some(spot) { squares[at] = 1 + spot.row * columns + spot.column }
+  }
 
   if not rules.any(rule => rule is :colors(_, _)) { squares.sort() }
   squares
