@@ -75,3 +75,57 @@ README.md names each of these gaps, so I don't count them as bugs.
    random moves, she missed one in 2 of 60 games on Monday, 9 on Tuesday, 1 on Wednesday, 3 on
    Thursday and 23 on Friday. You chose a quick sister so long as the README says how often she
    misses, so you may want these counts there too.
+
+## 2027-01-07, second review, at 64958b8
+Two small bugs. I saw no lost score and no panic. The code hasn't changed since the review above, so
+its bug and its four gaps are still open. Keys are written as they are there.
+
+### What I tried
+- Whether a hint changes her answer to `w`, after each choice of one or two bargains at each rescue,
+  in up to 300 games on Thursday, and up to 100 each on Wednesday and Friday.
+- That a game without `w` plays as it did before the ticket. In 40 whole games, 8 in each room, this
+  build and that of fcca79e showed the same place, rules, counts and words after each of 11,000 keys.
+- Her speed when he's lost: about 5,000 hints after roaming for up to 300 steps, and 1,680 rescues
+  by roundabout routes, on Tuesday to Friday. None took over a second.
+- Terminals with 16 colors or none, Ctrl-Z with a resize before `fg`, signals, a terminal that's
+  closed, piped input and output, the mouse, and Ctrl-C right behind the winning key.
+- Odd names for the home folder and `--scores`, links that dangle or loop, and files of scores with
+  an unknown field or room, a room given twice, or a number out of range. A write that's cut short,
+  and an unsaved best that's then saved by a win in another room. As root, I couldn't be denied a file.
+
+### Bug 1: a hint can make her refuse a trade back that she would have made
+With `--room 4 --seed 29`, play:
+
+    l h k k 1k h k h h h 2h 3h h ⏎
+    l h k h k h k k 1k k h h 3h 2h h ⏎
+    l h k h k h k h l k 1k k h h 3h 2h h ⏎
+    k h k k h j h j l k k h 1k 3k 2h h ⏎
+    l h k h k k h j l k k k h h h h h h h h ⏎
+    l 2k h h k k h j l k k k h h h h h h h h ⏎
+    l 2k k j h h k k h j l k k k h h h h h h h h ⏎
+    s 5 s 3 t w
+
+- **Right answer:** "Fine, here's your juice box", and two snacks, which is what the same keys get
+  without the `t`. By rule 7 in NOTES.md, a hint changes only the count of hints. README.md calls it
+  proved that a hint "changes nothing else, except the way that later hints follow". And there is a
+  way, since she had all of these rules in force together before the two bargains, and made none since.
+- **What it did:** "No trade. I can't find a way across with that rule: No swinging once you've
+  scooted." `r w` is refused too. This crossing obeys that rule and the rest, and wins with 1 snack
+  left in place of 2:
+
+      l 2k k j h h k k h j l k l k h k h k j h j h k h k h 3h 1h h
+
+I saw it in 13 Thursday games, always with two bargains after the sixth or seventh rescue. It differs
+from gap 2 above in that the hint decides her answer. That also works the other way round. After the
+five crossings of the first review's bug, `⏎ k h k k h j l k k k h h h h h h h w` is refused one hop
+from the stairs, and `t w` then trades back.
+
+### Bug 2: with 16 colors, the rug is drawn red on red
+Run `TERM=xterm tmp/main` with `COLORTERM` unset, and close the help. `TERM=linux` and `TERM=screen`
+do the same.
+
+- **Right answer:** the rug stands out from the floor, as it does with 256 colors and with `NO_COLOR`.
+  It stops the stool, and she makes rules about it, such as "No tossing onto the rug". README.md asks
+  only for a terminal of 80 by 24.
+- **What it did:** it drew the rug's `░` and `·` in red on the floor's own red (`ESC[0;31;41m`), so
+  they can't be seen. The only sign of the rug is that its squares have no dots or bubbles.
