@@ -975,3 +975,52 @@ test "the help explains trading back" {
   expect screen_after("?").contains("w        Trade back your latest snack for its rule, once")
   expect screen_after("?").contains("Only those bests are saved.")
 }
+
+// On Thursday, with seed 29, these leave her with seven rules.
+const seven_rescues = [
+  "l h k k 1k h k h h h 2h 3h h",
+  "l h k h k h k k 1k k h h 3h 2h h",
+  "l h k h k h k h l k 1k k h h 3h 2h h",
+  "k h k k h j h j l k k h 1k 3k 2h h",
+  "l h k h k k h j l k k k h h h h h h h h",
+  "l 2k h h k k h j l k k k h h h h h h h h",
+  "l 2k k j h h k k h j l k k k h h h h h h h h",
+].join("\r")
+
+// On Thursday, with seed 20, these buy off "No swinging till you visit the chair", and she then
+// makes four rules more.
+const five_rescues = [
+  "k k 1k h k h h h 2h 3h h s 1 k k 1k h k h h h 2h 3h h",
+  "k h k h k k 1k k h h 3h 2h h",
+  "k h k h k k 3l j l k h k h h",
+  "k k j h k h k k 1k k h h 3h 2h h",
+].join("\r")
+
+const without_cushions = "k h k k h j l k k k h h h h h h h h"
+
+fn on_thursday(seed: Int, keys: Str) -> App {
+  var app = seeded(seed, :thursday)
+  _ = screen_of(edit app, keys)
+  app
+}
+
+test "she trades back a bargain that she has made no rule since, with or without a hint" {
+  set_time_limit(120s)
+  bargained = on_thursday(29, "{seven_rescues}\r s5 s3")
+  for keys in ["w", "t w", "t r w"] {
+    var app = copy bargained
+    _ = screen_of(edit app, keys)
+    expect said(app).starts_with("“Fine, here's your juice box.")
+    expect snacks_shown(app) == "2" and caption(app) == "Thursday, 123 steps"
+    expect listed_rules(app)[5].words == "No swinging once you've scooted"
+    _ = screen_of(edit app, "l 2k k j h h k k h j l k l k h k h k j h j h k h k h 3h 1h h")
+    expect said(app).contains("YOU WIN") and said(app).contains("2 snacks left")
+  }
+}
+
+test "one hop from the stairs, a hint doesn't change her answer to w" {
+  set_time_limit(120s)
+  var app = on_thursday(20, "{five_rescues}\r {without_cushions.trim_suffix("h")}")
+  var hinted = copy app
+  expect screen_of(edit hinted, "t w").text() == screen_of(edit app, "w").text()
+}
