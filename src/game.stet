@@ -61,6 +61,12 @@ pub type Game {
     }
   }
 
+  // The way across that she knows stands until a rule is added. So if she has made none since a
+  // bargain, it still obeys the rule that he bought off, and she can't refuse for want of a way.
+  claim every method {
+    if @rules.size <= old @rules.size { @way == old @way }
+  }
+
   // A game stays in its room.
   claim every method { old @room == @room }
 
@@ -103,6 +109,10 @@ pub spec fn Game.is_fresh(self) -> Bool {
     and @rescued == 0
     and @hints == 0
     and @steps() == 0
+}
+
+spec fn Game.is_same_but_for_hints(self, other: Game) -> Bool {
+  identical(self, Game { ..other, hints: @hints, way: @way })
 }
 
 pub fn Game.new(seed: Int, room: Room = :monday) -> Game {
@@ -222,8 +232,8 @@ pub fn Game.hint(edit self) -> Hint {
     }
   }
 
-  // It's counted, and changes nothing else but the way that's kept for later hints.
-  claim @hints == old @hints + 1 and identical(self, Game { ..old self, hints: @hints, way: @way })
+  // It's counted, and changes nothing else but what's kept for later hints.
+  claim @hints == old @hints + 1 and @is_same_but_for_hints(old self)
 
   @hints += 1
   on_way = steps_in_common(@route, @way)
@@ -275,6 +285,9 @@ pub fn Game.bargain(edit self, at: Size) -> Bool {
   } else {
     identical(self, old self)
   }
+
+  // The way that she knows obeys the rule that he has just bought off.
+  claim if result { obeys(@way, [(old @rules)[at]]) }
 
   if @snacks_left() == 0 or at >= @rules.size { return false }
   @traded.push(@rules.remove(at))
@@ -385,4 +398,22 @@ pub fn Game.rescue(edit self) -> Verdict {
   @rules.push(ruling.rule)
   @way = ruling.way
   :new_rule(ruling.rule, ruling.target)
+}
+
+// Nothing calls these two. They prove that whatever hints he has had, she decides the same, and
+// leaves the game the same. No other method's result is left open by its claims.
+pub fn hints_never_sway_a_trade_back(take one: Game, take other: Game) -> ProofOnly<Bool> {
+  proved require one.is_same_but_for_hints(other)
+  claim result
+
+  answers = (one.trade_back(), other.trade_back())
+  proof_only(answers.0 == answers.1 and one.is_same_but_for_hints(other))
+}
+
+pub fn hints_never_sway_a_rule(take one: Game, take other: Game) -> ProofOnly<Bool> {
+  proved require one.is_same_but_for_hints(other), one.scene().has_arrived(), not one.is_won()
+  claim result
+
+  verdicts = (one.rescue(), other.rescue())
+  proof_only(verdicts.0 == verdicts.1 and one.is_same_but_for_hints(other))
 }
