@@ -21,9 +21,9 @@ These hold in each of the five rooms.
 6. One snack buys off exactly the rule that I chose. Unless I ask to trade it back, that rule never
    comes back, in the same words, in other words or in a stricter form. Which are the same in other
    words depends on the room.
-7. Undo and restart change only the crossing in progress, a hint only the count of hints, and a
-   bargain or a trade back only the rules and the snacks. An animal that's safe stays safe, until I
-   start a new game.
+7. Undo and restart change only the crossing in progress, a hint only the count of hints and what
+   later hints say, and a bargain or a trade back only the rules and the snacks. An animal that's
+   safe stays safe, until I start a new game.
 8. Each rule forbids just what its words say.
 9. A hint that says to back up leads me to a way across, and no further back than it must to find
    one.
@@ -32,6 +32,9 @@ These hold in each of the five rooms.
 12. A saved best is never lost, even if the program is killed while saving, or two games are open.
 13. Trading back returns exactly one snack, and exactly the rule that it bought, at most once in a game.
 14. A game in which I never press w plays as if there were no such key.
+15. A hint never changes a rule, a trade back or anything else that she decides.
+16. If she has made no new rule since my latest bargain, she never refuses to trade it back for want
+    of a way.
 
 ## Other rules
 - If no rule against his favorite trick leaves a way across, she tries his next favorite, and so on.

@@ -30,11 +30,12 @@ pub type Game {
   pub readonly rescued: Size = 0,
   pub readonly hints: Size = 0,
   earlier_steps: Size = 0,  // Those of the crossings that he has finished.
-  way: List<Step>,
+  way: List<Step>,          // The way across that she knows.
+  hinted_way: List<Step>,   // The one that the hints follow, which she never looks at.
   rng: Rng,
 }
   // There's always a way across that obeys all of the rules together.
-  claim is_crossing(@room, @way, @rules)
+  claim is_crossing(@room, @way, @rules) and is_crossing(@room, @hinted_way, @rules)
 
   // He never gets away with an impossible step, or with breaking a rule.
   claim is_possible(@room, @route) and obeys(@route, @rules)
@@ -112,14 +113,14 @@ pub spec fn Game.is_fresh(self) -> Bool {
 }
 
 spec fn Game.is_same_but_for_hints(self, other: Game) -> Bool {
-  identical(self, Game { ..other, hints: @hints, way: @way })
+  identical(self, Game { ..other, hints: @hints, hinted_way: @hinted_way })
 }
 
 pub fn Game.new(seed: Int, room: Room = :monday) -> Game {
   claim result.is_fresh() and result.room == room
 
   way = search.find_crossing(room, []) else panic("the room can't be crossed")
-  Game { room, way, rng: random.new(seed) }
+  Game { room, way, hinted_way: way, rng: random.new(seed) }
 }
 
 // A new game, whose seed follows from this one's.
@@ -208,26 +209,30 @@ pub fn Game.hint(edit self) -> Hint {
   }
 
   // It's the next step of a way across, which is no longer than the search's way from here.
-  claim if result is :next(step) { (@route + [step]).is_prefix_of(@way) }
+  claim if result is :next(step) { (@route + [step]).is_prefix_of(@hinted_way) }
   claim if search.find_crossing(@room, @rules, @route) is some(found) {
-    result is :next(_) and @way.size <= found.size
+    result is :next(_) and @hinted_way.size <= found.size
   }
 
   // While he follows the hints, the way never gets longer, so they can't lead him in circles.
-  claim if @route.is_prefix_of(old @way) { result is :next(_) and @way.size <= old @way.size }
+  claim if @route.is_prefix_of(old @hinted_way) {
+    result is :next(_) and @hinted_way.size <= old @hinted_way.size
+  }
 
   // He's told to take back only steps that he has made, and they put him on a known way across.
   claim if result is :back_up(count) {
-    1 <= count <= @route.size and @route[..@route.size - count].is_prefix_of(@way)
+    1 <= count <= @route.size and @route[..@route.size - count].is_prefix_of(@hinted_way)
   }
 
   // He keeps every step that's on that way.
-  claim if result is :back_up(count) { not @route[..@route.size - count + 1].is_prefix_of(@way) }
+  claim if result is :back_up(count) {
+    not @route[..@route.size - count + 1].is_prefix_of(@hinted_way)
+  }
 
   // No fewer would do: from any later step, no way was known, and the search finds none.
   claim if result is :back_up(count) {
     every kept in @route.size - count + 1..@route.size + 1 {
-      not @route[..kept].is_prefix_of(old @way)
+      not @route[..kept].is_prefix_of(old @hinted_way)
         and search.find_crossing(@room, @rules, @route[..kept]) is none
     }
   }
@@ -236,15 +241,15 @@ pub fn Game.hint(edit self) -> Hint {
   claim @hints == old @hints + 1 and @is_same_but_for_hints(old self)
 
   @hints += 1
-  on_way = steps_in_common(@route, @way)
+  on_way = steps_in_common(@route, @hinted_way)
   if search.find_crossing(@room, @rules, @route) is some(found) {
-    if on_way < @route.size or found.size < @way.size { @way = found }
+    if on_way < @route.size or found.size < @hinted_way.size { @hinted_way = found }
   } else if search.find_way_back(@room, @rules, @route, on_way + 1) is some(found) {
-    @way = found
+    @hinted_way = found
   }
 
-  shared = steps_in_common(@route, @way)
-  if shared == @route.size { :next(@way[shared]) } else { :back_up(@route.size - shared) }
+  shared = steps_in_common(@route, @hinted_way)
+  if shared == @route.size { :next(@hinted_way[shared]) } else { :back_up(@route.size - shared) }
 }
 
 fn steps_in_common(a: [Step], b: [Step]) -> Size {
@@ -312,8 +317,8 @@ pub spec fn Game.justifies(self, objection: Objection) -> Bool {
 
 // Returns the snack of his latest bargain, and puts its rule back in force, or says why not.
 pub fn Game.trade_back(edit self) -> Objection? {
-  // It returns one snack and the rule that it bought, and changes nothing else but the way that's
-  // kept for hints.
+  // It returns one snack and the rule that it bought, and changes nothing else but the ways
+  // across that are kept.
   claim if result is none {
     is_traded_back(old @rules, old @traded, @rules, @traded)
       and @snacks_left() == old @snacks_left() + 1
@@ -324,6 +329,7 @@ pub fn Game.trade_back(edit self) -> Objection? {
         traded: @traded,
         has_traded_back: true,
         way: @way,
+        hinted_way: @hinted_way,
       })
   }
 
@@ -342,6 +348,7 @@ pub fn Game.trade_back(edit self) -> Objection? {
   @rules.push(rule)
   @traded.truncate(@traded.size - 1)
   @has_traded_back = true
+  if not obeys(@hinted_way, [rule]) { @hinted_way = way }
   @way = way
   none
 }
@@ -396,7 +403,7 @@ pub fn Game.rescue(edit self) -> Verdict {
   ruling = sister.study(@room, taken, @rules, rules.left_after(@room, @traded), edit @rng)
     else return :stumped
   @rules.push(ruling.rule)
-  @way = ruling.way
+  (@way, @hinted_way) = (ruling.way, ruling.way)
   :new_rule(ruling.rule, ruling.target)
 }
 

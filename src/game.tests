@@ -11,7 +11,7 @@ pub fn game_with(in_force: List<Rule>, room: Room = :monday) -> Game {
   require in_force.size < animals.size, Set.of(in_force).size == in_force.size
 
   way = search.find_crossing(room, in_force) else panic("these rules leave no way")
-  Game { room, rules: in_force, rescued: in_force.size, way, rng: random.new(1) }
+  Game { room, rules: in_force, rescued: in_force.size, way, hinted_way: way, rng: random.new(1) }
 }
 
 test "a refused step names each rule that it breaks, and changes nothing" {
