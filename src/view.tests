@@ -1023,4 +1023,15 @@ test "one hop from the stairs, a hint doesn't change her answer to w" {
   var app = on_thursday(20, "{five_rescues}\r {without_cushions.trim_suffix("h")}")
   var hinted = copy app
   expect screen_of(edit hinted, "t w").text() == screen_of(edit app, "w").text()
+  expect said(app).starts_with("“Fine, here's your cheese stick.")
+  expect snacks_shown(app) == "3" and caption(app) == "Thursday, 81 steps"
+}
+
+test "she trades back where the way across needs no cushion, but is hard to find among those that do" {
+  set_time_limit(120s)
+  var app = on_thursday(20, "{five_rescues} w")
+  expect said(app).starts_with("“Fine, here's your cheese stick.")
+  expect snacks_shown(app) == "3" and caption(app) == "Thursday, 64 steps"
+  expect listed_rules(app)[4].words == "No swinging till you visit the chair"
+  expect screen_of(edit app, without_cushions).text().contains("Sir Penguin is safe!")
 }
