@@ -106,11 +106,21 @@ pub fn find_crossing(
   found
 }
 
+// This needs no bound, since it's the cushions that make the positions so many. Rules that were
+// picked to make the most of them without cushions made about 260,000.
+pub fn find_crossing_without_cushions(room: Room, rules: [Rule]) -> List<Step>? {
+  claim if result is some(found) { is_crossing(room, found, rules) }
+
+  find_crossing(room, rules + [Rule.limit(:toss, 0)], bound: Size.largest(), detail: :exact)
+}
+
 // If the usual search finds no crossing, this tries again with exact positions. That's too slow for
 // choosing among many rules, but it misses a way only by giving up.
 pub fn find_crossing_carefully(room: Room, rules: [Rule]) -> List<Step>? {
   claim if result is some(found) { is_crossing(room, found, rules) }
-  claim if result is none { find_crossing(room, rules) is none }
+  claim if result is none {
+    find_crossing(room, rules) is none and find_crossing_without_cushions(room, rules) is none
+  }
 
   find_crossing(room, rules)
     else find_crossing(room, rules, bound: max_exact_positions, detail: :exact)

@@ -152,3 +152,19 @@ test "an exact position tells where the cushions lie, and which is which if a ru
   )[..] else panic("there are three")
   expect first != elsewhere and (first != swapped) == cares
 }
+
+test "the search without cushions finds a way just when trying every such way does" {
+  set_time_limit(120s)
+  var rng = random.new(1), answers = Set<Bool>()
+  for room in Room.all {
+    for _ in 0..40 {
+      in_force =
+        List.filled_by(rng.below(8), _ => rng.choice(rules.catalog(room)) else panic("no rules"))
+      can_cross = exhaustive.can_cross(copy in_force + [Rule.limit(:toss, 0)], room)
+      expect (find_crossing_without_cushions(room, in_force) is not none) == can_cross
+      answers.add(can_cross)
+    }
+  }
+
+  expect answers.size == 2
+}
