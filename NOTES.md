@@ -34,7 +34,7 @@ These hold in each of the five rooms.
 14. A game in which I never press w plays as if there were no such key.
 15. A hint never changes a rule, a trade back or anything else that she decides.
 16. If she has made no new rule since my latest bargain, she never refuses to trade it back for want
-    of a way.
+    of a way. Nor does she if there's a way that needs no cushion.
 
 ## Other rules
 - If no rule against his favorite trick leaves a way across, she tries his next favorite, and so on.
@@ -70,9 +70,10 @@ These hold in each of the five rooms.
 - When she won't trade back, nothing changes, and he keeps his chance. She gives the first reason that
   applies: she has done it already, she holds no snack, she finds no way across with that rule, or
   this crossing has broken it.
-- Before she refuses for want of a way, she searches more carefully than for a new rule, and gives
-  up after a million positions, so she answers within about a second. Any way from the sofa will do,
-  so trading back can leave him at a dead end.
+- Before she refuses for want of a way, she searches more carefully than for a new rule. She tries
+  every way that needs no cushion, and gives up on the others after a million positions, so she
+  answers within about a second. Any way from the sofa will do, so trading back can leave him at a
+  dead end.
 - Hints are free, but the ending counts them. One that says to back up counts as one, and should
   come within about a second, even after hundreds of steps.
 - Esc counts even if another key comes right behind it. So Alt with a key acts as Esc, then that key.

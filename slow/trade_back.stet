@@ -9,13 +9,6 @@ import /test/exhaustive
 
 const games = 200
 
-// How often she refuses though there's a way, since her search gives up. Any other count is a
-// failure.
-table known_misses(room: Room) -> Int {
-  :thursday => 6
-  else      => 0
-}
-
 data Tally { asked: Int = 0, refused: Int = 0, missed: Int = 0, slowest: Duration = 0s }
 
 fn cross_by_hints(edit played: Game) {
@@ -41,7 +34,7 @@ fn Tally.try_trading_back(edit self, take played: Game) {
   if exhaustive.can_cross(all_rules, played.room) { @missed += 1 }
 }
 
-// Returns whether she missed a way just as often as she's known to.
+// Returns whether she never missed a way.
 fn check(room: Room) -> Bool {
   var tally = Tally {}
   for seed in 0..games {
@@ -58,10 +51,10 @@ fn check(room: Room) -> Bool {
   Console.print(
     "On {room.title} she refused {tally.refused} of {tally.asked}, and missed a way in {tally.missed}. Her slowest answer took {tally.slowest}."
   )
-  tally.missed == known_misses(room)
+  tally.missed == 0
 }
 
 fn main() -> u8 {
   results = Room.all.map(check)
-  if results.all(is_as_known => is_as_known) { 0 } else { 1 }
+  if results.all(is_right => is_right) { 0 } else { 1 }
 }

@@ -115,7 +115,7 @@ pub fn find_crossing_without_cushions(room: Room, rules: [Rule]) -> List<Step>? 
 }
 
 // If the usual search finds no crossing, this tries again with exact positions. That's too slow for
-// choosing among many rules, but it misses a way only by giving up.
+// choosing among many rules, but it misses a way only by giving up, and never one without cushions.
 pub fn find_crossing_carefully(room: Room, rules: [Rule]) -> List<Step>? {
   claim if result is some(found) { is_crossing(room, found, rules) }
   claim if result is none {
@@ -123,6 +123,7 @@ pub fn find_crossing_carefully(room: Room, rules: [Rule]) -> List<Step>? {
   }
 
   find_crossing(room, rules)
+    else find_crossing_without_cushions(room, rules)
     else find_crossing(room, rules, bound: max_exact_positions, detail: :exact)
 }
 

@@ -57,6 +57,12 @@ const crossings: List<Text> = [
   "kgljlkhlklkljlbllyll", "kyljlkhlklkljlgllbll", "kyljlkhlkklljlgllbll",
 ]
 
+// On Friday with --seed 425, her search for a way to trade back after these runs to its bound.
+const to_slowest_refusal = [
+  "klljjllblgjyll", "s1klljjllbjglyll", "klljjllblyjgll", "klljjbhjllllllll", "klljjbhjlllllylgll",
+  "klljjhkljjlkhjll", "s2klljjllblyjgll ",
+].join(" ")
+
 fn main() {
   program = settings.text("PROGRAM") else panic("PROGRAM isn't set")
 
@@ -65,13 +71,9 @@ fn main() {
   play("{program}", [(dead_end, "1,001 steps."), ("rlkkkllllljbjgll", "NEW RULE")], "qq")
 
   // A trade back whose search runs to its bound, and then one that she makes.
-  first_four = "kkbkhkhhhghyhh s1kkbkhkhhhghyhh khkhkkbkkhhyhghh khkhkkyljlkhkhh"
   play(
-    "{program} --room 4 --seed 20",
-    [
-      ("{first_four} kkjhkhkkbkkhhyhghh w", "I can't find a way across"),
-      ("s1w", "here's your juice box"),
-    ],
+    "{program} --room 5 --seed 425",
+    [("{to_slowest_refusal}w", "I can't find a way across"), ("s1w", "here's your last cookie")],
     "qq",
   )
 
