@@ -1035,3 +1035,21 @@ test "she trades back where the way across needs no cushion, but is hard to find
   expect listed_rules(app)[4].words == "No swinging till you visit the chair"
   expect screen_of(edit app, without_cushions).text().contains("Sir Penguin is safe!")
 }
+
+test "a hint gives a step where the way on depends on just where a cushion lies" {
+  var app = on_thursday(1, "h 3k")
+  while app.mode is :crossing {
+    app.press(:char('t'))
+    some(:hint(:next(step))) = app.notice else panic("the hint was: {said(app)}")
+    press_move(edit app, step.move)
+  }
+
+  expect app.game.rescued == 1
+}
+
+test "at a real dead end on Thursday, the hint takes back only the step that led into it" {
+  var app = on_thursday(1, each("k 1h h 2h t", "l 2k h 1h t"))
+  expect said(app).ends_with("Take back 1 step.")
+  _ = screen_of(edit app, "u t")
+  expect app.notice is some(:hint(:next(_)))
+}
