@@ -289,6 +289,30 @@ test "in the other rooms too, a hint takes back just enough steps, and then lead
   expect dead_ends >= 1 and is_crossing(room, game.route, game.rules)
 }
 
+// The hints' search may give up, so this doesn't hold of all wandering. slow/back_up.stet tries
+// more.
+test "after this wandering, trying every way finds none nearer than where a hint sends him" {
+  set_time_limit(120s)
+  room = each(Room.all)
+  var rng = random.new(1), dead_ends = 0
+  rule_sets: List<List<Rule>> = [
+    [],
+    [:speed_limit(4), :colors(:green, :blue)],
+    [:limit(:toss, 2), :heading(:ride, :down), :zigzag(:swing)],
+  ]
+  for in_force in rule_sets {
+    var game = game_with(in_force, room)
+    for _ in 0..20 {
+      exhaustive.wander(edit game, 24, edit rng)
+      :back_up(count) = game.hint() else continue
+      expect not exhaustive.is_too_far_back(game, count)
+      dead_ends += 1
+    }
+  }
+
+  expect dead_ends >= 5
+}
+
 test "trading back returns the latest snack and its rule, once in a game" {
   (first, second, third) =
     (Rule.limit(:ride, 1), Rule.colors(:blue, :blue), Rule.heading(:toss, :up))

@@ -1,6 +1,8 @@
-// Checks the game's own search, and her choice of trick, by trying every way across.
+// Checks the game's own search, her choice of trick and the hints, by trying every way across.
+import random { Rng }
 import /src/game { Game }
 import /src/room { Color, Direction, Room }
+import /src/route { end_of }
 import /src/rules { Rule }
 import /src/scene { Move, Past, Scene, Trick }
 import /src/search
@@ -9,10 +11,14 @@ import /src/sister
 // Whether any crossing at all obeys these rules. This has no bound, shares no code with the game's
 // search, and tells scenes apart by where everything is, so it's far too slow to play with.
 pub fn can_cross(in_force: [Rule], room: Room = :monday) -> Bool {
-  var moves = Direction.all.map(way => Move.go(way))
-  for color in Color.all { moves += Direction.all.map(way => Move.toss(color, way)) }
+  can_go_on(in_force, Scene.start(room))
+}
 
-  var waiting: List<Scene> = [Scene.start(room)], seen = Set<Situation>()
+const moves: List<Move> = Direction.all.map(way => Move.go(way))
+  + Color.all.flat_map(color => Direction.all.map(way => Move.toss(color, way)))
+
+fn can_go_on(in_force: [Rule], from: Scene) -> Bool {
+  var waiting: List<Scene> = [from], seen = Set<Situation>()
   while waiting.pop() is some(now) {
     for move in moves {
       :made(step) = now.attempt(move) else continue
@@ -70,4 +76,24 @@ pub fn spared_tricks(seed: Int, room: Room = :monday) -> List<Spared> {
   }
 
   spared
+}
+
+// Starts the crossing again, and makes up to this many random steps, short of the stairs. Some
+// wanderers toss their cushions at once, and some hold on to them, which leaves far more to search.
+pub fn wander(edit played: Game, most_steps: Size, edit rng: Rng) {
+  played.restart_crossing()
+  (steps, tosses_one_in) = (1 + rng.below(most_steps), 2 + rng.below(30))
+  for _ in 0..20 * steps {
+    way = Direction.all[rng.below(4)]
+    color = Color.all[rng.below(3)]
+    _ = played.play(if rng.below(tosses_one_in) == 0 { :toss(color, way) } else { :go(way) })
+    if played.scene().has_arrived() { _ = played.undo() }
+    if played.route.size == steps { return }
+  }
+}
+
+// Whether he'd have a way on after taking back fewer steps than this. It's enough to try one fewer,
+// since a way on from any later step is a way on from that one too.
+pub fn is_too_far_back(played: Game, count: Size) -> Bool {
+  can_go_on(played.rules, end_of(played.room, played.route[..played.route.size - count + 1]))
 }
