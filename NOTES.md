@@ -25,8 +25,9 @@ These hold in each of the five rooms.
    later hints say, and a bargain or a trade back only the rules and the snacks. An animal that's
    safe stays safe, until I start a new game.
 8. Each rule forbids just what its words say.
-9. A hint that says to back up leads me to a way across, and no further back than it must to find
-   one.
+9. Following the hints always gets me to the stairs, without breaking a rule. A hint gives a step if
+   a way goes on, and otherwise sends me back only to the nearest step that has one, unless its search
+   gives up. After up to 24 random moves, fewer than 1 in 20 hints to back up are wrong.
 10. Nothing in my game changes while the window is too small to show it.
 11. A room's best is a game that I really won in that room, and only a better one replaces it.
 12. A saved best is never lost, even if the program is killed while saving, or two games are open.
@@ -71,11 +72,12 @@ These hold in each of the five rooms.
   applies: she has done it already, she holds no snack, she finds no way across with that rule, or
   this crossing has broken it.
 - Before she refuses for want of a way, she searches more carefully than for a new rule. She tries
-  every way that needs no cushion, and gives up on the others after a million positions, so she
+  every way that needs no cushion, and gives up on the others after 600,000 positions, so she
   answers within about a second. Any way from the sofa will do, so trading back can leave him at a
   dead end.
 - Hints are free, but the ending counts them. One that says to back up counts as one, and should
-  come within about a second, even after hundreds of steps.
+  come within about a second, even after hundreds of steps. So its search gives up after 600,000
+  positions in all, and he's then sent back to the way that the hints last followed.
 - Esc counts even if another key comes right behind it. So Alt with a key acts as Esc, then that key.
 - An unfinished game isn't saved. Once an animal is safe, q asks before it quits.
 - The screen names the day, and neighbors' labels never run together.

@@ -197,8 +197,8 @@ pub fn Game.restart_crossing(edit self) {
 
 // Each hint searches afresh, since the way that's kept may have a detour that he has since undone,
 // or one for a rule that he has bought off. That way stays unless there's a better one, since the
-// search can miss it, and one hint after another has to lead to the stairs. At a dead end, it looks
-// for a way from each earlier step, as far back as where he left the one that's kept.
+// search can miss it, and one hint after another has to lead to the stairs. If the quick search
+// finds none, a careful one tries each step, as far back as where he left the way that's kept.
 pub fn Game.hint(edit self) -> Hint {
   require not @scene().has_arrived()
 
@@ -229,12 +229,19 @@ pub fn Game.hint(edit self) -> Hint {
     not @route[..@route.size - count + 1].is_prefix_of(@hinted_way)
   }
 
-  // No fewer would do: from any later step, no way was known, and the search finds none.
+  // No fewer would do: from any later step, no way was known, and the careful search finds none.
   claim if result is :back_up(count) {
-    every kept in @route.size - count + 1..@route.size + 1 {
+    (every kept in @route.size - count + 1..@route.size + 1 {
       not @route[..kept].is_prefix_of(old @hinted_way)
-        and search.find_crossing(@room, @rules, @route[..kept]) is none
-    }
+    })
+      and if search.find_nearest_way(
+        @room,
+        @rules,
+        @route,
+        steps_in_common(@route, old @hinted_way) + 1,
+      ) is some(found) {
+        not @route[..@route.size - count + 1].is_prefix_of(found)
+      }
   }
 
   // It's counted, and changes nothing else but what's kept for later hints.
@@ -244,7 +251,7 @@ pub fn Game.hint(edit self) -> Hint {
   on_way = steps_in_common(@route, @hinted_way)
   if search.find_crossing(@room, @rules, @route) is some(found) {
     if on_way < @route.size or found.size < @hinted_way.size { @hinted_way = found }
-  } else if search.find_way_back(@room, @rules, @route, on_way + 1) is some(found) {
+  } else if search.find_nearest_way(@room, @rules, @route, on_way + 1) is some(found) {
     @hinted_way = found
   }
 

@@ -269,9 +269,9 @@ test "a hint stops at the latest step with a way on, even if the search misses i
 
 // Each search here is a long one, so one for every step would run out of time.
 test "a hint comes quickly after a thousand steps at a dead end" {
-  var game = game_with([:limit(:toss, 2), :speed_limit(3), :limit(:swing, 2), :limit(:ride, 5)])
+  var game = game_with([:limit(:toss, 2), :speed_limit(3), :limit(:swing, 2), :limit(:ride, 4)])
   game.play_all(">^^^>> ><" + "<>".repeat(500))
-  expect game.hint() == :back_up(1001)
+  expect game.hint() == :back_up(1001) and not exhaustive.is_too_far_back(game, 1001)
 }
 
 test "in the other rooms too, a hint takes back just enough steps, and then leads across" {
@@ -302,7 +302,7 @@ test "after this wandering, trying every way finds none nearer than where a hint
   ]
   for in_force in rule_sets {
     var game = game_with(in_force, room)
-    for _ in 0..20 {
+    for _ in 0..40 {
       exhaustive.wander(edit game, 24, edit rng)
       :back_up(count) = game.hint() else continue
       expect not exhaustive.is_too_far_back(game, count)

@@ -1,4 +1,4 @@
-// A bounded, breadth-first search for a way to the stairs.
+// A bounded search for a way to the stairs.
 import ./room { Color, Direction, Room, columns, rows }
 import ./route { end_of, is_crossing }
 import ./rules { Rule }
@@ -7,8 +7,8 @@ import ./scene { Move, Past, Scene, Step }
 // The search gives up when it has reached this many positions.
 pub const max_positions = 50_000
 
-// The same for a careful search, which takes about a second to get that far.
-const max_exact_positions = 1_000_000
+// The same for a careful search, which takes most of a second to get that far.
+const max_exact_positions = 600_000
 
 const all_moves: List<Move> = Direction.all.map(way => Move.go(way))
   + Color.all.flat_map(color => Direction.all.map(way => Move.toss(color, way)))
@@ -94,10 +94,16 @@ pub fn find_crossing(
     is_crossing(room, found, rules) and start.is_prefix_of(found)
   }
 
-  claim (result is none) == (explore(rules, outset(room, start, rules), bound, detail) is none)
+  var seen = Set<Position>()
+  moves = try explore(rules, end_of(room, start), edit seen, bound, detail)
+  checked_crossing(room, rules, start, moves)
+}
+
+fn checked_crossing(room: Room, rules: [Rule], start: [Step], moves: [Move]) -> List<Step> {
+  claim is_crossing(room, result, rules) and start.is_prefix_of(result)
 
   var found = copy start
-  for move in try explore(rules, outset(room, start, rules), bound, detail) {
+  for move in moves {
     :made(step) = end_of(room, found).attempt(move) else panic("the search's move can't be made")
     found.push(step)
   }
@@ -106,12 +112,12 @@ pub fn find_crossing(
   found
 }
 
-// This needs no bound, since it's the cushions that make the positions so many. Rules that were
-// picked to make the most of them without cushions made about 260,000.
+// With no cushion lying anywhere, a rough position leaves nothing out, and there are few enough to
+// need no bound. Rules that were picked to make the most of them made about 260,000.
 pub fn find_crossing_without_cushions(room: Room, rules: [Rule]) -> List<Step>? {
   claim if result is some(found) { is_crossing(room, found, rules) }
 
-  find_crossing(room, rules + [Rule.limit(:toss, 0)], bound: Size.largest(), detail: :exact)
+  find_crossing(room, rules + [Rule.limit(:toss, 0)], bound: Size.largest())
 }
 
 // If the usual search finds no crossing, this tries again with exact positions. That's too slow for
@@ -127,45 +133,88 @@ pub fn find_crossing_carefully(room: Room, rules: [Rule]) -> List<Step>? {
     else find_crossing(room, rules, bound: max_exact_positions, detail: :exact)
 }
 
-// The scene that a search sets out from, after these steps. Routes with the same outset have the
-// same moves ahead of them.
-fn outset(room: Room, route: [Step], rules: [Rule]) -> Scene {
-  scene = end_of(room, route)
-  Scene { ..scene, past: relevant_past(scene.past, rules) }
-}
-
-// Returns a crossing that keeps as many of the route's steps as the search can. It tries taking
-// back one step, then two, and so on, until only `fewest` are left.
+// Returns a crossing that keeps as many of the route's steps as it can, and at least `fewest`. It
+// searches with exact positions from the route's end, then from a step earlier, and so on.
 //
-// It can't halve the route, since the search may miss a way from one step and find it from a later
-// one. A long route keeps coming back to the same outsets, so each of those is searched only once.
-pub fn find_way_back(room: Room, rules: [Rule], route: [Step], fewest: Size) -> List<Step>? {
+// A position that led nowhere from a later step leads nowhere from an earlier one. So the searches
+// share what they've seen, and one bound, however long the route is. Each may use half of what's
+// left of that, so that one vast dead end doesn't hide a way from the steps before it.
+pub fn find_nearest_way(room: Room, rules: [Rule], route: [Step], fewest: Size) -> List<Step>? {
   claim if result is some(found) {
-    is_crossing(room, found, rules) and fewest < route.size and route[..fewest].is_prefix_of(found)
+    is_crossing(room, found, rules) and fewest <= route.size and route[..fewest].is_prefix_of(found)
   }
 
-  claim every kept in fewest..route.size {
+  // It gives up a step only after searching from there, and finding no way on.
+  claim every kept in fewest..route.size + 1 {
     (result is some(found) and route[..kept].is_prefix_of(found))
-      or find_crossing(room, rules, route[..kept]) is none
+      or is_searched_in_vain(end_of(room, route[..kept]))
   }
 
-  var dead_ends = Set<Scene>()
-  for kept in reverse fewest..route.size {
-    invariant every tried in dead_ends { explore(rules, tried, max_positions, :rough) is none }
-    invariant every later in kept..route.size { dead_ends.has(outset(room, route[..later], rules)) }
+  var seen = Set<Position>()
+  for kept in reverse fewest..route.size + 1 {
+    invariant every later in kept..route.size + 1 {
+      is_searched_in_vain(end_of(room, route[..later]))
+    }
 
-    scene = outset(room, route[..kept], rules)
-    if dead_ends.has(scene) { continue }
-    if find_crossing(room, rules, route[..kept]) is some(found) { return found }
-    dead_ends.add(scene)
+    bound = (seen.size + max_exact_positions) / 2
+    if explore(rules, end_of(room, route[..kept]), edit seen, bound, :exact) is some(moves) {
+      return checked_crossing(room, rules, route[..kept], moves)
+    }
   }
 
   none
 }
 
-fn explore(rules: [Rule], start: Scene, bound: Size, detail: Detail) -> List<Move>? {
-  var nodes = List<Node>(), seen = Set.of([position(start, rules, detail)])
-  var scene = start, parent: Size? = none, next = 0
+spec fn is_searched_in_vain(scene: Scene) -> Bool {
+  any explore(_, start) returned moves { start == scene and moves is none }
+}
+
+// The nodes that are waiting to be explored. A rough search takes them in order, breadth first.
+//
+// Most exact positions differ only in where he left the stool, the basket and the cushions. In
+// order, those would use up the bound before a long way was found. So each group of such positions
+// has its first turn before any has its second, and so on. The way that's found may not be the
+// shortest.
+type Waiting {
+  by_turn: List<Deque<Size>> = [],
+  first_turn: Size = 0,  // No node is waiting for an earlier one.
+  turns_given: Map<Position, Size> = Map(),
+}
+
+fn Waiting.add(edit self, node: Size, scene: Scene, rules: [Rule], detail: Detail) {
+  var turn = 0
+  if detail is :exact {
+    group = position(Scene { ..scene, stool: scene.boy, basket: scene.boy }, rules, :rough)
+    edit given = @turns_given.get_or_insert(group, 0)
+    turn = replace(edit given, given + 1)
+  }
+
+  if turn == @by_turn.size { @by_turn.push(Deque()) }
+  @by_turn[turn].push_back(node)
+  @first_turn = min(@first_turn, turn)
+}
+
+fn Waiting.next(edit self) -> Size? {
+  while @first_turn < @by_turn.size {
+    if @by_turn[@first_turn].pop_front() is some(node) { return node }
+    @first_turn += 1
+  }
+
+  none
+}
+
+// Passes over the positions in `seen`, and adds those that it reaches, until there are `bound`.
+fn explore(
+  rules: [Rule],
+  start: Scene,
+  edit seen: Set<Position>,
+  bound: Size,
+  detail: Detail,
+) -> List<Move>? {
+  if not seen.add(position(start, rules, detail)) { return none }
+
+  var nodes = List<Node>(), waiting = Waiting {}
+  var scene = start, parent: Size? = none
   loop {
     for move in all_moves {
       if move is :toss(color, _) and scene.cushion(color) is not none { continue }
@@ -179,12 +228,12 @@ fn explore(rules: [Rule], start: Scene, bound: Size, detail: Detail) -> List<Mov
       if seen.has(reached) { continue }
       if seen.size >= bound { return none }
       seen.add(reached)
+      waiting.add(nodes.size, step.after, rules, detail)
       nodes.push(Node { move, scene: step.after, parent })
     }
 
-    scene = (try nodes.get(next)).scene
-    parent = next
-    next += 1
+    next = try waiting.next()
+    (scene, parent) = (nodes[next].scene, next)
   }
 }
 

@@ -120,6 +120,17 @@ test "a careful search finds the ways that the usual one misses" {
     and is_crossing(room, found, in_force)
 }
 
+test "an exact search soon finds a way that lies beyond 1,700,000 positions, breadth first" {
+  in_force: List<Rule> = [
+    :colors(:green, :yellow),
+    :ticket(:swing, :piano),
+    :speed_limit(5),
+    :not_after(:swing, :toss),
+    :ticket(:swing, :chair),
+  ]
+  expect find_crossing(:thursday, in_force, bound: max_positions, detail: :exact) is not none
+}
+
 test "exact positions find a way just when trying every way does" {
   set_time_limit(120s)
   room = each(Room.all)
