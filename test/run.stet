@@ -23,8 +23,8 @@ fn wait_for(terminal: net.Conn, edit screen: tui.Pane, text: Str) {
 }
 
 // Starts the program with this folder as its home, and closes the help. It types each of the keys
-// and waits for the text beside them, and then quits.
-fn play(command: exec.Command, script: [(Text, Text)], quit_keys: Str = "q") {
+// and waits for the text beside them, and then quits. Returns how long the last of them took.
+fn play(command: exec.Command, script: [(Text, Text)], quit_keys: Str = "q") -> ignorable Duration {
   options = exec.Start {
     input: :terminal,
     output: :terminal,
@@ -39,9 +39,12 @@ fn play(command: exec.Command, script: [(Text, Text)], quit_keys: Str = "q") {
   var screen = tui.Pane.new(80, 24, 0)
   wait_for(terminal, edit screen, "The floor is lava")
   terminal.add(" ".bytes)
+  var taken = 0s
   for (keys, expected) in script {
+    started = Clock.monotonic()
     terminal.add(keys.bytes)
     wait_for(terminal, edit screen, expected)
+    taken = Clock.monotonic() - started
   }
 
   terminal.add(quit_keys.bytes)
@@ -49,6 +52,13 @@ fn play(command: exec.Command, script: [(Text, Text)], quit_keys: Str = "q") {
   // Read to the end, since it can't end while the terminal's buffer is full.
   while tasks.limit_waits(10s, () => terminal.next()) is not none {}
   if not exec.wait_for_end(child) is :exited(0) { panic("it didn't end cleanly") }
+  taken
+}
+
+// Three seconds of holding a key are 90 presses, and the next key has two seconds more.
+fn hold(command: exec.Command, first: (Text, Text), key: Str) {
+  taken = play(command, [first, ("{key.repeat(90)}m", "YOUR BEST")], "qq")
+  if taken > 5s { panic("holding {key} held up the next key for {taken}") }
 }
 
 // The eight crossings of a game on Monday with --seed 2.
@@ -61,6 +71,12 @@ const crossings: List<Text> = [
 const to_slowest_refusal = [
   "klljjllblgjyll", "s1klljjllbjglyll", "klljjllblyjgll", "klljjbhjllllllll", "klljjbhjlllllylgll",
   "klljjhkljjlkhjll", "s2klljjllblyjgll ",
+].join(" ")
+
+// On Friday with --seed 146, these lead to one of the slowest dead ends that wandering has found.
+const to_slowest_dead_end = [
+  "klljjllblgjyll", "klljjllblyjgll", "klljjbhjllllllll", "klljjhkljjlkhjll", "klljjhkljjllllllll",
+  "jkklljjhjkkjjkljjhlkglkjk",
 ].join(" ")
 
 fn main() {
@@ -76,6 +92,9 @@ fn main() {
     [("{to_slowest_refusal}w", "I can't find a way across"), ("s1w", "here's your last cookie")],
     "qq",
   )
+
+  hold("{program} --room 5 --seed 425", ("{to_slowest_refusal}w", "I can't find a way"), "w")
+  hold("{program} --room 5 --seed 146", ("{to_slowest_dead_end}t", "Take back 7 steps."), "t")
 
   // A win is saved in the home folder, where the next game finds it.
   play("{program} --seed 2", [(crossings.join(" "), "new best")])
