@@ -7,6 +7,7 @@ import net
 import settings
 import tasks
 import extra/tui
+import ./held_keys { to_slowest_dead_end, to_slowest_refusal }
 
 // Plays the program's output on `screen`, which is a terminal emulator, until that shows `text`.
 fn wait_for(terminal: net.Conn, edit screen: tui.Pane, text: Str) {
@@ -66,18 +67,6 @@ const crossings: List<Text> = [
   "lljjblllkl", "lljjblllgkylk", "llbllllgllyll", "kgljlkklkllljyjbll", "kgljlkklkljlbllyll",
   "kgljlkhlklkljlbllyll", "kyljlkhlklkljlgllbll", "kyljlkhlkklljlgllbll",
 ]
-
-// On Friday with --seed 425, her search for a way to trade back after these runs to its bound.
-const to_slowest_refusal = [
-  "klljjllblgjyll", "s1klljjllbjglyll", "klljjllblyjgll", "klljjbhjllllllll", "klljjbhjlllllylgll",
-  "klljjhkljjlkhjll", "s2klljjllblyjgll ",
-].join(" ")
-
-// On Friday with --seed 146, these lead to one of the slowest dead ends that wandering has found.
-const to_slowest_dead_end = [
-  "klljjllblgjyll", "klljjllblyjgll", "klljjbhjllllllll", "klljjhkljjlkhjll", "klljjhkljjllllllll",
-  "jkklljjhjkkjjkljjhlkglkjk",
-].join(" ")
 
 fn main() {
   program = settings.text("PROGRAM") else panic("PROGRAM isn't set")
