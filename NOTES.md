@@ -36,6 +36,8 @@ These hold in each of the five rooms.
 15. A hint never changes a rule, a trade back or anything else that she decides.
 16. If she has made no new rule since my latest bargain, she never refuses to trade it back for want
     of a way. Nor does she if there's a way that needs no cushion.
+17. Whichever key I hold, the game takes my next one within about two seconds of my letting go. Keys
+    that I type ahead all count, in order.
 
 ## Other rules
 - If no rule against his favorite trick leaves a way across, she tries his next favorite, and so on.

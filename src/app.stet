@@ -158,7 +158,7 @@ pub fn App.press(edit self, key: Key) {
     @mode is :crossing and match @notice {
       some(:traded_back) => true
       some(:no_trade_back(objection)) =>
-        (old @game).justifies(objection) and identical(@game, old @game)
+        (old @game).justifies(objection) and @game.is_same_but_for_last_search(old @game)
       else => false
     }
   }

@@ -33,9 +33,23 @@ pub type Game {
   way: List<Step>,          // The way across that she knows.
   hinted_way: List<Step>,   // The one that the hints follow, which she never looks at.
   rng: Rng,
+
+  // A key that's held repeats faster than a search can run, so neither t nor w repeats its search.
+  last_hinted_at: (List<Rule>, List<Step>)? = none,  // The rules and the route at the latest hint.
+  last_search: (List<Rule>, List<Step>?)? = none,  // The rules that she tried, and what she found.
 }
   // There's always a way across that obeys all of the rules together.
   claim is_crossing(@room, @way, @rules) and is_crossing(@room, @hinted_way, @rules)
+
+  // What's remembered of a search is never out of date.
+  claim if @last_hinted_at is some((in_force, taken)) {
+    if search.find_crossing(@room, in_force, taken) is some(found) {
+      taken.is_prefix_of(@hinted_way) and @hinted_way.size <= found.size
+    }
+  }
+  claim if @last_search is some((tried, found)) {
+    found == search.find_crossing_carefully(@room, tried)
+  }
 
   // He never gets away with an impossible step, or with breaking a rule.
   claim is_possible(@room, @route) and obeys(@route, @rules)
@@ -113,7 +127,16 @@ pub spec fn Game.is_fresh(self) -> Bool {
 }
 
 spec fn Game.is_same_but_for_hints(self, other: Game) -> Bool {
-  identical(self, Game { ..other, hints: @hints, hinted_way: @hinted_way })
+  identical(self, Game {
+    ..other,
+    hints: @hints,
+    hinted_way: @hinted_way,
+    last_hinted_at: @last_hinted_at,
+  })
+}
+
+pub spec fn Game.is_same_but_for_last_search(self, other: Game) -> Bool {
+  identical(self, Game { ..other, last_search: @last_search })
 }
 
 pub fn Game.new(seed: Int, room: Room = :monday) -> Game {
@@ -195,7 +218,7 @@ pub fn Game.restart_crossing(edit self) {
   @route.clear()
 }
 
-// Each hint searches afresh, since the way that's kept may have a detour that he has since undone,
+// A new hint searches afresh, since the way that's kept may have a detour that he has since undone,
 // or one for a rule that he has bought off. That way stays unless there's a better one, since the
 // search can miss it, and one hint after another has to lead to the stairs. If the quick search
 // finds none, a careful one tries each step, as far back as where he left the way that's kept.
@@ -231,28 +254,38 @@ pub fn Game.hint(edit self) -> Hint {
 
   // No fewer would do: from any later step, no way was known, and the careful search finds none.
   claim if result is :back_up(count) {
-    (every kept in @route.size - count + 1..@route.size + 1 {
+    every kept in @route.size - count + 1..@route.size + 1 {
       not @route[..kept].is_prefix_of(old @hinted_way)
-    })
-      and if search.find_nearest_way(
-        @room,
-        @rules,
-        @route,
-        steps_in_common(@route, old @hinted_way) + 1,
-      ) is some(found) {
-        not @route[..@route.size - count + 1].is_prefix_of(found)
-      }
+    }
+  }
+
+  spec is_repeat = old @last_hinted_at == (old @rules, old @route)
+  spec fewest = steps_in_common(old @route, old @hinted_way) + 1
+  claim if result is :back_up(count)
+      and not is_repeat
+      and search.find_nearest_way(@room, @rules, @route, fewest) is some(found) {
+    not @route[..@route.size - count + 1].is_prefix_of(found)
+  }
+
+  // Asked again in the same place, it says the same without searching.
+  claim @last_hinted_at == (@rules, @route)
+  claim if is_repeat {
+    @hinted_way == old @hinted_way and search.explore never called
   }
 
   // It's counted, and changes nothing else but what's kept for later hints.
   claim @hints == old @hints + 1 and @is_same_but_for_hints(old self)
 
   @hints += 1
-  on_way = steps_in_common(@route, @hinted_way)
-  if search.find_crossing(@room, @rules, @route) is some(found) {
-    if on_way < @route.size or found.size < @hinted_way.size { @hinted_way = found }
-  } else if search.find_nearest_way(@room, @rules, @route, on_way + 1) is some(found) {
-    @hinted_way = found
+  if @last_hinted_at != (@rules, @route) {
+    on_way = steps_in_common(@route, @hinted_way)
+    if search.find_crossing(@room, @rules, @route) is some(found) {
+      if on_way < @route.size or found.size < @hinted_way.size { @hinted_way = found }
+    } else if search.find_nearest_way(@room, @rules, @route, on_way + 1) is some(found) {
+      @hinted_way = found
+    }
+
+    @last_hinted_at = (@rules, @route)
   }
 
   shared = steps_in_common(@route, @hinted_way)
@@ -324,8 +357,8 @@ pub spec fn Game.justifies(self, objection: Objection) -> Bool {
 
 // Returns the snack of his latest bargain, and puts its rule back in force, or says why not.
 pub fn Game.trade_back(edit self) -> Objection? {
-  // It returns one snack and the rule that it bought, and changes nothing else but the ways
-  // across that are kept.
+  // It returns one snack and the rule that it bought, and changes nothing else but what's kept
+  // from the searches.
   claim if result is none {
     is_traded_back(old @rules, old @traded, @rules, @traded)
       and @snacks_left() == old @snacks_left() + 1
@@ -337,12 +370,14 @@ pub fn Game.trade_back(edit self) -> Objection? {
         has_traded_back: true,
         way: @way,
         hinted_way: @hinted_way,
+        last_hinted_at: @last_hinted_at,
+        last_search: @last_search,
       })
   }
 
   // She refuses only for a reason that's true, and that costs him nothing.
   claim if result is some(objection) {
-    (old self).justifies(objection) and identical(self, old self)
+    (old self).justifies(objection) and @is_same_but_for_last_search(old self)
   }
 
   if @has_traded_back { return :only_once }
@@ -355,16 +390,21 @@ pub fn Game.trade_back(edit self) -> Objection? {
   @rules.push(rule)
   @traded.truncate(@traded.size - 1)
   @has_traded_back = true
-  if not obeys(@hinted_way, [rule]) { @hinted_way = way }
+  if not obeys(@hinted_way, [rule]) { (@hinted_way, @last_hinted_at) = (way, none) }
   @way = way
   none
 }
 
 // A crossing that obeys this rule as well as those in force.
-fn Game.way_with(self, rule: Rule) -> List<Step>? {
+fn Game.way_with(edit self, rule: Rule) -> List<Step>? {
   claim if result is some(way) { sister.is_fair(@room, rule, @rules, way) }
 
-  if obeys(@way, [rule]) { @way } else { search.find_crossing_carefully(@room, @rules + [rule]) }
+  if obeys(@way, [rule]) { return @way }
+  wanted = @rules + [rule]
+  if @last_search is some((tried, found)) and tried == wanted { return found }
+  found = search.find_crossing_carefully(@room, wanted)
+  @last_search = (wanted, found)
+  found
 }
 
 spec fn is_spared(trick: Trick, taken: List<Step>, verdict: Verdict) -> Bool {
@@ -410,7 +450,7 @@ pub fn Game.rescue(edit self) -> Verdict {
   ruling = sister.study(@room, taken, @rules, rules.left_after(@room, @traded), edit @rng)
     else return :stumped
   @rules.push(ruling.rule)
-  (@way, @hinted_way) = (ruling.way, ruling.way)
+  (@way, @hinted_way, @last_hinted_at) = (ruling.way, ruling.way, none)
   :new_rule(ruling.rule, ruling.target)
 }
 

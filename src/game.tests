@@ -137,6 +137,12 @@ test "the hints stop making a detour for a rule once it's bought off" {
   expect game.follow_hints().size == steps(by_basket).size
 }
 
+test "a hint that's asked for again in the same place knows of a bargain in between" {
+  var game = game_with([:limit(:toss, 2), :limit(:swing, 0)])
+  game.play_all(">> b> >>> g> >")
+  expect game.hint() is :back_up(_) and game.bargain(0) and game.hint() is :next(_)
+}
+
 test "following the hints reaches the stairs, wherever he has wandered" (wandering: List<Move>) {
   var game = game_with([:limit(:scoot, 3), :colors(:green, :yellow)])
   for move in wandering { _ = game.play(move) }

@@ -1053,3 +1053,13 @@ test "at a real dead end on Thursday, the hint takes back only the step that led
   _ = screen_of(edit app, "u t")
   expect app.notice is some(:hint(:next(_)))
 }
+
+test "every press of a held key counts, and so do the keys behind it" {
+  set_time_limit(120s)
+  var app = on_thursday(20, "{five_rescues} {"w".repeat(90)}")
+  expect app.notice == :no_trade_back(:only_once) and snacks_shown(app) == "3"
+
+  app = on_thursday(1, "k 1h h 2h {"t".repeat(90)}")
+  expect said(app).ends_with("Take back 1 step.") and app.game.hints == 90
+  expect screen_of(edit app, "u t m").text().contains("YOUR BEST") and app.game.hints == 91
+}

@@ -83,7 +83,7 @@ fn main() {
   )
 
   hold("{program} --room 5 --seed 425", ("{to_slowest_refusal}w", "I can't find a way"), "w")
-  hold("{program} --room 5 --seed 146", ("{to_slowest_dead_end}t", "Take back 7 steps."), "t")
+  hold("{program} --room 5 --seed 146", ("{to_slowest_dead_end}t", "I can't see a way"), "t")
 
   // A win is saved in the home folder, where the next game finds it.
   play("{program} --seed 2", [(crossings.join(" "), "new best")])
