@@ -2,7 +2,9 @@
 import sockets { FakeSignals }
 import system { FakeEnv, FakeLog, FakeStdin, FakeStdout }
 import unix { FakeTerminal }
-import extra/tui { Key }
+import extra/tui { Frame, Key, Style }
+import ./room { Spot, columns, rows }
+import ./scene { Scene }
 
 with Env = FakeEnv.new(),
   Log = FakeLog.new(),
@@ -126,4 +128,40 @@ test "a room that isn't 1 to 5 is refused before the game starts, as a bad seed 
   (option, value) = each(("--room", "0"), ("--room", "6"), ("--room", "x"), ("--seed", "x"))
   Env.arguments = [option, value]
   expect main() == 2 and Log.lines.any(line => line.contains(option)) and Stdout.out.is_empty()
+}
+
+// Runs main on this kind of terminal, types each piece, and returns what it draws before it leaves
+// the screen.
+fn output_on(term: Str, room: Room, pieces: [Text]) -> List<u8> {
+  Env.vars["TERM"] = term
+  Env.arguments = ["--room", "{room.number()}", "--seed", "1"]
+  for at, piece in pieces { Stdin.after(100ms * (at + 1), piece) }
+  Stdin.after(100ms * (pieces.size + 1), "\x03")
+  expect main() == 130
+  copy Stdout.out.cut_bytes("\x1b[?1049l").0
+}
+
+fn cells(frame: Frame) -> List<List<(Char, Style)>> {
+  frame.runs().map(row => row.flat_map(run => run.text.char_list().map(it => (it, run.style))))
+}
+
+test "every bare square of the rug has another background than the floor" {
+  run_as_written()
+  (term, room) = (each("xterm", "linux", "screen", "xterm-256color"), each(Room.all))
+  var pane = tui.Pane.new(80, 24, 0)
+  _ = pane.push(output_on(term, room, [" "]))
+  shown = cells(pane.frame(0))
+
+  var of_rug = Set<tui.Color>(), of_floor = Set<tui.Color>()
+  for row in 0..rows {
+    for column in 0..columns {
+      spot = Spot { column, row }
+      if Scene.start(room).perch_at(spot) is not none { continue }
+      (_, style) = shown[2 + 2 * row][1 + 5 * column]
+      if room.tile(spot) is :rug { of_rug.add(style.background) }
+      if room.tile(spot) is :floor { of_floor.add(style.background) }
+    }
+  }
+
+  expect of_rug.size == 1 and of_floor.size == 1 and of_rug != of_floor
 }
