@@ -3,8 +3,10 @@ import sockets { FakeSignals }
 import system { FakeEnv, FakeLog, FakeStdin, FakeStdout }
 import unix { FakeTerminal }
 import extra/tui { Frame, Key, Style }
+import ./helpers
 import ./room { Spot, columns, rows }
-import ./scene { Scene }
+import ./scene { Move, Scene }
+import ./search
 
 with Env = FakeEnv.new(),
   Log = FakeLog.new(),
@@ -164,4 +166,39 @@ test "every bare square of the rug has another background than the floor" {
   }
 
   expect of_rug.size == 1 and of_floor.size == 1 and of_rug != of_floor
+}
+
+fn keys_for(move: Move) -> Text {
+  cushion = if move is :toss(color, _) { color.name[..1] } else { "" }
+  "{cushion}{"lkjh"[Int(move.direction())..][..1]}"
+}
+
+test "on no terminal is a character ever drawn in the color of its own background" {
+  set_time_limit(120s)
+  run_as_written()
+  (term, room) = (each("xterm", "linux", "screen", "xterm-256color"), each(Room.all))
+
+  // He moves each prop about, sees the list and a hint, and then hears her rule and breaks it.
+  var pieces: List<Text> = [" "]
+  for ramble in helpers.rambles(0, room) {
+    pieces += ramble.first_items(12)
+        .filter(step => not step.after.has_arrived())
+        .map(step => keys_for(step.move))
+      + ["r"]
+  }
+
+  way = search.find_crossing(room, []) else panic("there's no way across")
+  crossing = way.map(step => keys_for(step.move))
+  pieces += ["m", "x", "t"] + crossing + ["s", "x"] + crossing
+
+  var pane = tui.Pane.new(80, 24, 0), has_refused = false
+  for chunk in output_on(term, room, pieces).chunks(500) {
+    _ = pane.push(chunk)
+    if pane.frame(0).text().contains("Nuh-uh") { has_refused = true }
+    for (symbol, style) in cells(pane.frame(0)).join([]) {
+      expect symbol == ' ' or style.color != style.background or style.color == :usual
+    }
+  }
+
+  expect has_refused
 }
