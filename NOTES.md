@@ -82,6 +82,8 @@ These hold in each of the five rooms.
   positions in all, and he's then sent back to the way that the hints last followed.
 - Esc counts even if another key comes right behind it. So Alt with a key acts as Esc, then that key.
 - An unfinished game isn't saved. Once an animal is safe, q asks before it quits.
+- With 16 colors the rug is red on black, to stand out from the floor. Nothing is drawn in the color
+  of its own background.
 - The screen names the day, and neighbors' labels never run together.
 - His steps are those of this game's finished crossings, plus the one in progress. Steps that were
   undone, restarted, refused or impossible don't count.

@@ -1,4 +1,5 @@
 // The picture of the room, seen from above.
+import colors { ColorSupport }
 import extra/tui { Frame, Style }
 import ./room { Color, Obstacle, Room, Spot, columns, rows }
 import ./scene { Door, Perch, Scene, Step }
@@ -11,11 +12,16 @@ pub const width = columns * square_width + 2
 pub const height = rows * square_height + 2
 
 const lava = Style { color: :numbered(208), background: :numbered(124) }
-const rug = Style { color: :numbered(131), background: :numbered(52) }
 const wall = Style { color: :numbered(137) }
 const boy = Style { color: :numbered(231), background: :numbered(16), bold: true }
 const footprint = boy
 const sister = Style { color: :numbered(231), background: :numbered(163), bold: true }
+
+// With 16 colors, the nearest to both of the rug's own is the lava's red.
+table rug_style(palette: ColorSupport) -> Style {
+  :ansi16 => Style { color: :red, background: :black }
+  else    => Style { color: :numbered(131), background: :numbered(52) }
+}
 
 table ink(color: Color?) -> tui.Color {
   some(:blue)   => :numbered(75)
@@ -52,16 +58,17 @@ table obstacle_art(obstacle: Obstacle) -> [Str; 2] {
 }
 
 // Each beat moves the bubbles in the lava along.
-pub fn draw(scene: Scene, beat: Size) -> Frame {
+pub fn draw(scene: Scene, beat: Size, palette: ColorSupport = :ansi256) -> Frame {
+  rug = rug_style(palette)
   var frame = Frame.new((width, height))
   draw_walls(edit frame)
   for row in 0..rows {
     for column in 0..columns {
-      draw_tile(edit frame, scene.room, Spot { column, row }, beat)
+      draw_tile(edit frame, scene.room, Spot { column, row }, beat, rug)
     }
   }
 
-  draw_door(edit frame, scene)
+  draw_door(edit frame, scene, rug)
   for row in 0..rows {
     for column in 0..columns { draw_perch(edit frame, scene, Spot { column, row }) }
   }
@@ -71,19 +78,19 @@ pub fn draw(scene: Scene, beat: Size) -> Frame {
 }
 
 // The handle is drawn with the other things that he can stand on.
-fn draw_door(edit frame: Frame, scene: Scene) {
+fn draw_door(edit frame: Frame, scene: Scene, rug: Style) {
   // The other places that the door can swing to are marked on the floor.
   for door in Door.all {
     handle = door.handle(scene.room)
-    put(edit frame, handle, 1, 1, "(·)", door_style(scene.room, handle))
+    put(edit frame, handle, 1, 1, "(·)", door_style(scene.room, handle, rug))
   }
 
   panel = scene.door.panel(scene.room)
   art = if scene.door is :middle { ["  █  ", "  █  "] } else { ["▄▄▄▄▄", "▀▀▀▀▀"] }
-  paint(edit frame, panel, art, door_style(scene.room, panel))
+  paint(edit frame, panel, art, door_style(scene.room, panel, rug))
 }
 
-fn door_style(room: Room, spot: Spot) -> Style {
+fn door_style(room: Room, spot: Spot, rug: Style) -> Style {
   floor = if room.tile(spot) is :rug { rug } else { lava }
   Style { ..floor, color: ink(Perch.door.color()) }
 }
@@ -109,7 +116,7 @@ fn draw_walls(edit frame: Frame) {
   }
 }
 
-fn draw_tile(edit frame: Frame, room: Room, spot: Spot, beat: Size) {
+fn draw_tile(edit frame: Frame, room: Room, spot: Spot, beat: Size, rug: Style) {
   match room.tile(spot) {
     :floor => paint(edit frame, spot, [bubble(spot, beat), "  ·  "], lava)
     :rug => paint(edit frame, spot, ["░░░░░", "░░·░░"], rug)

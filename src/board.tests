@@ -87,7 +87,8 @@ test "no label runs into its neighbor's" {
 }
 
 test "the door stands on the rug or on the floor, whichever is there" {
-  (room, script, floor) = each((Room.tuesday, "<<^<", rug), (Room.friday, "^>>", lava))
+  (room, script, floor) =
+    each((Room.tuesday, "<<^<", rug_style(:ansi256)), (Room.friday, "^>>", lava))
   swung = steps(script, room).last() else panic("no moves")
   panel = draw(swung.after, 0).runs()[3].filter(run => run.text.contains("█"))
   expect panel.map(run => run.style.background) == [floor.background]

@@ -36,7 +36,7 @@ fn run_on_screen(edit app: App, scores_file: Path?) -> ui.Ending {
   options = ui.Options { uses_alt: false }
   (ending, received) = terminal.full_screen(time_to_stop, screen => with ScreenIo = screen.io() {
     ui.run(edit app, options, (edit draft, edit provider) => with ui.View = edit provider {
-      view.show(edit draft, ScreenIo.size(), scores_file)
+      view.show(edit draft, ScreenIo.size(), ScreenIo.palette(), scores_file)
     })
   })
 

@@ -1,4 +1,5 @@
 // Lays out the screen, and passes the keys to the app.
+import colors { ColorSupport }
 import extra/term_ui as ui
 import extra/tui { Frame, Run, Style }
 import ./app { App }
@@ -49,7 +50,7 @@ const help = """
 
 // This runs again after every key or timer, so change the state only inside a handler.
 // `window` is the terminal's size at this moment, which the canvas may not have caught up with.
-pub fn show(edit app: App, window: (Int, Int), scores_file: Path?) {
+pub fn show(edit app: App, window: (Int, Int), palette: ColorSupport, scores_file: Path?) {
   ui.on_event(event => {
     :key(key, :plain) = event else return false
     if fits(window) {
@@ -67,7 +68,11 @@ pub fn show(edit app: App, window: (Int, Int), scores_file: Path?) {
   beats = ui.elapsed().ms() / beat.ms()
   ui.canvas((edit frame) => {
     if fits((frame.columns, frame.rows)) {
-      frame.put_frame((frame.columns - width) / 2, (frame.rows - height) / 2, draw(app, beats))
+      frame.put_frame(
+        (frame.columns - width) / 2,
+        (frame.rows - height) / 2,
+        draw(app, beats, palette),
+      )
     } else {
       draw_too_small(edit frame, app)
     }
@@ -83,7 +88,7 @@ fn draw_too_small(edit frame: Frame, app: App) {
   _ = put_wrapped(edit frame, 0, row, frame.columns, request, plain)
 }
 
-fn draw(app: App, beats: Size) -> Frame {
+fn draw(app: App, beats: Size, palette: ColorSupport = :ansi256) -> Frame {
   var frame = Frame.new((width, height))
   frame.put(1, height - 1, key_help(app), faint)
   frame.put(1, 0, "LITTLE SISTER'S LAVA", Style { color: :red, bold: true })
@@ -94,7 +99,7 @@ fn draw(app: App, beats: Size) -> Frame {
 
   draw_progress(edit frame, app)
   if app.room_list is none {
-    draw_crossing(edit frame, app, beats)
+    draw_crossing(edit frame, app, beats, palette)
   } else {
     draw_room_list(edit frame, app)
   }
@@ -104,8 +109,8 @@ fn draw(app: App, beats: Size) -> Frame {
   frame
 }
 
-fn draw_crossing(edit frame: Frame, app: App, beats: Size) {
-  frame.put_frame(0, 1, draw_room(app, beats))
+fn draw_crossing(edit frame: Frame, app: App, beats: Size, palette: ColorSupport) {
+  frame.put_frame(0, 1, draw_room(app, beats, palette))
   steps = app.game.steps().with_noun("step", "steps")
   frame.put(3, 1, " {app.game.room.title}, {steps} ", strong)
   draw_cushions(edit frame, app)
@@ -145,9 +150,9 @@ fn draw_progress(edit frame: Frame, app: App) {
   }
 }
 
-fn draw_room(app: App, beats: Size) -> Frame {
+fn draw_room(app: App, beats: Size, palette: ColorSupport) -> Frame {
   taken = shown_route(app)
-  var picture = board.draw(route.end_of(app.game.room, taken), beats)
+  var picture = board.draw(route.end_of(app.game.room, taken), beats, palette)
   if app.notice is some(:refused(step, _)) { board.cross_out(edit picture, step) }
   if app.mode is :reviewing(_, verdict) {
     board.draw_footprints(edit picture, taken)

@@ -20,7 +20,9 @@ fn screen_of(edit app: App, keys: Str, size: (Int, Int) = (80, 24)) -> Frame {
 
 fn render(edit session: ui.Session, edit app: App, size: (Int, Int) = (80, 24)) -> Frame {
   session.resize(size)
-  session.render((edit provider) => with ui.View = edit provider { show(edit app, size, "scores") })
+  session.render((edit provider) => with ui.View = edit provider {
+    show(edit app, size, :ansi256, "scores")
+  })
 }
 
 fn started() -> App { App { ..App.new(1), is_reading_help: false } }
