@@ -1,12 +1,7 @@
 # Notes
 
 ## Open questions
-1. Should `w` be refused when the rule would leave no way across? Her later rules were made without
-   it, so together they may block every way. The ticket would trade back "however many rescues ago",
-   but rule 1 below comes first. So she refuses and says why, and he keeps his chance.
-2. Should `w` be refused when the crossing in progress has already done what the rule forbids? He has
-   to stay where he is, and by rule 5 he can't get away with it, as he would by buying a rule off for
-   one step. So she refuses, and says how many steps to take back first.
+None.
 
 ## What must always hold
 These hold in each of the five rooms.
@@ -19,8 +14,8 @@ These hold in each of the five rooms.
    breaks no rule is never refused.
 5. I never end up in the lava, and never get away with breaking a rule.
 6. One snack buys off exactly the rule that I chose. Unless I ask to trade it back, that rule never
-   comes back, in the same words, in other words or in a stricter form. Which are the same in other
-   words depends on the room.
+   comes back, in the same words, in other words or in a stricter form. Whether a rule is another in other
+   words is judged for the two rules alone in that room, whatever others are in force.
 7. Undo and restart change only the crossing in progress, a hint only the count of hints and what
    later hints say, and a bargain or a trade back only the rules and the snacks. An animal that's
    safe stays safe, until I start a new game.
@@ -72,14 +67,14 @@ These hold in each of the five rooms.
   he had never bought it off, so it returns even if it's stricter than one that he bought off earlier.
 - When she won't trade back, nothing changes, and he keeps his chance. She gives the first reason that
   applies: she has done it already, she holds no snack, she finds no way across with that rule, or
-  this crossing has broken it.
+  this crossing has broken it. The owner wants both of the last two.
 - Before she refuses for want of a way, she searches more carefully than for a new rule. She tries
   every way that needs no cushion, and gives up on the others after 600,000 positions, so she
   answers within about a second. Any way from the sofa will do, so trading back can leave him at a
   dead end.
 - Hints are free, but the ending counts them. One that says to back up counts as one, and should
   come within about a second, even after hundreds of steps. So its search gives up after 600,000
-  positions in all, and he's then sent back to the way that the hints last followed.
+  positions in all, and he may then be sent back too far.
 - Esc counts even if another key comes right behind it. So Alt with a key acts as Esc, then that key.
 - An unfinished game isn't saved. Once an animal is safe, q asks before it quits.
 - With 16 colors the rug is red on black, to stand out from the floor. Nothing is drawn in the color
