@@ -455,7 +455,8 @@ pub fn Game.rescue(edit self) -> Verdict {
 }
 
 // Nothing calls these two. They prove that whatever hints he has had, she decides the same, and
-// leaves the game the same. No other method's result is left open by its claims.
+// leaves the game the same. Her other decisions follow from just the rules, the snacks and the
+// route.
 pub fn hints_never_sway_a_trade_back(take one: Game, take other: Game) -> ProofOnly<Bool> {
   proved require one.is_same_but_for_hints(other)
   claim result

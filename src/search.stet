@@ -147,13 +147,13 @@ pub fn find_nearest_way(room: Room, rules: [Rule], route: [Step], fewest: Size) 
   // It gives up a step only after searching from there, and finding no way on.
   claim every kept in fewest..route.size + 1 {
     (result is some(found) and route[..kept].is_prefix_of(found))
-      or is_searched_in_vain(end_of(room, route[..kept]))
+      or is_searched_in_vain(rules, end_of(room, route[..kept]))
   }
 
   var seen = Set<Position>()
   for kept in reverse fewest..route.size + 1 {
     invariant every later in kept..route.size + 1 {
-      is_searched_in_vain(end_of(room, route[..later]))
+      is_searched_in_vain(rules, end_of(room, route[..later]))
     }
 
     bound = (seen.size + max_exact_positions) / 2
@@ -165,8 +165,10 @@ pub fn find_nearest_way(room: Room, rules: [Rule], route: [Step], fewest: Size) 
   none
 }
 
-spec fn is_searched_in_vain(scene: Scene) -> Bool {
-  any explore(_, start) returned moves { start == scene and moves is none }
+spec fn is_searched_in_vain(rules: [Rule], scene: Scene) -> Bool {
+  any explore(obeyed, start, _, _, detail) returned moves {
+    obeyed == rules and start == scene and detail is :exact and moves is none
+  }
 }
 
 // The nodes that are waiting to be explored. A rough search takes them in order, breadth first.
