@@ -1,5 +1,6 @@
 import /test/exhaustive
-import ./helpers { by_basket, by_door, by_table, moves, steps }
+import /test/playing { by_basket, by_door, by_table, moves }
+import ./helpers { steps }
 import ./room { Direction }
 import ./route { is_crossing }
 

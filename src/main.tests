@@ -3,9 +3,10 @@ import sockets { FakeSignals }
 import system { FakeEnv, FakeLog, FakeStdin, FakeStdout }
 import unix { FakeTerminal }
 import extra/tui { Frame, Key, Style }
+import /test/playing { door_keys, keys_for, new_game, press_without_view }
 import ./helpers
 import ./room { Spot, columns, rows }
-import ./scene { Move, Scene }
+import ./scene { Scene }
 import ./search
 
 with Env = FakeEnv.new(),
@@ -45,18 +46,17 @@ test "it says so if there's no terminal" {
 test "--seed chooses the rules that she makes" {
   run_as_written()
   seed = each(1, 2, 3, 4)
-  keys = " lkkkllllljbjgll"
-  var expected = App.new(seed)
-  for key in keys.chars { expected.press(:char(key)) }
+  var expected = new_game(seed)
+  press_without_view(edit expected, door_keys)
 
   Env.arguments = ["--seed", "{seed}"]
-  Stdin.after(1s, keys)
+  Stdin.after(1s, " {door_keys}")
   Stdin.after(2s, "qq")
   expect main() == 0 and Stdout.out.contains("NEW RULE: {expected.game.rules[0].text()}!")
 }
 
 // Types each piece at once, a second after the last, and returns the app as Ctrl-C leaves it.
-fn after_typing(take app: App, pieces: [Str]) -> App {
+fn type_on_terminal(take app: App, pieces: [Text]) -> App {
   for at, piece in pieces { Stdin.after(1s * (at + 1), piece) }
   Stdin.after(1s * (pieces.size + 1), "\x03")
   expect run_on_screen(edit app, none) is :interrupted
@@ -65,7 +65,7 @@ fn after_typing(take app: App, pieces: [Str]) -> App {
 
 test "Esc keeps the snack, even if the next key comes right behind it" {
   run_as_written()
-  app = after_typing(App.new(1), [" lkkkllllljbjgll\r", "s", "\x1b1", "1"])
+  app = type_on_terminal(App.new(1), [" {door_keys}\r", "s", "\x1b1", "1"])
   expect app.game.rules.size == 1 and app.game.snacks_left() == 3
 }
 
@@ -80,11 +80,10 @@ test "two keys that arrive together do just what they would one at a time" {
     ("s", :char('s')),
   ]
   (first, second) = (each(keys), each(keys))
-  var expected = App.new(1)
-  expected.is_reading_help = false
+  var expected = new_game()
   expected.press(:char('1'))
 
-  typed = after_typing(expected, ["{first.0}{second.0}"])
+  typed = type_on_terminal(expected, ["{first.0}{second.0}"])
   for key in [first.1, second.1] { expected.press(key) }
   expect (typed.mode, typed.notice, typed.game.route)
     == (expected.mode, expected.notice, expected.game.route)
@@ -106,7 +105,7 @@ test "q and Ctrl-C end the program in a window that has become too small" {
 test "a key is ignored even if it comes before the signal that the window has shrunk" {
   run_as_written()
   Terminal.after(2999ms, 60, 20)
-  app = after_typing(App.new(19), [" ll3l1j2ljlkl\r", "s", "1"])
+  app = type_on_terminal(App.new(19), [" ll3l1j2ljlkl\r", "s", "1"])
   expect app.mode is :bargaining and app.game.snacks_left() == 3
 }
 
@@ -168,11 +167,6 @@ test "every bare square of the rug has another background than the floor" {
   expect of_rug.size == 1 and of_floor.size == 1 and of_rug != of_floor
 }
 
-fn keys_for(move: Move) -> Text {
-  cushion = if move is :toss(color, _) { color.name[..1] } else { "" }
-  "{cushion}{"lkjh"[Int(move.direction())..][..1]}"
-}
-
 test "on no terminal is a character ever drawn in the color of its own background" {
   set_time_limit(120s)
   run_as_written()
@@ -183,12 +177,12 @@ test "on no terminal is a character ever drawn in the color of its own backgroun
   for ramble in helpers.rambles(0, room) {
     pieces += ramble.first_items(12)
         .filter(step => not step.after.has_arrived())
-        .map(step => keys_for(step.move))
+        .map(step => keys_for([step.move]))
       + ["r"]
   }
 
   way = search.find_crossing(room, []) else panic("there's no way across")
-  crossing = way.map(step => keys_for(step.move))
+  crossing = way.map(step => keys_for([step.move]))
   pieces += ["m", "x", "t"] + crossing + ["s", "x"] + crossing
 
   var pane = tui.Pane.new(80, 24, 0), has_refused = false

@@ -1,4 +1,5 @@
-import ./helpers { by_door, steps }
+import /test/playing { by_door }
+import ./helpers { steps }
 
 test "a crossing has to start on the sofa, skip nothing, obey every rule and arrive" {
   route = steps(by_door)

@@ -1,4 +1,5 @@
-import ./helpers { by_basket, by_door, moves, steps, tour }
+import /test/playing { by_basket, by_door, moves }
+import ./helpers { steps, tour }
 import ./referee
 import ./scene { Move, Scene }
 

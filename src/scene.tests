@@ -1,4 +1,5 @@
-import ./helpers { moves, steps }
+import /test/playing { moves }
+import ./helpers { steps }
 
 fn last_step(script: Str) -> Step { steps(script).last() else panic("no moves") }
 

@@ -1,6 +1,7 @@
 // These tests play whole games in the real main, on a simulated machine.
 import extra/tui
 import server/scenarios { HostProcess, becomes_true, read_file, start_command }
+import /test/playing { keys_for, new_game, press_without_view }
 import ./app { App }
 import ./main
 import ./search
@@ -11,25 +12,12 @@ fn keys_to_rescue(edit app: App, animals: Int) -> Text {
   var keys = ""
   while app.game.rescued < animals {
     way = search.find_crossing(app.game.room, app.game.rules) else panic("there's no way across")
-    var crossing = if app.game.rescued > 0 { " " } else { "" }
-    for step in way {
-      if step.move is :toss(color, _) { crossing.add(color.name[..1]) }
-      crossing.add(match step.move.direction() {
-        :left => "h"
-        :down => "j"
-        :up => "k"
-        :right => "l"
-      })
-    }
-
-    keys.add(pressed_in(edit app, crossing))
+    enter = if app.game.rescued > 0 { "\r" } else { "" }
+    crossing = "{enter}{keys_for(way.map(step => step.move))}"
+    press_without_view(edit app, crossing)
+    keys.add(crossing)
   }
 
-  keys
-}
-
-fn pressed_in(edit app: App, keys: Str) -> Text {
-  for key in keys.chars { app.press(:char(key)) }
   keys
 }
 
@@ -53,15 +41,14 @@ fn open_game(arguments: Str) -> HostProcess {
   game
 }
 
-fn past_the_help() -> App { App { ..App.new(2), is_reading_help: false } }
-
 test "two games that are open at once keep each other's bests, even if one is killed"
     with scenarios {
   set_time_limit(120s)
-  var app = past_the_help()
+  var app = new_game(2)
   monday = keys_to_rescue(edit app, 8)
   monday_score = app.game.score().text()
-  friday = pressed_in(edit app, "m5") + keys_to_rescue(edit app, 8)
+  press_without_view(edit app, "m5")
+  friday = "m5{keys_to_rescue(edit app, 8)}"
 
   scenarios.run(
     main.main,
@@ -87,7 +74,7 @@ test "two games that are open at once keep each other's bests, even if one is ki
 test "--scores names the file, which gets a win even if he quits at once, and nothing less"
     with scenarios {
   set_time_limit(120s)
-  var app = past_the_help()
+  var app = new_game(2)
   seven = keys_to_rescue(edit app, 7)
   eighth = keys_to_rescue(edit app, 8)
   (keys, is_saved) = each(("{seven}qq", false), ("{seven}{eighth}q", true))
@@ -107,7 +94,7 @@ test "--scores names the file, which gets a win even if he quits at once, and no
 
 test "he can win with a shopping list for a scores file, or with no home folder" with scenarios {
   set_time_limit(120s)
-  var app = past_the_help()
+  var app = new_game(2)
   keys = keys_to_rescue(edit app, 8)
   scenarios.run(main.main, autostart: false, files: [("list", "milk, eggs")], () => {
     game = open_game(each("--seed 2 --scores list", "--seed 2"))

@@ -1,4 +1,5 @@
-import ./helpers { by_basket, by_door, by_table, rambles, steps }
+import /test/playing { by_basket, by_door, by_table }
+import ./helpers { rambles, steps }
 import ./referee
 import ./route { is_crossing }
 

@@ -1,5 +1,6 @@
 // A Session runs the view with no terminal.
 import system { FakeDisk }
+import /test/playing { by_basket, by_door, door_keys, five_rescues, moves }
 import ./app { Mode, Notice, RoomList }
 import ./helpers
 import ./referee
@@ -8,9 +9,6 @@ import ./rules { Rule }
 import ./scene { Move }
 
 with Fs, Disk, FileInfo, FileControl = FakeDisk.new()
-
-// These scripts use the keys h, j, k and l, and b, g and y.
-const by_door = "lkkklllll j bj gl l"
 
 fn screen_of(edit app: App, keys: Str, size: (Int, Int) = (80, 24)) -> Frame {
   var session = ui.Session.new(size)
@@ -74,7 +72,7 @@ test "the tally marks the trick that he's relying on" {
 
 test "after a rescue she announces a rule, shows what it forbids, and waits for Enter" {
   var app = started()
-  screen = screen_of(edit app, "{by_door} lll").text()
+  screen = screen_of(edit app, "{door_keys} lll").text()
   expect words(screen)
     == "“Fine, Teddy is safe. But you're not a monkey. NEW RULE: {app.game.rules[0].text()}!”"
   expect screen.contains("NO!") and screen.contains("●○○○○○○○") and screen.contains("[swing 4]")
@@ -83,8 +81,8 @@ test "after a rescue she announces a rule, shows what it forbids, and waits for 
 
 test "a refused step is answered with its rule, which is lit up in the list" {
   var app = started()
-  _ = screen_of(edit app, "{by_door}\r")
-  for key in by_door.replace(" ", "").chars {
+  _ = screen_of(edit app, "{door_keys}\r")
+  for key in door_keys.replace(" ", "").chars {
     if app.notice is none { app.press(:char(key)) }
   }
 
@@ -96,16 +94,17 @@ test "a refused step is answered with its rule, which is lit up in the list" {
 
 test "s and a rule's number trade a snack for it" {
   expect words(screen_after("s")) == "“I haven't even made any rules. Yet.”"
-  expect words(screen_after("{by_door}\r s")).starts_with("“Give me your cheese stick")
-  screen = screen_after("{by_door}\r s1")
+  expect words(screen_after("{door_keys}\r s")).starts_with("“Give me your cheese stick")
+  screen = screen_after("{door_keys}\r s1")
   expect words(screen).contains("Deal.")
     and screen.contains("Snacks 2")
     and screen.contains("None.")
-  expect words(screen_after("{by_door}\r s1".repeat(3) + "s")) == "“No snack, no deal.”"
+  expect words(screen_after("{door_keys}\r s1".repeat(3) + "s")) == "“No snack, no deal.”"
 }
 
 test "any other key keeps the snack" {
-  expect screen_after("{by_door}\r s{each("0", "2", "l", "\x1b")}") == screen_after("{by_door}\r")
+  expect screen_after("{door_keys}\r s{each("0", "2", "l", "\x1b")}")
+    == screen_after("{door_keys}\r")
 }
 
 test "t asks the animal for a hint" {
@@ -148,7 +147,7 @@ test "q asks first late in a game, but not once it's won" {
 
 test "q asks first once an animal is safe" {
   var app = started()
-  expect words(screen_of(edit app, "{by_door} q").text()).contains("Giving up?")
+  expect words(screen_of(edit app, "{door_keys} q").text()).contains("Giving up?")
   _ = screen_of(edit app, "x q")
   expect not app.has_quit
   _ = screen_of(edit app, "q")
@@ -206,7 +205,7 @@ test "no keys can break the screen" (picks: List<u8>) {
   }
 }
 
-fn after_one_rescue() -> App { pressed(by_door) }
+fn after_one_rescue() -> App { pressed(door_keys) }
 
 fn pressed(keys: Str) -> App {
   var app = started()
@@ -297,8 +296,8 @@ test "a refusal quotes and lights up the very rules whose words the step breaks"
   _ = screen_of(edit app, each("", "s1"))  // After a bargain, the later rules get new numbers.
   for script in ["^ y>", ">^^>>^>", ">><", ">v>v y>>^"] {
     app.press(:char('r'))
-    for next in helpers.moves(script) {
-      for move in helpers.moves("> < ^ v b> g^ y^ yv") {
+    for next in moves(script) {
+      for move in moves("> < ^ v b> g^ y^ yv") {
         :made(step) = app.game.scene().attempt(move) else continue
         broken = expect_fair_call(app, step)
         if broken.first() is some(first) { quoted.add(first.number) }
@@ -373,9 +372,9 @@ test "the ending counts the hints, the steps and the snacks that are left" {
 
 test "the review crosses out just the steps that the new rule's words forbid" {
   var app = App { ..App.new(each(0..6)), is_reading_help: false }
-  lines = screen_of(edit app, by_door).text().lines().map(line => line.char_list())
+  lines = screen_of(edit app, door_keys).text().lines().map(line => line.char_list())
   [Listed { words, is_lit: true, .. }] = listed_rules(app)[..] else panic("the rule isn't lit up")
-  taken = helpers.steps(helpers.by_door)
+  taken = helpers.steps(by_door)
   for at, step in taken {
     (left, row) = (2 + step.after.boy.column * 5, 3 + step.after.boy.row * 2)
     is_crossed_out = lines[row][left..left + 3] == ['N', 'O', '!']
@@ -429,11 +428,11 @@ test "her complaint is about the trick that he relied on" {
   (script, complaint) = each(
     (">> b> >>> g> > y> >", "But you and those cushions."),
     (">^v^v^^^>> >>>v bv g>>", "But you love that stool."),
-    (helpers.by_door, "But you're not a monkey."),
-    (helpers.by_basket, "But that basket is not a boat."),
+    (by_door, "But you're not a monkey."),
+    (by_basket, "But that basket is not a boat."),
   )
   var app = started()
-  for move in helpers.moves(script) { press_move(edit app, move) }
+  for move in moves(script) { press_move(edit app, move) }
   expect said(app).contains(complaint)
 }
 
@@ -567,7 +566,7 @@ test "s bargains while she's announcing her rule" {
 }
 
 test "after a rescue, s does just what Enter and then s do, even with no snack left" {
-  before = "{by_door}\r s1".repeat(each(0..=3)) + by_door
+  before = "{door_keys}\r s1".repeat(each(0..=3)) + door_keys
   then = each("", "1", "x")
   expect screen_after("{before} s{then}") == screen_after("{before}\r s{then}")
 }
@@ -591,7 +590,7 @@ test "the screen counts the steps of the finished crossings, and of the one in p
   expect caption(app) == "Monday, 11 steps" and said(app) == "The wall is in the way."
   _ = screen_of(edit app, "r")
   expect caption(app) == "Monday, 9 steps"
-  _ = screen_of(edit app, by_door)
+  _ = screen_of(edit app, door_keys)
   expect caption(app) == "Monday, 22 steps"
 }
 
@@ -684,11 +683,11 @@ test "q and ? work in the list, which is then as he left it" {
 
 test "m only calls off a toss or a bargain" {
   expect screen_after("k2m") == screen_after("k")
-  expect screen_after("{by_door} sm") == screen_after("{by_door}\r")
+  expect screen_after("{door_keys} sm") == screen_after("{door_keys}\r")
 }
 
 test "the line of keys always fits" {
-  for keys in ["", "1", "m", "q", "?", by_door, "{by_door}s", "{by_door}m2"] {
+  for keys in ["", "1", "m", "q", "?", door_keys, "{door_keys}s", "{door_keys}m2"] {
     expect key_help(pressed(keys)).char_count() < width
   }
 }
@@ -888,7 +887,7 @@ test "after a rescue w needs no Enter, and the rule goes last in her list" {
 }
 
 test "after a rescue, w does just what Enter and then w do, even if she refuses" {
-  before = each("", "{by_door} s1", "{by_door} s1 w s1") + by_door
+  before = each("", "{door_keys} s1", "{door_keys} s1 w s1") + door_keys
   expect screen_after("{before} w") == screen_after("{before}\r w")
 }
 
@@ -913,7 +912,7 @@ test "w only calls off a toss, a bargain, the list, the help or quitting, and wa
   _ = screen_of(edit app, "w")
   expect_first_bargain_traded_back(edit app)
 
-  bought = "{by_door} s1 {by_door}"
+  bought = "{door_keys} s1 {door_keys}"
   expect screen_after("{bought} sw") == screen_after("{bought}\r")
 }
 
@@ -987,15 +986,6 @@ const seven_rescues = [
   "l h k h k k h j l k k k h h h h h h h h",
   "l 2k h h k k h j l k k k h h h h h h h h",
   "l 2k k j h h k k h j l k k k h h h h h h h h",
-].join("\r")
-
-// On Thursday, with seed 20, these buy off "No swinging till you visit the chair", and she then
-// makes four rules more.
-const five_rescues = [
-  "k k 1k h k h h h 2h 3h h s 1 k k 1k h k h h h 2h 3h h",
-  "k h k h k k 1k k h h 3h 2h h",
-  "k h k h k k 3l j l k h k h h",
-  "k k j h k h k k 1k k h h 3h 2h h",
 ].join("\r")
 
 const without_cushions = "k h k k h j l k k k h h h h h h h h"

@@ -8,6 +8,7 @@ import settings
 import tasks
 import extra/tui
 import ./held_keys { to_slowest_dead_end, to_slowest_refusal }
+import ./playing { door_keys }
 
 // Plays the program's output on `screen`, which is a terminal emulator, until that shows `text`.
 fn wait_for(terminal: net.Conn, edit screen: tui.Pane, text: Str) {
@@ -73,7 +74,7 @@ fn main() {
 
   // A hint after a thousand steps at a dead end, and then a rescue.
   dead_end = "kbkglyl{"hl".repeat(500)}t"
-  play("{program}", [(dead_end, "1,001 steps."), ("rlkkkllllljbjgll", "NEW RULE")], "qq")
+  play("{program}", [(dead_end, "1,001 steps."), ("r{door_keys}", "NEW RULE")], "qq")
 
   // A trade back whose search runs to its bound, and then one that she makes.
   play(
