@@ -3,7 +3,7 @@ import sockets { FakeSignals }
 import system { FakeEnv, FakeLog, FakeStdin, FakeStdout }
 import unix { FakeTerminal }
 import extra/tui { Frame, Key, Style }
-import /test/playing { door_keys, keys_for, new_game, press_without_view }
+import /test/playing { door_keys, keys_for, long_ride_keys, new_game, press_without_view }
 import ./helpers
 import ./room { Spot, columns, rows }
 import ./scene { Scene }
@@ -93,7 +93,7 @@ test "q and Ctrl-C end the program in a window that has become too small" {
   run_as_written()
   (keys, status) = each(("qsqq", 0), ("\x03", 130))
   Env.arguments = ["--seed", "19"]
-  Stdin.after(1s, " ll3l1j2ljlkl")
+  Stdin.after(1s, " {long_ride_keys}")
   Terminal.after(2s, 60, 20)
   Signals.after(2s, :winch)
   Stdin.after(3s, "\rs1")
@@ -105,7 +105,7 @@ test "q and Ctrl-C end the program in a window that has become too small" {
 test "a key is ignored even if it comes before the signal that the window has shrunk" {
   run_as_written()
   Terminal.after(2999ms, 60, 20)
-  app = type_on_terminal(App.new(19), [" ll3l1j2ljlkl\r", "s", "1"])
+  app = type_on_terminal(App.new(19), [" {long_ride_keys}\r", "s", "1"])
   expect app.mode is :bargaining and app.game.snacks_left() == 3
 }
 

@@ -36,36 +36,6 @@ fn words(screen: Str) -> Text {
   lines.flat_map(line => line.words().list()).join(" ")
 }
 
-test "arrows move him, and the screen says what he's on" {
-  expect words(screen_after("")).starts_with("You're on the sofa.")
-  expect words(screen_after("\x1b[C")).starts_with("You're on the stool.")
-  expect words(screen_after("kk")).starts_with("That's lava!")
-}
-
-test "h, j, k and l do what the arrows do" {
-  (letter, arrow) = each(("h", "\x1b[D"), ("j", "\x1b[B"), ("k", "\x1b[A"), ("l", "\x1b[C"))
-  expect screen_after("l{letter}") == screen_after("l{arrow}")
-    and screen_after("l{letter}") != screen_after("l")
-}
-
-test "the cushion that he has picked is marked, and those that he has tossed are struck out" {
-  expect screen_after("k2").contains("Cushions   1 blue  ▶ 2 green    3 yellow")
-  struck = draw(pressed("k2l"), 0).runs()[status_row].filter(run => run.style.strike)
-  expect struck.map(run => run.text) == [" 2 green "]
-}
-
-test "a cushion is picked, and then tossed or kept" {
-  expect words(screen_after("k2")).starts_with("Toss the green cushion which way?")
-  expect words(screen_after("k2l")) == "You're wobbling on the green cushion."
-  expect words(screen_after("k23l")) == "You're wobbling on the yellow cushion."
-  expect words(screen_after("k22l")).starts_with("That's lava!")
-  expect words(screen_after("k2l2")).starts_with("You've already tossed that cushion.")
-}
-
-test "u takes back a step, and r the whole crossing" {
-  expect screen_after("llu") == screen_after("l") and screen_after("llr") == screen_after("")
-}
-
 test "the tally marks the trick that he's relying on" {
   expect screen_after("lkk").contains("toss 0  [scoot 2]  swing 0")
 }
@@ -340,29 +310,6 @@ fn standing(app: App) -> (Text, Text, List<Text>) {
   (lines[0], snacks.first_bytes(1), listed_rules(app).map(it => it.words))
 }
 
-test "undo, restart, a hint, the help and a change of mind leave the rest of the game alone" {
-  var app = last_crossing()
-  _ = screen_of(edit app, "s3 ljl t")
-  before = standing(app)
-  expect before.0.contains("●●●●●●●○  Carrying Big Whale") and before.1 == "2"
-
-  (keys, left, hints) = each(
-    ("u", ">v", 1),
-    ("\x7f", ">v", 1),
-    ("uuuuu", "", 1),
-    ("r", "", 1),
-    ("tt", ">v>", 3),
-    ("?r", ">v>", 1),
-    ("qu", ">v>", 1),
-    ("br", ">v>", 1),
-    ("s7", ">v>", 1),
-    ("su", ">v>", 1),
-  )
-  _ = screen_of(edit app, keys)
-  expect standing(app) == before and app.mode is :crossing
-  expect app.game.route == helpers.steps(left) and app.game.hints == hints
-}
-
 test "the ending counts the hints, the steps and the snacks that are left" {
   var app = last_crossing()
   _ = screen_of(edit app, "s3 s4 t l t r ljlj bl l l k l")
@@ -581,25 +528,6 @@ test "s does nothing after the last rescue" {
 fn caption(app: App) -> Text {
   wall = draw(app, 0).text().lines()[1]
   wall.replace("▗", "").replace("▄", "").replace("▖", "").trim()
-}
-
-test "the screen counts the steps of the finished crossings, and of the one in progress" {
-  var app = announcing()
-  expect caption(started()) == "Monday, 0 steps" and caption(app) == "Monday, 9 steps"
-  _ = screen_of(edit app, "s1 l l u h h")
-  expect caption(app) == "Monday, 11 steps" and said(app) == "The wall is in the way."
-  _ = screen_of(edit app, "r")
-  expect caption(app) == "Monday, 9 steps"
-  _ = screen_of(edit app, door_keys)
-  expect caption(app) == "Monday, 22 steps"
-}
-
-test "a refused step, a hint and a bargain aren't steps" {
-  var app = last_crossing()
-  _ = screen_of(edit app, "k 1k")
-  expect app.notice is some(:refused(_, _))
-  _ = screen_of(edit app, "t s1")
-  expect caption(app) == "Monday, 1 step"
 }
 
 test "in each new room, she counts his tricks and goes after the one that he relied on" {

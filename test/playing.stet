@@ -18,6 +18,10 @@ pub const by_table = ">> b> >>> g> > y> >"
 
 pub const door_keys: Text = keys_for(moves(by_door))
 
+// On Monday, with seed 19, these keys save Teddy in 9 steps, and she makes the rule below.
+pub const long_ride_keys = "ll3l1j2ljlkl"
+pub const no_long_rides = "No rides longer than 4 squares"
+
 // On Thursday, with seed 20, these keys buy off "No swinging till you visit the chair", and she
 // then makes four rules more. With that rule back, the quick search runs to its bound.
 pub const five_rescues = [

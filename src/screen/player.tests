@@ -1,0 +1,50 @@
+// Plays through the view, with a Session in place of a terminal. The tests of each subject are in
+// the files beside this one, and each gives the view a fake disk for its file, "scores".
+import extra/term_ui as ui
+import /test/playing { new_game, past_the_help }
+import /src/app { App }
+import /src/game
+import /src/rules { Rule }
+import /src/view
+import ./reading { Screen }
+
+pub const full_size = (80, 24)
+
+// Types the keys into a window of this size, and returns what it then shows.
+pub fn type_in_view(edit app: App, keys: Str, size: (Int, Int) = full_size) -> ignorable Screen {
+  var session = ui.Session.new(size)
+  session.send_keys(keys.replace(" ", ""), uses_alt: false)
+  render(edit session, edit app, size)
+}
+
+// For a test that keeps one session while the window changes its size.
+pub fn render(edit session: ui.Session, edit app: App, size: (Int, Int)) -> ignorable Screen {
+  session.resize(size)
+  frame = session.render((edit provider) => with ui.View = edit provider {
+    view.show(edit app, size, :ansi256, "scores")
+  })
+
+  Screen { frame }
+}
+
+pub fn screen_of(take app: App) -> Screen { type_in_view(edit app, "") }
+
+// What a new game on Monday shows after these keys.
+pub fn screen_after(keys: Str) -> Screen {
+  var app = new_game()
+  type_in_view(edit app, keys)
+}
+
+// Some steps break three of these at once.
+const seven_rules: List<Rule> = [
+  :ticket(:swing, :piano),
+  :heading(:toss, :up),
+  :colors(:blue, :green),
+  :keep_out(:toss, :walls),
+  :limit(:toss, 1),
+  :heading(:scoot, :left),
+  :keep_out(:ride, :rug),
+]
+
+// He's on Monday's sofa with the eighth animal, and she has made those rules.
+pub fn last_crossing() -> App { past_the_help(game.game_with(seven_rules)) }
