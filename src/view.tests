@@ -36,32 +36,6 @@ fn words(screen: Str) -> Text {
   lines.flat_map(line => line.words().list()).join(" ")
 }
 
-test "the tally marks the trick that he's relying on" {
-  expect screen_after("lkk").contains("toss 0  [scoot 2]  swing 0")
-}
-
-test "after a rescue she announces a rule, shows what it forbids, and waits for Enter" {
-  var app = started()
-  screen = screen_of(edit app, "{door_keys} lll").text()
-  expect words(screen)
-    == "“Fine, Teddy is safe. But you're not a monkey. NEW RULE: {app.game.rules[0].text()}!”"
-  expect screen.contains("NO!") and screen.contains("●○○○○○○○") and screen.contains("[swing 4]")
-  expect screen_of(edit app, "\r").text().contains("Carrying Bunny")
-}
-
-test "a refused step is answered with its rule, which is lit up in the list" {
-  var app = started()
-  _ = screen_of(edit app, "{door_keys}\r")
-  for key in door_keys.replace(" ", "").chars {
-    if app.notice is none { app.press(:char(key)) }
-  }
-
-  frame = screen_of(edit app, "")
-  rule = app.game.rules[0].text()
-  expect words(frame.text()) == "“Nuh-uh! Rule 1: {rule}!”"
-  expect ui.highlighted_text(frame).contains(rule.first_bytes(10))
-}
-
 test "s and a rule's number trade a snack for it" {
   expect words(screen_after("s")) == "“I haven't even made any rules. Yet.”"
   expect words(screen_after("{door_keys}\r s")).starts_with("“Give me your cheese stick")
@@ -147,8 +121,11 @@ fn follow_hint(edit app: App) {
   }
 }
 
+// The steps that the room shows, which after a rescue are those of that crossing.
+pub fn steps_shown(app: App) -> [Step] { shown_route(app) }
+
 // Whatever is said has to fit between the tally and the line of keys.
-fn expect_speech_fits(app: App) {
+pub fn expect_speech_fits(app: App) {
   expect tui.wrap([Run { text: "“{speech(app).text}”" }], board.width - 2).size <= 3
 }
 
@@ -181,28 +158,6 @@ fn pressed(keys: Str) -> App {
   var app = started()
   for key in keys.replace(" ", "").chars { app.press(:char(key)) }
   app
-}
-
-test "she owns up when she can't stop his favorite trick, or can't think of a rule at all" {
-  var app = after_one_rescue()
-  :reviewing(taken, _) = copy app.mode else panic("there was no rescue")
-  app.mode = :reviewing(taken, :new_rule(:limit(:scoot, 2), :scoot))
-  expect speech(app).text.contains("I can't think how to stop the swinging, but I saw you scooting")
-  expect_speech_fits(app)
-  app.mode = :reviewing(taken, :stumped)
-  expect speech(app).text.ends_with("I can't think of a fair one.")
-}
-
-test "a step that breaks several rules is answered with all of them" {
-  var app = after_one_rescue()
-  for _ in 0..2 {
-    app.mode = :crossing
-    while app.mode is :crossing { follow_hint(edit app) }
-  }
-
-  app.notice = :refused(helpers.steps(">")[0], [0, 2])
-  expect speech(app).text == "Nuh-uh! Rule 1: {app.game.rules[0].text()}! And rule 3!"
-  expect [0, 1, 2].map(at => is_lit(app, at)) == [true, false, true]
 }
 
 // A rule as it's shown beside the room.
@@ -242,46 +197,6 @@ fn last_crossing() -> App {
   App { game: game.game_with(seven_rules), is_reading_help: false }
 }
 
-// Tries the step, and expects the screen to name just the listed rules that the referee says it
-// breaks. Returns those.
-fn expect_fair_call(before: App, step: Step) -> List<Listed> {
-  broken = listed_rules(before).filter(it => referee.forbids(it.words, before.game.route, step))
-  var app = before
-  press_move(edit app, step.move)
-  if broken.is_empty() {
-    expect shown_route(app) == before.game.route + [step] and not said(app).contains("Nuh-uh")
-  } else {
-    others = broken[1..].map(it => " And rule {it.number}!").join("")
-    expect said(app) == "“Nuh-uh! Rule {broken[0].number}: {broken[0].words}!{others}”"
-    expect listed_rules(app).filter(it => it.is_lit).map(it => it.number)
-      == broken.map(it => it.number)
-    expect app.game.route == before.game.route and draw(app, 0).text().contains("NO!")
-  }
-
-  broken
-}
-
-test "a refusal quotes and lights up the very rules whose words the step breaks" {
-  var app = last_crossing(), quoted = Set<Int>(), most_at_once = 0
-  _ = screen_of(edit app, each("", "s1"))  // After a bargain, the later rules get new numbers.
-  for script in ["^ y>", ">^^>>^>", ">><", ">v>v y>>^"] {
-    app.press(:char('r'))
-    for next in moves(script) {
-      for move in moves("> < ^ v b> g^ y^ yv") {
-        :made(step) = app.game.scene().attempt(move) else continue
-        broken = expect_fair_call(app, step)
-        if broken.first() is some(first) { quoted.add(first.number) }
-        most_at_once = max(most_at_once, broken.size)
-      }
-
-      press_move(edit app, next)
-    }
-  }
-
-  // Every rule had its turn at being quoted.
-  expect quoted.size == app.game.rules.size and most_at_once >= 3
-}
-
 test "s and a number buy off the rule that's listed under that number" {
   var app = last_crossing()
   _ = screen_of(edit app, "lj")
@@ -317,18 +232,6 @@ test "the ending counts the hints, the steps and the snacks that are left" {
     == "“Fine, Big Whale is safe. That's all of them. YOU WIN, with 2 hints, 9 steps and 1 snack left. Tomorrow the CEILING is lava.”"
 }
 
-test "the review crosses out just the steps that the new rule's words forbid" {
-  var app = App { ..App.new(each(0..6)), is_reading_help: false }
-  lines = screen_of(edit app, door_keys).text().lines().map(line => line.char_list())
-  [Listed { words, is_lit: true, .. }] = listed_rules(app)[..] else panic("the rule isn't lit up")
-  taken = helpers.steps(by_door)
-  for at, step in taken {
-    (left, row) = (2 + step.after.boy.column * 5, 3 + step.after.boy.row * 2)
-    is_crossed_out = lines[row][left..left + 3] == ['N', 'O', '!']
-    expect is_crossed_out == referee.forbids(words, taken[..at], step)
-  }
-}
-
 test "a hint's words and keys are those of the step that it means" {
   var app = each(started(), last_crossing())
   _ = screen_of(edit app, each("", "lkkk"))
@@ -356,31 +259,6 @@ test "a hint's words and keys are those of the step that it means" {
     _ = screen_of(edit app, arrows.replace("then", "").replace(")", ""))
     expect shown_route(app).last() == step
   }
-}
-
-test "in every round, the rule that she announces is the one that's added and lit up" {
-  var app = App { ..App.new(each(1, 2)), is_reading_help: false }
-  for _ in 1..animals.size {
-    before = listed_rules(app)
-    while app.mode is :crossing { follow_hint(edit app) }
-    after = listed_rules(app)
-    expect after.size == before.size + 1 and after[..before.size] == before
-    expect after[before.size].is_lit
-      and said(app).ends_with(" NEW RULE: {after[before.size].words}!”")
-    app.press(:enter)
-  }
-}
-
-test "her complaint is about the trick that he relied on" {
-  (script, complaint) = each(
-    (">> b> >>> g> > y> >", "But you and those cushions."),
-    (">^v^v^^^>> >>>v bv g>>", "But you love that stool."),
-    (by_door, "But you're not a monkey."),
-    (by_basket, "But that basket is not a boat."),
-  )
-  var app = started()
-  for move in moves(script) { press_move(edit app, move) }
-  expect said(app).contains(complaint)
 }
 
 fn seeded(seed: Int, room: Room = :monday) -> App {
@@ -528,20 +406,6 @@ test "s does nothing after the last rescue" {
 fn caption(app: App) -> Text {
   wall = draw(app, 0).text().lines()[1]
   wall.replace("▗", "").replace("▄", "").replace("▖", "").trim()
-}
-
-test "in each new room, she counts his tricks and goes after the one that he relied on" {
-  (room, keys, steps, tally, trick) = each(
-    (Room.tuesday, "h h k h h j 1h 2h h", 9, "toss 2 scoot 0 [swing 4] ride 2", Trick.swing),
-    (Room.wednesday, "h 1k k 2k k l k l l", 9, "toss 2 scoot 0 swing 0 [ride 11]", Trick.ride),
-    (Room.thursday, "k k 1k h k h h h 2h 3h h", 11, "toss 3 scoot 0 [swing 4] ride 3", Trick.swing),
-    (Room.friday, "k l l j j l l 1l 2j 3l l", 11, "[toss 3] scoot 0 swing 2 ride 3", Trick.toss),
-  )
-  var app = seeded(each(0..3), room)
-  screen = screen_of(edit app, keys).text()
-  expect caption(app) == "{room.title}, {steps} steps" and screen.contains("Teddy is safe!")
-  expect screen.lines()[status_row + 1].words().list().join(" ") == "She counts {tally}"
-  expect app.mode is :reviewing(_, :new_rule(_, target)) and target == trick
 }
 
 test "each room can be won from the keyboard, and the rematch is in the same room" {

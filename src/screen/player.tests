@@ -1,11 +1,11 @@
 // Plays through the view, with a Session in place of a terminal. The tests of each subject are in
 // the files beside this one, and each gives the view a fake disk for its file, "scores".
 import extra/term_ui as ui
-import /test/playing { new_game, past_the_help }
+import /test/playing { keys_for, new_game, past_the_help }
 import /src/app { App }
 import /src/game
 import /src/rules { Rule }
-import /src/view
+import /src/view { expect_speech_fits }
 import ./reading { Screen }
 
 pub const full_size = (80, 24)
@@ -48,3 +48,24 @@ const seven_rules: List<Rule> = [
 
 // He's on Monday's sofa with the eighth animal, and she has made those rules.
 pub fn last_crossing() -> App { past_the_help(game.game_with(seven_rules)) }
+
+// Asks for a hint, and does what it says.
+pub fn follow_hint(edit app: App) {
+  type_in_view(edit app, "t")
+  expect_speech_fits(app)
+  keys = match app.notice {
+    some(:hint(:next(step))) => keys_for([step.move])
+    some(:hint(:back_up(count))) => "u".repeat(count)
+    else => panic("there was no hint")
+  }
+
+  type_in_view(edit app, keys)
+  expect_speech_fits(app)
+}
+
+// Fetches the next animal, if he hasn't yet, and follows the hints until it's safe.
+pub fn rescue_by_hints(edit app: App) {
+  if app.mode is :reviewing(_, _) { type_in_view(edit app, "\r") }
+  expect_speech_fits(app)
+  while app.mode is :crossing { follow_hint(edit app) }
+}
