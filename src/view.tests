@@ -3,7 +3,6 @@ import system { FakeDisk }
 import /test/playing { by_basket, by_door, door_keys, five_rescues, moves }
 import ./app { Mode, Notice, RoomList }
 import ./helpers
-import ./referee
 import ./room { Room }
 import ./rules { Rule }
 import ./scene { Move }
@@ -34,31 +33,6 @@ fn screen_after(keys: Str) -> Text {
 fn words(screen: Str) -> Text {
   lines = screen.lines()[speech_row..height - 1]
   lines.flat_map(line => line.words().list()).join(" ")
-}
-
-test "s and a rule's number trade a snack for it" {
-  expect words(screen_after("s")) == "“I haven't even made any rules. Yet.”"
-  expect words(screen_after("{door_keys}\r s")).starts_with("“Give me your cheese stick")
-  screen = screen_after("{door_keys}\r s1")
-  expect words(screen).contains("Deal.")
-    and screen.contains("Snacks 2")
-    and screen.contains("None.")
-  expect words(screen_after("{door_keys}\r s1".repeat(3) + "s")) == "“No snack, no deal.”"
-}
-
-test "any other key keeps the snack" {
-  expect screen_after("{door_keys}\r s{each("0", "2", "l", "\x1b")}")
-    == screen_after("{door_keys}\r")
-}
-
-test "t asks the animal for a hint" {
-  expect words(screen_after("t")) == "Teddy whispers: hop right. (→)"
-  expect words(screen_after("ljljt")) == "Teddy whispers: toss the blue cushion right. (1 then →)"
-  expect words(screen_after("k bk gl yl t")).ends_with("Take back 1 step.")
-}
-
-test "a hint doesn't lead him back along a detour that he has taken back" {
-  expect words(screen_after("{each("kt u", "kjkjt r")} t")) == "Teddy whispers: hop right. (→)"
 }
 
 test "any seven rules fit beside the room" {
@@ -197,27 +171,6 @@ fn last_crossing() -> App {
   App { game: game.game_with(seven_rules), is_reading_help: false }
 }
 
-test "s and a number buy off the rule that's listed under that number" {
-  var app = last_crossing()
-  _ = screen_of(edit app, "lj")
-  for snack in ["cheese stick", "juice box", "last cookie"] {
-    var words = listed_rules(app).map(it => it.words)
-    at = if snack == "juice box" { words.size - 1 } else { each(0..words.size) }
-    bought = words.remove(at)
-    _ = screen_of(edit app, "s")
-    expect said(app) == "“Give me your {snack}, and I'll drop one rule. Which number?”"
-    _ = screen_of(edit app, "{at + 1}")
-    expect said(app) == "“Mmm, your {snack}. Deal. You can forget this one: {bought}.”"
-    expect listed_rules(app) == List.filled_by(words.size, it => Listed {
-      number: it + 1,
-      words: words[it],
-      is_lit: false,
-    })
-
-    expect app.game.route == helpers.steps(">v")
-  }
-}
-
 // What he has won, spent and been forbidden, as the screen shows it.
 fn standing(app: App) -> (Text, Text, List<Text>) {
   lines = draw(app, 0).text().lines().map(line => Text(line))
@@ -232,64 +185,8 @@ test "the ending counts the hints, the steps and the snacks that are left" {
     == "“Fine, Big Whale is safe. That's all of them. YOU WIN, with 2 hints, 9 steps and 1 snack left. Tomorrow the CEILING is lava.”"
 }
 
-test "a hint's words and keys are those of the step that it means" {
-  var app = each(started(), last_crossing())
-  _ = screen_of(edit app, each("", "lkkk"))
-  while app.mode is :crossing {
-    app.press(:char('t'))
-    :hint(hint) = app.notice else panic("there was no hint")
-    :next(step) = hint else {
-      follow_hint(edit app)
-      continue
-    }
-
-    way = referee.heading(step)
-    trick = ["scoot", "swing", "ride"].first_where(word => referee.did(step, word)) else "hop"
-    deed = if referee.did(step, "toss") {
-      "toss the {referee.thing_under(step.after)}"
-    } else {
-      "{trick}"
-    }
-
-    words = said(app)
-    expect words.contains(" whispers: {deed} {way}. (")
-
-    keys = words.cut('(').1 else panic("no keys are given")
-    arrows = keys.replace("←", "h").replace("↓", "j").replace("↑", "k").replace("→", "l")
-    _ = screen_of(edit app, arrows.replace("then", "").replace(")", ""))
-    expect shown_route(app).last() == step
-  }
-}
-
 fn seeded(seed: Int, room: Room = :monday) -> App {
   App { ..App.new(seed, room), is_reading_help: false }
-}
-
-test "a limit on a ride's length that he bought off isn't followed by a lower one, or a ban" {
-  (seed, first, second) = each(
-    (19, "l l 3l 1j 2l j l k l", "j 3j 2l l 1l l l k l"),
-    (39, "j 3l 2j l 1l l k l k", "j 2j 3l l 1l l l k l"),
-  )
-  var app = seeded(seed)
-  _ = screen_of(edit app, first)
-  expect said(app).ends_with("NEW RULE: No rides longer than 4 squares!”")
-
-  _ = screen_of(edit app, "\r s1 {second}")
-  expect app.game.rescued == 2 and app.mode is :reviewing(_, :new_rule(_, :ride))
-  expect not said(app).contains("No rides longer") and not said(app).contains("No riding at all")
-}
-
-test "at a dead end, the hint sends him back only as far as he needs to go" {
-  (keys, count) = each(("k 2l j h j 1j k k l j l k 3j", 1), ("k 1k 2l 3j k h j j", 5))
-  var app = seeded(1)
-  _ = screen_of(edit app, "{keys} t")
-  expect said(app).ends_with("Take back {count.with_noun("step", "steps")}.")
-    and app.game.hints == 1
-
-  _ = screen_of(edit app, "{"u".repeat(count - 1)} t")
-  expect said(app).ends_with("Take back 1 step.")
-  _ = screen_of(edit app, "u t")
-  expect app.notice is some(:hint(:next(_)))
 }
 
 const too_small = (60, 20)
@@ -382,24 +279,6 @@ test "as much of the question about quitting is shown as fits, even if it was as
   var app = announcing()
   _ = screen_of(edit app, "q")
   expect screen_of(edit app, "", (12, 2)).text().words().list() == ["“Giving", "up?", "Then", "the"]
-}
-
-test "s bargains while she's announcing her rule" {
-  var app = announcing()
-  expect screen_of(edit app, "s1").text().contains("Snacks 2") and app.game.rules.is_empty()
-  expect said(app).ends_with("You can forget this one: No rides longer than 4 squares.”")
-}
-
-test "after a rescue, s does just what Enter and then s do, even with no snack left" {
-  before = "{door_keys}\r s1".repeat(each(0..=3)) + door_keys
-  then = each("", "1", "x")
-  expect screen_after("{before} s{then}") == screen_after("{before}\r s{then}")
-}
-
-test "s does nothing after the last rescue" {
-  var app = last_crossing()
-  ending = screen_of(edit app, "s3 s4 ljlj bl l l k l").text()
-  expect ending.contains("YOU WIN") and screen_of(edit app, "s1").text() == ending
 }
 
 // What's written on the room's top wall.
@@ -818,24 +697,6 @@ test "she trades back where the way across needs no cushion, but is hard to find
   expect snacks_shown(app) == "3" and caption(app) == "Thursday, 64 steps"
   expect listed_rules(app)[4].words == "No swinging till you visit the chair"
   expect screen_of(edit app, without_cushions).text().contains("Sir Penguin is safe!")
-}
-
-test "a hint gives a step where the way on depends on just where a cushion lies" {
-  var app = on_thursday(1, "h 3k")
-  while app.mode is :crossing {
-    app.press(:char('t'))
-    some(:hint(:next(step))) = app.notice else panic("the hint was: {said(app)}")
-    press_move(edit app, step.move)
-  }
-
-  expect app.game.rescued == 1
-}
-
-test "at a real dead end on Thursday, the hint takes back only the step that led into it" {
-  var app = on_thursday(1, each("k 1h h 2h t", "l 2k h 1h t"))
-  expect said(app).ends_with("Take back 1 step.")
-  _ = screen_of(edit app, "u t")
-  expect app.notice is some(:hint(:next(_)))
 }
 
 test "every press of a held key counts, and so do the keys behind it" {

@@ -1,7 +1,7 @@
 // Plays through the view, with a Session in place of a terminal. The tests of each subject are in
 // the files beside this one, and each gives the view a fake disk for its file, "scores".
 import extra/term_ui as ui
-import /test/playing { keys_for, new_game, past_the_help }
+import /test/playing { by_basket, keys_for, long_ride_keys, moves, new_game, past_the_help }
 import /src/app { App }
 import /src/game
 import /src/rules { Rule }
@@ -35,6 +35,13 @@ pub fn screen_after(keys: Str) -> Screen {
   type_in_view(edit app, keys)
 }
 
+// Teddy is safe on Monday, and she's announcing `no_long_rides`.
+pub fn announcing() -> App {
+  var app = new_game(19)
+  type_in_view(edit app, long_ride_keys)
+  app
+}
+
 // Some steps break three of these at once.
 const seven_rules: List<Rule> = [
   :ticket(:swing, :piano),
@@ -48,6 +55,17 @@ const seven_rules: List<Rule> = [
 
 // He's on Monday's sofa with the eighth animal, and she has made those rules.
 pub fn last_crossing() -> App { past_the_help(game.game_with(seven_rules)) }
+
+// These win the last crossing by the basket, in 9 steps and with 1 snack left. s3 buys off "No
+// green things right after blue", which is in the way, and s4 only spends a second snack.
+pub const winning_keys: Text = "s3 s4 {keys_for(moves(by_basket))}"
+
+// He has just won with those keys, and no hints.
+pub fn won() -> App {
+  var app = last_crossing()
+  expect type_in_view(edit app, winning_keys).has("YOU WIN")
+  app
+}
 
 // Asks for a hint, and does what it says.
 pub fn follow_hint(edit app: App) {
