@@ -2,7 +2,6 @@
 import system { FakeDisk }
 import /test/playing { by_basket, by_door, door_keys, five_rescues, moves }
 import ./app { Mode, Notice, RoomList }
-import ./helpers
 import ./room { Room }
 import ./rules { Rule }
 import ./scene { Move }
@@ -482,221 +481,17 @@ test "bests that he has deleted stay deleted" {
   expect standing_shown(app) == "That's a new best for Monday!"
 }
 
-// With seed 19, this saves Teddy in 9 steps, and gets the rule below.
-const by_long_ride = "l l 3l 1j 2l j l k l"
-const no_long_rides = "No rides longer than 4 squares"
-
-fn after_keys(keys: Str) -> App {
-  var app = seeded(19)
-  _ = screen_of(edit app, keys)
-  app
-}
-
 fn snacks_shown(app: App) -> Text { standing(app).1 }
-
-fn expect_first_bargain_traded_back(edit app: App) {
-  expect said(app) == "“Fine, here's your cheese stick. This rule is back: {no_long_rides}!”"
-  expect listed_rules(app) == [Listed { number: 1, words: no_long_rides, is_lit: true }]
-  expect snacks_shown(app) == "3" and caption(app) == "Monday, 9 steps"
-  _ = screen_of(edit app, "l l 3l 1j 2l j l")
-  expect said(app) == "“Nuh-uh! Rule 1: {no_long_rides}!”" and caption(app) == "Monday, 15 steps"
-}
-
-test "w returns the snack, and its rule is in force again" {
-  var app = after_keys("{by_long_ride} s1 w")
-  expect_first_bargain_traded_back(edit app)
-}
-
-test "he stays where he is when he trades back, and u and r don't reverse it" {
-  var app = after_keys("{by_long_ride} s1 ll w")
-  expect app.game.route == helpers.steps(">>") and app.game.hints == 0
-  expect caption(app) == "Monday, 11 steps" and snacks_shown(app) == "3"
-  for (key, steps) in [("u", 10), ("r", 9)] {
-    _ = screen_of(edit app, key)
-    expect caption(app) == "Monday, {steps} steps" and snacks_shown(app) == "3"
-    expect listed_rules(app) == [Listed { number: 1, words: no_long_rides, is_lit: false }]
-  }
-}
-
-// Presses w, and expects her to say this, with nothing else changed.
-fn expect_no_trade_back(edit app: App, reason: Str) {
-  before = copy app
-  _ = screen_of(edit app, "w")
-  expect said(app) == "“{reason}”" and not listed_rules(app).any(it => it.is_lit)
-  expect state_of(App { ..app, notice: before.notice }) == state_of(before)
-  expect app.game.has_traded_back == before.game.has_traded_back
-}
-
-test "w before any bargain changes nothing, and doesn't use up his chance" {
-  var app = seeded(19)
-  expect_no_trade_back(edit app, "Trade what back? I'm holding none of your snacks.")
-  _ = screen_of(edit app, "{by_long_ride} s1 w")
-  expect_first_bargain_traded_back(edit app)
-}
-
-test "he may buy the rule off again, but she trades back only once in each game" {
-  var app = after_keys("{by_long_ride} s1 w s1")
-  expect said(app).starts_with("“Mmm, your cheese stick.")
-  expect snacks_shown(app) == "2" and listed_rules(app).is_empty()
-  expect_no_trade_back(edit app, "Not again. I only trade back once in a game.")
-  _ = screen_of(edit app, "m11 {by_long_ride} s1 w")
-  expect said(app).starts_with("“Fine, here's your cheese stick.")
-  expect snacks_shown(app) == "3" and listed_rules(app).size == 1
-}
-
-test "after a rescue w needs no Enter, and the rule goes last in her list" {
-  var app = after_keys("{by_long_ride} s1 {by_long_ride}")
-  expect said(app).ends_with("NEW RULE: No riding till you visit the piano!”")
-  expect screen_of(edit app, "w").text().contains("Carrying Mr. Moose")
-  expect app.game.route.is_empty()
-    and snacks_shown(app) == "3"
-    and caption(app) == "Monday, 18 steps"
-  expect listed_rules(app) == [
-    Listed { number: 1, words: "No riding till you visit the piano", is_lit: false },
-    Listed { number: 2, words: no_long_rides, is_lit: true },
-  ]
-}
-
-test "after a rescue, w does just what Enter and then w do, even if she refuses" {
-  before = each("", "{door_keys} s1", "{door_keys} s1 w s1") + door_keys
-  expect screen_after("{before} w") == screen_after("{before}\r w")
-}
-
-test "w trades back the latest bargain, and the earlier one stands" {
-  var app = after_keys("{by_long_ride}\r l l 1l l l l 2l l 3l l")
-  expect said(app).ends_with("NEW RULE: No tossing till you visit the piano!”")
-  _ = screen_of(edit app, "s2 s1 w")
-  expect said(app) == "“Fine, here's your juice box. This rule is back: {no_long_rides}!”"
-  expect snacks_shown(app) == "2" and listed_rules(app).map(it => it.words) == [no_long_rides]
-  expect app.game.traded == [:ticket(:toss, :piano)]
-}
-
-test "w only calls off a toss, a bargain, the list, the help or quitting, and waits in a small window" {
-  var app = after_keys("{by_long_ride} s1")
-  for keys in ["1w", "mw", "m2w", "?w", "qw"] {
-    _ = screen_of(edit app, keys)
-    expect said(app).starts_with("You're on the sofa.")
-  }
-
-  _ = screen_of(edit app, "w", too_small)
-  expect snacks_shown(app) == "2" and listed_rules(app).is_empty()
-  _ = screen_of(edit app, "w")
-  expect_first_bargain_traded_back(edit app)
-
-  bought = "{door_keys} s1 {door_keys}"
-  expect screen_after("{bought} sw") == screen_after("{bought}\r")
-}
-
-fn win_by_hints(edit app: App) {
-  while not app.game.is_won() {
-    if app.mode is :reviewing(_, _) { app.press(:enter) } else { follow_hint(edit app) }
-  }
-}
-
-test "the snack that's traded back counts in the ending, and in the room's best" {
-  var app = after_keys("{by_long_ride} s1 w")
-  win_by_hints(edit app)
-  expect said(app).contains("steps and 3 snacks left.")
-  expect list_shown(edit app).contains("steps and 3 snacks left 2 Tuesday")
-}
-
-test "w does nothing at the ending" {
-  var app = after_keys("{by_long_ride} s1")
-  win_by_hints(edit app)
-  ending = screen_of(edit app, "").text()
-  expect screen_of(edit app, "w").text() == ending
-    and said(app).contains("steps and 2 snacks left.")
-  expect list_shown(edit app).contains("steps and 2 snacks left 2 Tuesday")
-}
-
-test "he can't buy a rule off for one step, and then have the snack back" {
-  var app = after_keys("{by_long_ride} s1 l l 3l 1j 2l j l k")
-  expect_no_trade_back(
-    edit app,
-    "No trade. You've broken that rule on this crossing: {no_long_rides}. Take back 2 steps first.",
-  )
-
-  _ = screen_of(edit app, "uu w")
-  expect app.notice == :traded_back and caption(app) == "Monday, 15 steps"
-}
-
-test "she says so if the rule would leave no way across" {
-  var app = started()
-  app.game = game.game_after_buying(:limit(:scoot, 0), [:limit(:swing, 0), :limit(:ride, 0)])
-  expect_no_trade_back(
-    edit app,
-    "No trade. I can't find a way across with that rule: No scooting at all.",
-  )
-}
-
-test "whatever she says about trading back fits, even with the longest rule" {
-  longest = Room.all.flat_map(rules.catalog).max_by(rule => rule.text().size) else panic("no rules")
-  var app = started()
-  app.game = game.game_after_buying(longest, [])
-  for objection in [game.Objection.no_way, :broken(100_000)] {
-    app.notice = :no_trade_back(objection)
-    expect_speech_fits(app)
-  }
-
-  app.press(:char('w'))
-  expect app.notice == :traded_back
-  expect_speech_fits(app)
-}
 
 test "the help explains trading back" {
   expect screen_after("?").contains("w        Trade back your latest snack for its rule, once")
   expect screen_after("?").contains("Only those bests are saved.")
 }
 
-// On Thursday, with seed 29, these leave her with seven rules.
-const seven_rescues = [
-  "l h k k 1k h k h h h 2h 3h h",
-  "l h k h k h k k 1k k h h 3h 2h h",
-  "l h k h k h k h l k 1k k h h 3h 2h h",
-  "k h k k h j h j l k k h 1k 3k 2h h",
-  "l h k h k k h j l k k k h h h h h h h h",
-  "l 2k h h k k h j l k k k h h h h h h h h",
-  "l 2k k j h h k k h j l k k k h h h h h h h h",
-].join("\r")
-
-const without_cushions = "k h k k h j l k k k h h h h h h h h"
-
 fn on_thursday(seed: Int, keys: Str) -> App {
   var app = seeded(seed, :thursday)
   _ = screen_of(edit app, keys)
   app
-}
-
-test "she trades back a bargain that she has made no rule since, with or without a hint" {
-  set_time_limit(120s)
-  bargained = on_thursday(29, "{seven_rescues}\r s5 s3")
-  for keys in ["w", "t w", "t r w"] {
-    var app = copy bargained
-    _ = screen_of(edit app, keys)
-    expect said(app).starts_with("“Fine, here's your juice box.")
-    expect snacks_shown(app) == "2" and caption(app) == "Thursday, 123 steps"
-    expect listed_rules(app)[5].words == "No swinging once you've scooted"
-    _ = screen_of(edit app, "l 2k k j h h k k h j l k l k h k h k j h j h k h k h 3h 1h h")
-    expect said(app).contains("YOU WIN") and said(app).contains("2 snacks left")
-  }
-}
-
-test "one hop from the stairs, a hint doesn't change her answer to w" {
-  set_time_limit(120s)
-  var app = on_thursday(20, "{five_rescues}\r {without_cushions.trim_suffix("h")}")
-  var hinted = copy app
-  expect screen_of(edit hinted, "t w").text() == screen_of(edit app, "w").text()
-  expect said(app).starts_with("“Fine, here's your cheese stick.")
-  expect snacks_shown(app) == "3" and caption(app) == "Thursday, 81 steps"
-}
-
-test "she trades back where the way across needs no cushion, but is hard to find among those that do" {
-  set_time_limit(120s)
-  var app = on_thursday(20, "{five_rescues} w")
-  expect said(app).starts_with("“Fine, here's your cheese stick.")
-  expect snacks_shown(app) == "3" and caption(app) == "Thursday, 64 steps"
-  expect listed_rules(app)[4].words == "No swinging till you visit the chair"
-  expect screen_of(edit app, without_cushions).text().contains("Sir Penguin is safe!")
 }
 
 test "every press of a held key counts, and so do the keys behind it" {

@@ -2,13 +2,15 @@
 // the files beside this one, and each gives the view a fake disk for its file, "scores".
 import extra/term_ui as ui
 import /test/playing { by_basket, keys_for, long_ride_keys, moves, new_game, past_the_help }
-import /src/app { App }
+import /src/app { App, Mode, Notice, RoomList }
 import /src/game
 import /src/rules { Rule }
+import /src/scene { Step }
 import /src/view { expect_speech_fits }
 import ./reading { Screen }
 
 pub const full_size = (80, 24)
+pub const too_small = (60, 20)
 
 // Types the keys into a window of this size, and returns what it then shows.
 pub fn type_in_view(edit app: App, keys: Str, size: (Int, Int) = full_size) -> ignorable Screen {
@@ -86,4 +88,35 @@ pub fn rescue_by_hints(edit app: App) {
   if app.mode is :reviewing(_, _) { type_in_view(edit app, "\r") }
   expect_speech_fits(app)
   while app.mode is :crossing { follow_hint(edit app) }
+}
+
+// Returns the ending.
+pub fn win_by_hints(edit app: App) -> Screen {
+  while not app.game.is_won() { rescue_by_hints(edit app) }
+  screen_of(app)
+}
+
+// Opens the list of rooms, reads it and closes it.
+pub fn look_at_list(edit app: App) -> Text {
+  list = type_in_view(edit app, "m").room_list()
+  type_in_view(edit app, "x")
+  list
+}
+
+// What a key could change, but for quitting.
+pub fn state_of(
+  app: App,
+) -> (Mode, Notice?, RoomList?, Bool, List<Step>, List<Rule>, List<Rule>, Size, Size) {
+  now = app.game
+  (
+    app.mode,
+    app.notice,
+    app.room_list,
+    app.is_reading_help,
+    now.route,
+    now.rules,
+    now.traded,
+    now.rescued,
+    now.hints,
+  )
 }
