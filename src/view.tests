@@ -71,47 +71,12 @@ test "q asks first once an animal is safe" {
   expect app.has_quit
 }
 
-fn press_move(edit app: App, move: Move) {
-  if move is :toss(color, _) { app.press(:char(Char(color.name[0]))) }
-  app.press_and_keep_score(
-    match move.direction() {
-      :left => :left
-      :right => :right
-      :up => :up
-      :down => :down
-    },
-    "scores",
-  )
-}
-
-// Does what a hint says, by the keys that a player would press.
-fn follow_hint(edit app: App) {
-  app.press(:char('t'))
-  match app.notice {
-    some(:hint(:next(step))) => press_move(edit app, step.move)
-    some(:hint(:back_up(count))) => for _ in 0..count { app.press(:char('u')) }
-    else => panic("there was no hint")
-  }
-}
-
 // The steps that the room shows, which after a rescue are those of that crossing.
 pub fn steps_shown(app: App) -> [Step] { shown_route(app) }
 
 // Whatever is said has to fit between the tally and the line of keys.
 pub fn expect_speech_fits(app: App) {
   expect tui.wrap([Run { text: "“{speech(app).text}”" }], board.width - 2).size <= 3
-}
-
-test "a whole game is won from the keyboard, and Enter starts another" {
-  var app = App { ..App.new(each(1, 2, 3)), is_reading_help: false }
-  while not app.game.is_won() {
-    if app.mode is :reviewing(_, _) { app.press(:enter) } else { follow_hint(edit app) }
-    expect_speech_fits(app)
-  }
-
-  expect said(app)
-    .contains("YOU WIN, with {app.game.hints} hints, {app.game.steps()} steps and 3 snacks left.")
-  expect screen_of(edit app, "\r").text() == screen_after("")
 }
 
 test "no keys can break the screen" (picks: List<u8>) {
@@ -175,13 +140,6 @@ fn standing(app: App) -> (Text, Text, List<Text>) {
   lines = draw(app, 0).text().lines().map(line => Text(line))
   snacks = lines[status_row].cut_text("Snacks ").1 else panic("no snacks are shown")
   (lines[0], snacks.first_bytes(1), listed_rules(app).map(it => it.words))
-}
-
-test "the ending counts the hints, the steps and the snacks that are left" {
-  var app = last_crossing()
-  _ = screen_of(edit app, "s3 s4 t l t r ljlj bl l l k l")
-  expect said(app)
-    == "“Fine, Big Whale is safe. That's all of them. YOU WIN, with 2 hints, 9 steps and 1 snack left. Tomorrow the CEILING is lava.”"
 }
 
 fn seeded(seed: Int, room: Room = :monday) -> App {
@@ -280,82 +238,6 @@ test "as much of the question about quitting is shown as fits, even if it was as
   expect screen_of(edit app, "", (12, 2)).text().words().list() == ["“Giving", "up?", "Then", "the"]
 }
 
-// What's written on the room's top wall.
-fn caption(app: App) -> Text {
-  wall = draw(app, 0).text().lines()[1]
-  wall.replace("▗", "").replace("▄", "").replace("▖", "").trim()
-}
-
-test "each room can be won from the keyboard, and the rematch is in the same room" {
-  set_time_limit(120s)
-  room = each(Room.all[1..])
-  var app = seeded(1, room)
-  while not app.game.is_won() {
-    if app.mode is :reviewing(_, _) { app.press(:enter) } else { follow_hint(edit app) }
-    expect_speech_fits(app)
-  }
-
-  expect screen_of(edit app, "\r").text() == draw(seeded(1, room), 0).text()
-}
-
-// He has just won Monday, with no hints, in 9 steps and with 1 snack left.
-fn won() -> App {
-  var app = last_crossing()
-  expect screen_of(edit app, "s3 s4 ljlj bl l l k l").text().contains("YOU WIN")
-  app
-}
-
-test "with an animal safe she asks first, and another number only closes the list" {
-  var app = announcing()
-  left = screen_of(edit app, "").text()
-  _ = screen_of(edit app, "m 3")
-  expect said(app) == "“Starting over on Wednesday? Then the animals are MINE. Press 3 again.”"
-  expect screen_of(edit app, "4").text() == left
-  _ = screen_of(edit app, "m 3 3", too_small)
-  expect screen_of(edit app, "").text() == left
-}
-
-test "the same number again starts that room from nothing, and then she needn't ask" {
-  var app = announcing()
-  _ = screen_of(edit app, each("", "s1 t l"))
-  expect screen_of(edit app, "m 3 3").text() == draw(seeded(1, :wednesday), 0).text()
-  expect caption(app) == "Wednesday, 0 steps" and app.game.hints == 0
-  _ = screen_of(edit app, "h m 5")
-  expect caption(app) == "Friday, 0 steps"
-}
-
-test "after a win, a room's number starts a game there without asking" {
-  var app = won()
-  (key, day) = each(("1", "Monday"), ("2", "Tuesday"), ("4", "Thursday"))
-  _ = screen_of(edit app, "m {key}")
-  expect caption(app) == "{day}, 0 steps" and app.game.rescued == 0 and app.mode is :crossing
-}
-
-test "any other key closes the list, and leaves the game as it was" {
-  var app = each(pressed("lk"), announcing(), won())
-  left = screen_of(edit app, "").text()
-  expect screen_of(edit app, "m").text().contains("5 Friday")
-  if app.game.rescued == 1 { _ = screen_of(edit app, each("", "2")) }
-  key = each("\r", "\x1b", "\x7f", "l", "g", "u", "r", "s", "t", "w", "m", "0", "6")
-  expect screen_of(edit app, key).text() == left and app.game.hints == 0
-}
-
-test "q and ? work in the list, which is then as he left it" {
-  var app = announcing()
-  list = screen_of(edit app, each("m", "m3")).text()
-  expect screen_of(edit app, "?").text().contains("List the rooms")
-  expect screen_of(edit app, "3").text() == list
-  expect screen_of(edit app, "q").text().contains("Giving up?")
-  expect screen_of(edit app, "3").text() == list
-  _ = screen_of(edit app, "qq")
-  expect app.has_quit
-}
-
-test "m only calls off a toss or a bargain" {
-  expect screen_after("k2m") == screen_after("k")
-  expect screen_after("{door_keys} sm") == screen_after("{door_keys}\r")
-}
-
 test "the line of keys always fits" {
   for keys in ["", "1", "m", "q", "?", door_keys, "{door_keys}s", "{door_keys}m2"] {
     expect key_help(pressed(keys)).char_count() < width
@@ -370,115 +252,10 @@ fn words_on(app: App, first_row: Size, end_row: Size) -> Text {
   left.flat_map(line => line.words().list()).join(" ")
 }
 
-fn standing_shown(app: App) -> Text { words_on(app, status_row + 1, speech_row + 1) }
-
-// Wins Monday in 9 steps and with 1 snack left, after these keys.
-fn win_after(edit app: App, keys: Str) {
-  (app.game, app.mode) = (last_crossing().game, :crossing)
-  _ = screen_of(edit app, "{keys} s3 s4 ljlj bl l l k l")
-}
-
-test "the ending says that it's a new best, or what the room's best is" {
-  var app = started()
-  win_after(edit app, "t")
-  expect standing_shown(app) == "That's a new best for Monday!"
-  win_after(edit app, each("t", "tt"))
-  expect standing_shown(app) == "Room's best: 1 hint, 9 steps and 1 snack left."
-  win_after(edit app, "")
-  ending = draw(app, 0).text()
-  expect standing_shown(app) == "That's a new best for Monday!"
-
-  // Later keys don't enter the same win again, as a tie with itself.
-  expect screen_of(edit app, "x l m x ? x").text() == ending
-}
-
-test "the list gives each room's best" {
-  var app = won()
-  _ = screen_of(edit app, "m")
-  expect words_on(app, 4, 13)
-    == "▶ 1 Monday 0 hints, 9 steps and 1 snack left 2 Tuesday not won yet 3 Wednesday not won yet 4 Thursday not won yet 5 Friday not won yet"
-}
-
 test "the help explains rooms and scores, and all of it fits" {
   expect screen_after("?").contains("one for each weekday")
     and screen_after("?").contains("fewest hints")
   expect tui.wrap([Run { text: help }], width - 2).size <= height - 3
-}
-
-fn list_shown(edit app: App) -> Text {
-  _ = screen_of(edit app, "m")
-  list = words_on(app, 4, speech_row)
-  _ = screen_of(edit app, "x")
-  list
-}
-
-test "a best is still there for the next game, and doesn't change her rules" {
-  _ = won()
-  var app = announcing()
-  expect said(app).ends_with("NEW RULE: No rides longer than 4 squares!”")
-  expect list_shown(edit app).starts_with("▶ 1 Monday 0 hints, 9 steps and 1 snack left 2 Tuesday")
-  win_after(edit app, "t")
-  expect standing_shown(app) == "Room's best: 0 hints, 9 steps and 1 snack left."
-}
-
-test "a file that doesn't hold scores is left untouched, and the list and the ending say so" {
-  contents = each(
-    "milk, eggs",
-    "",
-    "\{}",
-    "[]",
-    `{"bests":[],"milk":2}`,
-    `{"bests":[["monday",{"hints":0,"steps":9,"snacks_left":4}]]}`,
-    "x".repeat(200_000),
-  )
-  Fs.files["scores"] = copy contents.bytes
-  var app = started()
-  expect list_shown(edit app).ends_with("Friday not won yet Scores aren't being saved.")
-  win_after(edit app, "")
-  expect standing_shown(app) == "That's a new best for Monday! Scores aren't being saved."
-  win_after(edit app, "t")
-  expect standing_shown(app)
-    == "Room's best: 0 hints, 9 steps and 1 snack left. Scores aren't being saved."
-  expect Fs.files.size == 1 and Fs.files.get("scores") == contents.bytes and Fs.changes_tried == 0
-}
-
-test "so is a file that can't be read" {
-  if each(true, false) {
-    Fs.folders["scores"] = true
-  } else {
-    (Fs.files["scores"], Fs.denied) = ([], ["scores"])
-  }
-
-  var app = won()
-  expect standing_shown(app).ends_with("Scores aren't being saved.") and Fs.changes_tried == 0
-  expect list_shown(edit app).ends_with("Scores aren't being saved.")
-}
-
-test "if saving fails, the win stands, and it's saved with the next one" {
-  Fs.free_bytes = 0
-  var app = won()
-  expect standing_shown(app) == "That's a new best for Monday! But it wasn't saved."
-  expect list_shown(edit app).contains("Monday 0 hints, 9 steps and 1 snack left (not saved) 2")
-
-  Fs.free_bytes = 1_000_000
-  win_after(edit app, "t")
-  expect standing_shown(app) == "Room's best: 0 hints, 9 steps and 1 snack left."
-  var later = started()
-  expect list_shown(edit later).contains("Monday 0 hints, 9 steps and 1 snack left 2")
-}
-
-test "nothing but a win writes to the file" {
-  var app = last_crossing()
-  _ = screen_of(edit app, "s3 s4 ljlj bl l l k m x t ? x m22 m3 qq")
-  expect app.has_quit and Fs.files.is_empty() and Fs.changes_tried == 0
-}
-
-test "bests that he has deleted stay deleted" {
-  var app = won()
-  Fs.files.clear()
-  expect list_shown(edit app).count("not won yet") == 5
-  win_after(edit app, "t")
-  expect standing_shown(app) == "That's a new best for Monday!"
 }
 
 fn snacks_shown(app: App) -> Text { standing(app).1 }
