@@ -34,7 +34,7 @@ fn check(room: Room, most_steps: Size) -> Bool {
       }
 
       played.restart_crossing()
-      for step in search.find_crossing(room, played.rules) else panic("there's no way across") {
+      for step in search.quick(room, played.rules) else panic("there's no way across") {
         _ = played.play(step.move)
       }
 

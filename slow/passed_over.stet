@@ -5,8 +5,8 @@
 import /src/room { Room }
 import /test/exhaustive
 
-// How many games to play, and the seeds of those in which the only fair rules leave a way that her
-// search misses, since it depends on just where a cushion lies. Any other miss is a failure.
+// How many games to play, and the seeds of those in which the only fair rules leave a way that the
+// quick search misses, since it depends on just where a cushion lies. Any other miss is a failure.
 table sample(room: Room) -> (Int, List<Int>) {
   :monday                 => (80, [29, 38])
   :tuesday                => (20, [1, 10, 11, 19])

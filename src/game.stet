@@ -43,13 +43,11 @@ pub type Game {
 
   // What's remembered of a search is never out of date.
   claim if @last_hinted_at is some((in_force, taken)) {
-    if search.find_crossing(@room, in_force, taken) is some(found) {
+    if search.quick(@room, in_force, taken) is some(found) {
       taken.is_prefix_of(@hinted_way) and @hinted_way.size <= found.size
     }
   }
-  claim if @last_search is some((tried, found)) {
-    found == search.find_crossing_carefully(@room, tried)
-  }
+  claim if @last_search is some((tried, found)) { found == search.careful(@room, tried) }
 
   // He never gets away with an impossible step, or with breaking a rule.
   claim is_possible(@room, @route) and obeys(@route, @rules)
@@ -142,7 +140,7 @@ pub spec fn Game.is_same_but_for_last_search(self, other: Game) -> Bool {
 pub fn Game.new(seed: Int, room: Room = :monday) -> Game {
   claim result.is_fresh() and result.room == room
 
-  way = search.find_crossing(room, []) else panic("the room can't be crossed")
+  way = search.quick(room, []) else panic("the room can't be crossed")
   Game { room, way, hinted_way: way, rng: random.new(seed) }
 }
 
@@ -221,7 +219,7 @@ pub fn Game.restart_crossing(edit self) {
 // A new hint searches afresh, since the way that's kept may have a detour that he has since undone,
 // or one for a rule that he has bought off. That way stays unless there's a better one, since the
 // search can miss it, and one hint after another has to lead to the stairs. If the quick search
-// finds none, a careful one tries each step, as far back as where he left the way that's kept.
+// finds none, backtracking tries each step, as far back as where he left the way that's kept.
 pub fn Game.hint(edit self) -> Hint {
   require not @scene().has_arrived()
 
@@ -233,7 +231,7 @@ pub fn Game.hint(edit self) -> Hint {
 
   // It's the next step of a way across, which is no longer than the search's way from here.
   claim if result is :next(step) { (@route + [step]).is_prefix_of(@hinted_way) }
-  claim if search.find_crossing(@room, @rules, @route) is some(found) {
+  claim if search.quick(@room, @rules, @route) is some(found) {
     result is :next(_) and @hinted_way.size <= found.size
   }
 
@@ -252,7 +250,7 @@ pub fn Game.hint(edit self) -> Hint {
     not @route[..@route.size - count + 1].is_prefix_of(@hinted_way)
   }
 
-  // No fewer would do: from any later step, no way was known, and the careful search finds none.
+  // No fewer would do: from any later step, no way was known, and backtracking finds none.
   claim if result is :back_up(count) {
     every kept in @route.size - count + 1..@route.size + 1 {
       not @route[..kept].is_prefix_of(old @hinted_way)
@@ -263,7 +261,7 @@ pub fn Game.hint(edit self) -> Hint {
   spec fewest = steps_in_common(old @route, old @hinted_way) + 1
   claim if result is :back_up(count)
       and not is_repeat
-      and search.find_nearest_way(@room, @rules, @route, fewest) is some(found) {
+      and search.backtracking(@room, @rules, @route, fewest) is some(found) {
     not @route[..@route.size - count + 1].is_prefix_of(found)
   }
 
@@ -279,9 +277,9 @@ pub fn Game.hint(edit self) -> Hint {
   @hints += 1
   if @last_hinted_at != (@rules, @route) {
     on_way = steps_in_common(@route, @hinted_way)
-    if search.find_crossing(@room, @rules, @route) is some(found) {
+    if search.quick(@room, @rules, @route) is some(found) {
       if on_way < @route.size or found.size < @hinted_way.size { @hinted_way = found }
-    } else if search.find_nearest_way(@room, @rules, @route, on_way + 1) is some(found) {
+    } else if search.backtracking(@room, @rules, @route, on_way + 1) is some(found) {
       @hinted_way = found
     }
 
@@ -346,7 +344,7 @@ pub spec fn Game.justifies(self, objection: Objection) -> Bool {
     :holds_no_snack => @traded.is_empty()
     :no_way => @traded.last() is some(rule)
       and not obeys(@way, [rule])
-      and search.find_crossing_carefully(@room, @rules + [rule]) is none
+      and search.careful(@room, @rules + [rule]) is none
     // Taking back that many steps leaves none that the rule forbids, and no fewer would.
     :broken(count) => @traded.last() is some(rule)
       and 1 <= count <= @route.size
@@ -384,7 +382,7 @@ pub fn Game.trade_back(edit self) -> Objection? {
   rule = @traded.last() else return :holds_no_snack
 
   // Her later rules were made without this one, and so were his steps since the bargain.
-  way = @way_with(rule) else return :no_way
+  way = @careful_way_with(rule) else return :no_way
   if @route.find_where(step => rule.forbids(step)) is some(at) { return :broken(@route.size - at) }
 
   @rules.push(rule)
@@ -396,13 +394,13 @@ pub fn Game.trade_back(edit self) -> Objection? {
 }
 
 // A crossing that obeys this rule as well as those in force.
-fn Game.way_with(edit self, rule: Rule) -> List<Step>? {
+fn Game.careful_way_with(edit self, rule: Rule) -> List<Step>? {
   claim if result is some(way) { sister.is_fair(@room, rule, @rules, way) }
 
   if obeys(@way, [rule]) { return @way }
   wanted = @rules + [rule]
   if @last_search is some((tried, found)) and tried == wanted { return found }
-  found = search.find_crossing_carefully(@room, wanted)
+  found = search.careful(@room, wanted)
   @last_search = (wanted, found)
   found
 }
@@ -426,8 +424,8 @@ pub fn Game.rescue(edit self) -> Verdict {
     @rules == old @rules
   }
 
-  // She spares a trick that he relied on more than her target, or is stumped, only if her search
-  // finds no fair rule against it.
+  // She spares a trick that he relied on more than her target, or is stumped, only if the quick
+  // search finds no fair rule against it.
   claim every trick: Trick {
     if is_spared(trick, old @route, result) {
       sister.cannot_stop(@room, trick, old @route, old @rules, rules.left_after(@room, @traded))

@@ -11,7 +11,7 @@ fn Game.play_all(edit self, script: Str) {
 pub fn game_with(in_force: List<Rule>, room: Room = :monday) -> Game {
   require in_force.size < animals.size, Set.of(in_force).size == in_force.size
 
-  way = search.find_crossing(room, in_force) else panic("these rules leave no way")
+  way = search.quick(room, in_force) else panic("these rules leave no way")
   Game { room, rules: in_force, rescued: in_force.size, way, hinted_way: way, rng: random.new(1) }
 }
 
@@ -171,7 +171,7 @@ test "whatever he did before, the hints never take him round in a circle" (deeds
   expect Set.of(visited).size == visited.size
 }
 
-test "she passes over no trick that her search could stop with ten times the bound" {
+test "she passes over no trick that the quick search could stop with ten times the bound" {
   set_time_limit(120s)
   var game = Game.new(each(1, 3, 10, 19))
   for _ in 1..animals.size {
@@ -185,14 +185,14 @@ test "she passes over no trick that her search could stop with ten times the bou
       }
 
       for rule in rules.catalog(:monday).filter(idea => sister.is_against(idea, spared, taken)) {
-        expect search.find_crossing(:monday, before + [rule], bound: 10 * search.max_positions)
-          is none
+        expect search.quick_with_ten_times_the_bound(:monday, before + [rule]) is none
       }
     }
   }
 }
 
-// Her search is bounded, so this doesn't hold of every game. slow/passed_over.stet plays more.
+// The quick search is bounded, so this doesn't hold of every game. slow/passed_over.stet plays
+// more.
 test "in these games, trying every way across finds no fair rule that she passed over" {
   set_time_limit(120s)
   spared = exhaustive.spared_tricks(each(3, 7, 10, 18, 21, 26))
@@ -267,10 +267,10 @@ test "wherever he has rambled, a hint takes back enough steps, and no fewer woul
   expect dead_ends >= 5
 }
 
-test "a hint stops at the latest step with a way on, even if the search misses it from earlier ones" {
+test "a hint stops at the latest step with a way on, even if the quick search misses it from earlier ones" {
   var game = game_with([:speed_limit(4)])
   game.play_all("^vv^>vv<^^^vvv>v>><^v> y<^v><^v><><^v><^v g<>> b^")
-  expect search.find_crossing(:monday, game.rules, game.route[..game.route.size - 5]) is none
+  expect search.quick(:monday, game.rules, game.route[..game.route.size - 5]) is none
   expect game.count_down() == 1
 }
 
@@ -296,8 +296,8 @@ test "in the other rooms too, a hint takes back just enough steps, and then lead
   expect dead_ends >= 1 and is_crossing(room, game.route, game.rules)
 }
 
-// The hints' search may give up, so this doesn't hold of all wandering. slow/back_up.stet tries
-// more.
+// The backtracking search may give up, so this doesn't hold of all wandering. slow/back_up.stet
+// tries more.
 test "after this wandering, trying every way finds none nearer than where a hint sends him" {
   set_time_limit(120s)
   room = each(Room.all)
@@ -362,10 +362,10 @@ test "she won't trade back a rule that would leave no way across, and he keeps h
   expect game.bargain(0) and game.trade_back() is none
 }
 
-test "she trades back when only a careful search finds a way, and the hints then lead along it" {
+test "she trades back when only the careful search finds a way, and the hints then lead along it" {
   var game = game_after_buying(:colors(:green, :blue), [:colors(:green, :yellow)], :friday)
   game.play_all(each("", "^>", "v b> y> g>"))
-  expect game.trade_back() is none and search.find_crossing(:friday, game.rules) is none
+  expect game.trade_back() is none and search.quick(:friday, game.rules) is none
   _ = game.follow_hints()
   expect is_crossing(:friday, game.route, game.rules)
 }

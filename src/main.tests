@@ -181,7 +181,7 @@ test "on no terminal is a character ever drawn in the color of its own backgroun
       + ["r"]
   }
 
-  way = search.find_crossing(room, []) else panic("there's no way across")
+  way = search.quick(room, []) else panic("there's no way across")
   crossing = way.map(step => keys_for([step.move]))
   pieces += ["m", "x", "t"] + crossing + ["s", "x"] + crossing
 

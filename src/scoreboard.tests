@@ -6,12 +6,12 @@ import ./app { App }
 import ./main
 import ./search
 
-// The keys of the ways that the search finds, until this many animals are safe. They're pressed in
-// `app` too.
+// The keys of the ways that the quick search finds, until this many animals are safe. They're
+// pressed in `app` too.
 fn keys_to_rescue(edit app: App, animals: Int) -> Text {
   var keys = ""
   while app.game.rescued < animals {
-    way = search.find_crossing(app.game.room, app.game.rules) else panic("there's no way across")
+    way = search.quick(app.game.room, app.game.rules) else panic("there's no way across")
     enter = if app.game.rescued > 0 { "\r" } else { "" }
     crossing = "{enter}{keys_for(way.map(step => step.move))}"
     press_without_view(edit app, crossing)

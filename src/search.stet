@@ -1,13 +1,23 @@
-// A bounded search for a way to the stairs.
+// The four searches for a way to the stairs, and who uses each.
+//
+// - `quick` is bounded, and uses rough positions, so it can miss a way. She uses it for each rule
+//   that she thinks of. It also finds a new game's first way, and is the first that a hint tries.
+// - `cushionless` tries every way that tosses no cushion, with no bound. Only `careful` uses it.
+// - `careful` tries those two, and then exact positions, up to a bound. She uses it before she
+//   refuses to trade back.
+// - `backtracking` works back along his route with exact positions, up to that bound. A hint uses
+//   it when the quick search finds no way on.
+//
+// Whatever they find is replayed against the rules before it's returned.
 import ./room { Color, Direction, Room, columns, rows }
 import ./route { end_of, is_crossing }
 import ./rules { Rule }
 import ./scene { Move, Past, Scene, Step }
 
-// The search gives up when it has reached this many positions.
-pub const max_positions = 50_000
+// The quick search gives up when it has reached this many positions.
+const max_rough_positions = 50_000
 
-// The same for a careful search, which takes most of a second to get that far.
+// The same for the careful and backtracking searches, which take most of a second to get that far.
 const max_exact_positions = 600_000
 
 const all_moves: List<Move> = Direction.all.map(way => Move.go(way))
@@ -16,10 +26,10 @@ const all_moves: List<Move> = Direction.all.map(way => Move.go(way))
 // A move, the scene after it, and the node that it follows, if it isn't the search's first step.
 type Node { move: Move, scene: Scene, parent: Size? }
 
-// A rough position leaves out just where the cushions that he left behind are lying. So the search
+// A rough position leaves out just where the cushions that he left behind are lying. So a search
 // may miss a way, but can't invent one. An exact one leaves out nothing that matters, but there are
 // far more of them.
-pub type Detail = rough | exact
+type Detail = rough | exact
 
 // Scenes with the same position are explored only once.
 //
@@ -83,63 +93,42 @@ fn relevant_past(past: Past, rules: [Rule]) -> Past {
 
 // Returns a whole crossing that begins with `start`, or none if it doesn't find one in time.
 // `start` has to obey the rules, and not yet be at the stairs.
-pub fn find_crossing(
-  room: Room,
-  rules: [Rule],
-  start: [Step] = [],
-  bound: Size = max_positions,
-  detail: Detail = :rough,
-) -> List<Step>? {
+pub fn quick(room: Room, rules: [Rule], start: [Step] = []) -> List<Step>? {
   claim if result is some(found) {
     is_crossing(room, found, rules) and start.is_prefix_of(found)
   }
 
-  var seen = Set<Position>()
-  moves = try explore(rules, end_of(room, start), edit seen, bound, detail)
-  checked_crossing(room, rules, start, moves)
-}
-
-fn checked_crossing(room: Room, rules: [Rule], start: [Step], moves: [Move]) -> List<Step> {
-  claim is_crossing(room, result, rules) and start.is_prefix_of(result)
-
-  var found = copy start
-  for move in moves {
-    :made(step) = end_of(room, found).attempt(move) else panic("the search's move can't be made")
-    found.push(step)
-  }
-
-  if not is_crossing(room, found, rules) { panic("the search's route isn't a legal crossing") }
-  found
+  find_crossing(room, rules, start, max_rough_positions, :rough)
 }
 
 // With no cushion lying anywhere, a rough position leaves nothing out, and there are few enough to
 // need no bound. Rules that were picked to make the most of them made about 260,000.
-pub fn find_crossing_without_cushions(room: Room, rules: [Rule]) -> List<Step>? {
+fn cushionless(room: Room, rules: [Rule]) -> List<Step>? {
   claim if result is some(found) { is_crossing(room, found, rules) }
 
-  find_crossing(room, rules + [Rule.limit(:toss, 0)], bound: Size.largest())
+  find_crossing(room, rules + [Rule.limit(:toss, 0)], [], Size.largest(), :rough)
 }
 
-// If the usual search finds no crossing, this tries again with exact positions. That's too slow for
-// choosing among many rules, but it misses a way only by giving up, and never one without cushions.
-pub fn find_crossing_carefully(room: Room, rules: [Rule]) -> List<Step>? {
+// This is too slow for choosing among many rules, but it misses a way only by giving up, and never
+// one without cushions.
+pub fn careful(room: Room, rules: [Rule]) -> List<Step>? {
   claim if result is some(found) { is_crossing(room, found, rules) }
   claim if result is none {
-    find_crossing(room, rules) is none and find_crossing_without_cushions(room, rules) is none
+    quick(room, rules) is none and cushionless(room, rules) is none
   }
 
-  find_crossing(room, rules)
-    else find_crossing_without_cushions(room, rules)
-    else find_crossing(room, rules, bound: max_exact_positions, detail: :exact)
+  quick(room, rules)
+    else cushionless(room, rules)
+    else find_crossing(room, rules, [], max_exact_positions, :exact)
 }
 
 // Returns a crossing that keeps as many of the route's steps as it can, and at least `fewest`. It
 // searches with exact positions from the route's end, then from a step earlier, and so on.
 //
-// A position that led nowhere from a later step leads nowhere from an earlier one. So the searches
+// A position that led nowhere from a later step leads nowhere from an earlier one. So the tries
 // share what they've seen, and one bound, however long the route is. Each may use half of what's
 // left of that, so that one vast dead end doesn't hide a way from the steps before it.
-pub fn find_nearest_way(room: Room, rules: [Rule], route: [Step], fewest: Size) -> List<Step>? {
+pub fn backtracking(room: Room, rules: [Rule], route: [Step], fewest: Size) -> List<Step>? {
   claim if result is some(found) {
     is_crossing(room, found, rules) and fewest <= route.size and route[..fewest].is_prefix_of(found)
   }
@@ -171,7 +160,36 @@ spec fn is_searched_in_vain(rules: [Rule], scene: Scene) -> Bool {
   }
 }
 
-// The nodes that are waiting to be explored. A rough search takes them in order, breadth first.
+fn find_crossing(
+  room: Room,
+  rules: [Rule],
+  start: [Step],
+  bound: Size,
+  detail: Detail,
+) -> List<Step>? {
+  claim if result is some(found) {
+    is_crossing(room, found, rules) and start.is_prefix_of(found)
+  }
+
+  var seen = Set<Position>()
+  moves = try explore(rules, end_of(room, start), edit seen, bound, detail)
+  checked_crossing(room, rules, start, moves)
+}
+
+fn checked_crossing(room: Room, rules: [Rule], start: [Step], moves: [Move]) -> List<Step> {
+  claim is_crossing(room, result, rules) and start.is_prefix_of(result)
+
+  var found = copy start
+  for move in moves {
+    :made(step) = end_of(room, found).attempt(move) else panic("the search's move can't be made")
+    found.push(step)
+  }
+
+  if not is_crossing(room, found, rules) { panic("the search's route isn't a legal crossing") }
+  found
+}
+
+// The nodes that are waiting to be explored. Rough positions are taken in order, breadth first.
 //
 // Most exact positions differ only in where he left the stool, the basket and the cushions. In
 // order, those would use up the bound before a long way was found. So each group of such positions
@@ -183,11 +201,17 @@ type Waiting {
   turns_given: Map<Position, Size> = Map(),
 }
 
+// The same for all scenes that differ only in where he left the stool, the basket and the cushions.
+// A rough position already leaves out where the cushions lie. Putting the other two on his own
+// square leaves them out as well, since that square is in the position anyway.
+fn group_of(scene: Scene, rules: [Rule]) -> Position {
+  position(Scene { ..scene, stool: scene.boy, basket: scene.boy }, rules, :rough)
+}
+
 fn Waiting.add(edit self, node: Size, scene: Scene, rules: [Rule], detail: Detail) {
   var turn = 0
   if detail is :exact {
-    group = position(Scene { ..scene, stool: scene.boy, basket: scene.boy }, rules, :rough)
-    edit given = @turns_given.get_or_insert(group, 0)
+    edit given = @turns_given.get_or_insert(group_of(scene, rules), 0)
     turn = replace(edit given, given + 1)
   }
 

@@ -4,30 +4,34 @@ import ./helpers { rambles, steps }
 import ./scene { Perch }
 import ./rules
 
+pub fn quick_with_ten_times_the_bound(room: Room, in_force: [Rule]) -> List<Step>? {
+  find_crossing(room, in_force, [], 10 * max_rough_positions, :rough)
+}
+
 test "each of the three things that move offers a way across" {
-  expect find_crossing(:monday, [:limit(:swing, 0)]) is not none
-  expect find_crossing(:monday, [:limit(:ride, 0)]) is not none
-  expect find_crossing(:monday, [:limit(:scoot, 0)]) is not none
+  expect quick(:monday, [:limit(:swing, 0)]) is not none
+  expect quick(:monday, [:limit(:ride, 0)]) is not none
+  expect quick(:monday, [:limit(:scoot, 0)]) is not none
 }
 
 test "there's no way across on cushions alone" {
-  expect find_crossing(:monday, [:limit(:swing, 0), :limit(:ride, 0), :limit(:scoot, 0)]) is none
+  expect quick(:monday, [:limit(:swing, 0), :limit(:ride, 0), :limit(:scoot, 0)]) is none
 }
 
 test "it makes the detour that a ticket needs" {
-  found = find_crossing(:monday, [:limit(:swing, 0), :limit(:toss, 2), :ticket(:ride, :chair)])
+  found = quick(:monday, [:limit(:swing, 0), :limit(:toss, 2), :ticket(:ride, :chair)])
     else panic("no way")
   expect found.any(step => step.after.underfoot() == :furniture(:chair))
 }
 
 test "it carries on from a route that's begun" {
   start = steps(">^^^>>>")
-  found = find_crossing(:monday, [], start) else panic("no way")
+  found = quick(:monday, [], start) else panic("no way")
   expect found[..start.size] == start
 }
 
 test "its bound leaves room for a way that takes 24,000 positions to find" {
-  expect find_crossing(:monday, [
+  expect quick(:monday, [
     :keep_out(:ride, :cat),
     :limit(:toss, 2),
     :ticket(:swing, :toy_box),
@@ -35,13 +39,13 @@ test "its bound leaves room for a way that takes 24,000 positions to find" {
   ]) is not none
 }
 
-test "it gives up at its bound" { expect find_crossing(:monday, [], bound: 10) is none }
+test "it gives up at its bound" { expect find_crossing(:monday, [], [], 10, :rough) is none }
 
 // The search checks its own answer, and panics if that's wrong.
 test "whatever it finds obeys all of the rules together" (picks: [u8; 5]) {
   all_rules = rules.catalog(:monday)
   chosen = picks.map(pick => all_rules[pick % all_rules.size])
-  if find_crossing(:monday, chosen, bound: 6_000) is some(found) {
+  if find_crossing(:monday, chosen, [], 6_000, :rough) is some(found) {
     expect is_crossing(:monday, found, chosen)
   }
 }
@@ -56,7 +60,7 @@ test "it finds a way that leaves the stool and comes back to it" {
     :heading(:scoot, :left),
   ]
   expect is_crossing(:monday, steps(">v<>v><^<>^<>^>^>^>>>v bv g> >"), in_force)
-  expect find_crossing(:monday, in_force) is not none
+  expect quick(:monday, in_force) is not none
 }
 
 test "it finds a way that depends on where he left the basket" {
@@ -69,7 +73,7 @@ test "it finds a way that depends on where he left the basket" {
     :speed_limit(4),
     :colors(:green, :green),
   ]
-  expect exhaustive.can_cross(in_force) and find_crossing(:monday, in_force) is not none
+  expect exhaustive.can_cross(in_force) and quick(:monday, in_force) is not none
 }
 
 test "it tells scenes apart by all that matters, except where he left the cushions" {
@@ -103,7 +107,7 @@ test "the exhaustive search sees a way that depends on just where a cushion lies
   expect not exhaustive.can_cross([:limit(:toss, 0)])
 }
 
-test "a careful search finds the ways that the usual one misses" {
+test "the careful search finds the ways that the quick one misses" {
   (room, in_force): (Room, List<Rule>) = each(
     (
       :wednesday,
@@ -115,12 +119,11 @@ test "a careful search finds the ways that the usual one misses" {
     ),
     (:friday, [:colors(:green, :yellow), :colors(:green, :blue)]),
   )
-  expect find_crossing(room, in_force) is none
-  expect find_crossing_carefully(room, in_force) is some(found)
-    and is_crossing(room, found, in_force)
+  expect quick(room, in_force) is none
+  expect careful(room, in_force) is some(found) and is_crossing(room, found, in_force)
 }
 
-test "an exact search soon finds a way that lies beyond 1,700,000 positions, breadth first" {
+test "exact positions soon find a way that lies beyond 1,700,000 positions, breadth first" {
   in_force: List<Rule> = [
     :colors(:green, :yellow),
     :ticket(:swing, :piano),
@@ -128,7 +131,7 @@ test "an exact search soon finds a way that lies beyond 1,700,000 positions, bre
     :not_after(:swing, :toss),
     :ticket(:swing, :chair),
   ]
-  expect find_crossing(:thursday, in_force, bound: max_positions, detail: :exact) is not none
+  expect find_crossing(:thursday, in_force, [], max_rough_positions, :exact) is not none
 }
 
 test "exact positions find a way just when trying every way does" {
@@ -148,7 +151,7 @@ test "exact positions find a way just when trying every way does" {
     }
 
     can_cross = exhaustive.can_cross(in_force, room)
-    expect (find_crossing(room, in_force, detail: :exact) is not none) == can_cross
+    expect (find_crossing(room, in_force, [], max_rough_positions, :exact) is not none) == can_cross
     answers.add(can_cross)
   }
 
@@ -164,7 +167,7 @@ test "an exact position tells where the cushions lie, and which is which if a ru
   expect first != elsewhere and (first != swapped) == cares
 }
 
-test "the search without cushions finds a way just when trying every such way does" {
+test "the cushionless search finds a way just when trying every such way does" {
   set_time_limit(120s)
   var rng = random.new(1), answers = Set<Bool>()
   for room in Room.all {
@@ -172,7 +175,7 @@ test "the search without cushions finds a way just when trying every such way do
       in_force =
         List.filled_by(rng.below(8), _ => rng.choice(rules.catalog(room)) else panic("no rules"))
       can_cross = exhaustive.can_cross(copy in_force + [Rule.limit(:toss, 0)], room)
-      expect (find_crossing_without_cushions(room, in_force) is not none) == can_cross
+      expect (cushionless(room, in_force) is not none) == can_cross
       answers.add(can_cross)
     }
   }

@@ -56,13 +56,13 @@ pub spec fn is_fair(room: Room, rule: Rule, in_force: [Rule], way: List<Step>) -
   is_crossing(room, way, in_force) and every step in way { not rule.forbids(step) }
 }
 
-fn way_with(room: Room, rule: Rule, in_force: [Rule]) -> List<Step>? {
+fn quick_way_with(room: Room, rule: Rule, in_force: [Rule]) -> List<Step>? {
   claim if result is some(way) { is_fair(room, rule, in_force, way) }
 
-  search.find_crossing(room, in_force + [rule])
+  search.quick(room, in_force + [rule])
 }
 
-// Whether the search finds no way across for any of her choices that's against this trick.
+// Whether the quick search finds no way across for any of her choices that's against this trick.
 pub spec fn cannot_stop(
   room: Room,
   trick: Trick,
@@ -71,7 +71,7 @@ pub spec fn cannot_stop(
   choices: [Rule],
 ) -> Bool {
   every rule in choices {
-    if is_against(rule, trick, route) { way_with(room, rule, in_force) is none }
+    if is_against(rule, trick, route) { quick_way_with(room, rule, in_force) is none }
   }
 }
 
@@ -159,13 +159,13 @@ table kind(rule: Rule) -> Kind {
 fn best_fair_rule(room: Room, ideas: [Rule], in_force: [Rule]) -> (Rule, List<Step>)? {
   claim if result is some((rule, way)) { ideas.has(rule) and is_fair(room, rule, in_force, way) }
   claim if result is none {
-    every rule in ideas { way_with(room, rule, in_force) is none }
+    every rule in ideas { quick_way_with(room, rule, in_force) is none }
   }
 
   var shortlist = List<(Rule, List<Step>)>()
   for at, rule in ideas {
     invariant if shortlist.is_empty() {
-      every tried in ideas[..at] { way_with(room, tried, in_force) is none }
+      every tried in ideas[..at] { quick_way_with(room, tried, in_force) is none }
     }
 
     invariant every entry in shortlist {
@@ -174,7 +174,7 @@ fn best_fair_rule(room: Room, ideas: [Rule], in_force: [Rule]) -> (Rule, List<St
 
     if shortlist.size == shortlist_size or (is_ban(rule) and not shortlist.is_empty()) { break }
     if shortlist.any(((listed, _)) => kind(listed) == kind(rule)) { continue }
-    if way_with(room, rule, in_force) is some(way) { shortlist.push((rule, way)) }
+    if quick_way_with(room, rule, in_force) is some(way) { shortlist.push((rule, way)) }
   }
 
   ideal_steps = 10 + 2 * in_force.size

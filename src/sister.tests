@@ -82,7 +82,7 @@ test "she doesn't ban the door in other words while a milder rule is fair" {
 test "she doesn't choose a ban even when it would make the crossing a better length" {
   in_force: List<Rule> = [:limit(:toss, 2)]
   ideas: List<Rule> = [:limit(:ride, 0), :colors(:blue, :green)]
-  expect ideas.map(rule => way_with(:monday, rule, in_force)?.size) == [13, 9]
+  expect ideas.map(rule => quick_way_with(:monday, rule, in_force)?.size) == [13, 9]
   left_out = rules.catalog(:monday).filter(rule => not ideas.has(rule))
   expect ruling_on(by_basket, in_force, left_out, each(0..4))?.rule == ideas[1]
 }
@@ -90,7 +90,7 @@ test "she doesn't choose a ban even when it would make the crossing a better len
 test "she prefers a rule that makes the crossing a little longer to one that leaves it short" {
   in_force: List<Rule> = [:limit(:toss, 2), :limit(:swing, 0)]
   ideas: List<Rule> = [:colors(:blue, :green), :keep_out(:ride, :cat)]
-  expect ideas.map(rule => way_with(:monday, rule, in_force)?.size) == [9, 13]
+  expect ideas.map(rule => quick_way_with(:monday, rule, in_force)?.size) == [9, 13]
   left_out = rules.catalog(:monday).filter(rule => not ideas.has(rule))
   expect ruling_on(by_basket, in_force, left_out, each(0..4))?.rule == ideas[1]
 }

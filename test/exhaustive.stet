@@ -1,4 +1,4 @@
-// Checks the game's own search, her choice of trick and the hints, by trying every way across.
+// Checks the game's own searches, her choice of trick and the hints, by trying every way across.
 import random { Rng }
 import /src/game { Game }
 import /src/room { Color, Direction, Room }
@@ -9,7 +9,7 @@ import /src/search
 import /src/sister
 
 // Whether any crossing at all obeys these rules. This has no bound, shares no code with the game's
-// search, and tells scenes apart by where everything is, so it's far too slow to play with.
+// searches, and tells scenes apart by where everything is, so it's far too slow to play with.
 pub fn can_cross(in_force: [Rule], room: Room = :monday) -> Bool {
   can_go_on(in_force, Scene.start(room))
 }
@@ -56,12 +56,12 @@ fn memory(rule: Rule, past: Past) -> Int {
 // same.
 pub data Spared { rescue: Int, trick: Trick, fair_rules: List<Rule> }
 
-// Plays a whole game by the routes that the game's search finds.
+// Plays a whole game by the routes that the quick search finds.
 pub fn spared_tricks(seed: Int, room: Room = :monday) -> List<Spared> {
   var played = Game.new(seed, room), spared = List<Spared>()
   for rescue in 1..game.animals.size {
     before = copy played.rules
-    taken = search.find_crossing(room, before) else panic("there's no way across")
+    taken = search.quick(room, before) else panic("there's no way across")
     for step in taken { _ = played.play(step.move) }
     target: Trick? = if played.rescue() is :new_rule(_, trick) { trick } else { none }
     for trick in sister.favorites(taken) {

@@ -5,7 +5,7 @@ import /src/room { Room }
 import /src/speech { speech }
 import ./playing { five_rescues, new_game, press_without_view }
 
-// On Friday with --seed 425, her search for a way to trade back after these runs to its bound.
+// On Friday with --seed 425, the careful search for a trade back after these runs to its bound.
 pub const to_slowest_refusal = [
   "klljjllblgjyll", "s1klljjllbjglyll", "klljjllblyjgll", "klljjbhjllllllll", "klljjbhjlllllylgll",
   "klljjhkljjlkhjll", "s2klljjllblyjgll\r",

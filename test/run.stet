@@ -76,7 +76,7 @@ fn main() {
   dead_end = "kbkglyl{"hl".repeat(500)}t"
   play("{program}", [(dead_end, "1,001 steps."), ("r{door_keys}", "NEW RULE")], "qq")
 
-  // A trade back whose search runs to its bound, and then one that she makes.
+  // A trade back whose careful search runs to its bound, and then one that she makes.
   play(
     "{program} --room 5 --seed 425",
     [("{to_slowest_refusal}w", "I can't find a way across"), ("s1w", "here's your last cookie")],
