@@ -1,6 +1,7 @@
 // The state of the interface, and what each key does to it.
 import extra/tui { Key }
-import ./game { Game, Hint, Objection, Verdict, is_traded_back, names_exactly }
+import ./game { Game, Objection, Verdict, is_traded_back, names_exactly }
+import ./hints { Hint }
 import ./room { Color, Direction, Room, RoomNumber }
 import ./route { end_of }
 import ./scene { Hitch, Move, Step }
@@ -148,7 +149,7 @@ pub fn App.press(edit self, key: Key) {
       and @game.has_traded_back
       and @game.route == old @game.route
       and @game.steps() == old @game.steps()
-      and @game.hints == old @game.hints
+      and @game.hints.count == old @game.hints.count
   } else if (old self).starts_over_in(key) is none {
     @game.has_traded_back == old @game.has_traded_back
   }

@@ -1,5 +1,6 @@
 // One game: the crossing in progress, the rules so far, and the animals that are safe.
 import random { Rng }
+import ./hints { Hint, Hints, Place, is_as_good, is_as_good_as_searching, leads_along }
 import ./room { Room }
 import ./route { end_of, is_crossing, is_possible, obeys }
 import ./rules { Rule }
@@ -28,25 +29,18 @@ pub type Game {
   pub readonly has_traded_back: Bool = false,
   pub readonly route: List<Step> = [],
   pub readonly rescued: Size = 0,
-  pub readonly hints: Size = 0,
+  pub readonly hints: Hints,
   earlier_steps: Size = 0,  // Those of the crossings that he has finished.
   way: List<Step>,          // The way across that she knows.
-  hinted_way: List<Step>,   // The one that the hints follow, which she never looks at.
   rng: Rng,
 
-  // A key that's held repeats faster than a search can run, so neither t nor w repeats its search.
-  last_hinted_at: (List<Rule>, List<Step>)? = none,  // The rules and the route at the latest hint.
+  // A key that's held repeats faster than a search can run, so w doesn't repeat its search.
   last_search: (List<Rule>, List<Step>?)? = none,  // The rules that she tried, and what she found.
 }
   // There's always a way across that obeys all of the rules together.
-  claim is_crossing(@room, @way, @rules) and is_crossing(@room, @hinted_way, @rules)
+  claim is_crossing(@room, @way, @rules) and is_crossing(@room, @hints.way, @rules)
 
   // What's remembered of a search is never out of date.
-  claim if @last_hinted_at is some((in_force, taken)) {
-    if search.quick(@room, in_force, taken) is some(found) {
-      taken.is_prefix_of(@hinted_way) and @hinted_way.size <= found.size
-    }
-  }
   claim if @last_search is some((tried, found)) { found == search.careful(@room, tried) }
 
   // He never gets away with an impossible step, or with breaking a rule.
@@ -95,9 +89,6 @@ pub type Outcome = moved | blocked(Hitch) | breaks(Step, List<Size>)
 // What the sister says after a rescue.
 pub type Verdict = new_rule(Rule, target: Trick) | stumped | beaten
 
-// The step to take next, or how many steps to take back first.
-pub type Hint = next(Step) | back_up(Size)
-
 // Why she won't trade back. `broken` holds how many steps he'd have to take back first.
 pub type Objection = only_once | holds_no_snack | no_way | broken(Size)
 
@@ -120,17 +111,12 @@ pub spec fn Game.is_fresh(self) -> Bool {
     and not @has_traded_back
     and @route.is_empty()
     and @rescued == 0
-    and @hints == 0
+    and @hints.count == 0
     and @steps() == 0
 }
 
 spec fn Game.is_same_but_for_hints(self, other: Game) -> Bool {
-  identical(self, Game {
-    ..other,
-    hints: @hints,
-    hinted_way: @hinted_way,
-    last_hinted_at: @last_hinted_at,
-  })
+  identical(self, Game { ..other, hints: @hints })
 }
 
 pub spec fn Game.is_same_but_for_last_search(self, other: Game) -> Bool {
@@ -141,7 +127,7 @@ pub fn Game.new(seed: Int, room: Room = :monday) -> Game {
   claim result.is_fresh() and result.room == room
 
   way = search.quick(room, []) else panic("the room can't be crossed")
-  Game { room, way, hinted_way: way, rng: random.new(seed) }
+  Game { room, way, hints: Hints.new(way), rng: random.new(seed) }
 }
 
 // A new game, whose seed follows from this one's.
@@ -216,87 +202,32 @@ pub fn Game.restart_crossing(edit self) {
   @route.clear()
 }
 
-// A new hint searches afresh, since the way that's kept may have a detour that he has since undone,
-// or one for a rule that he has bought off. That way stays unless there's a better one, since the
-// search can miss it, and one hint after another has to lead to the stairs. If the quick search
-// finds none, backtracking tries each step, as far back as where he left the way that's kept.
 pub fn Game.hint(edit self) -> Hint {
   require not @scene().has_arrived()
 
-  // A step that's suggested can be made from here, and breaks no rule.
+  // It leads him along a way across, or back onto it. So its step can be made, and breaks no rule.
+  claim leads_along(result, @route, @hints.way)
   claim if result is :next(step) {
     end_of(@room, @route).attempt(step.move) == :made(step)
       and not @rules.any(rule => rule.forbids(step))
   }
 
-  // It's the next step of a way across, which is no longer than the search's way from here.
-  claim if result is :next(step) { (@route + [step]).is_prefix_of(@hinted_way) }
-  claim if search.quick(@room, @rules, @route) is some(found) {
-    result is :next(_) and @hinted_way.size <= found.size
+  // That way is as good as the last hint's, so following them can't lead him in circles.
+  claim is_as_good(@hints.way, old @hints.way, @route)
+
+  // It's as good as the searches can find, and they don't run again if he asks again from there.
+  spec here = Place { room: old @room, rules: old @rules, route: old @route }
+  claim @hints.last_asked_at == here
+  claim if old @hints.last_asked_at == here {
+    @hints.way == old @hints.way and search.explore never called
+  } else {
+    is_as_good_as_searching(@hints.way, old @hints.way, here)
   }
 
-  // While he follows the hints, the way never gets longer, so they can't lead him in circles.
-  claim if @route.is_prefix_of(old @hinted_way) {
-    result is :next(_) and @hinted_way.size <= old @hinted_way.size
-  }
+  // It's counted, and changes nothing but the hints.
+  claim @hints.count == old @hints.count + 1 and @is_same_but_for_hints(old self)
 
-  // He's told to take back only steps that he has made, and they put him on a known way across.
-  claim if result is :back_up(count) {
-    1 <= count <= @route.size and @route[..@route.size - count].is_prefix_of(@hinted_way)
-  }
-
-  // He keeps every step that's on that way.
-  claim if result is :back_up(count) {
-    not @route[..@route.size - count + 1].is_prefix_of(@hinted_way)
-  }
-
-  // No fewer would do: from any later step, no way was known, and backtracking finds none.
-  claim if result is :back_up(count) {
-    every kept in @route.size - count + 1..@route.size + 1 {
-      not @route[..kept].is_prefix_of(old @hinted_way)
-    }
-  }
-
-  spec is_repeat = old @last_hinted_at == (old @rules, old @route)
-  spec fewest = steps_in_common(old @route, old @hinted_way) + 1
-  claim if result is :back_up(count)
-      and not is_repeat
-      and search.backtracking(@room, @rules, @route, fewest) is some(found) {
-    not @route[..@route.size - count + 1].is_prefix_of(found)
-  }
-
-  // Asked again in the same place, it says the same without searching.
-  claim @last_hinted_at == (@rules, @route)
-  claim if is_repeat {
-    @hinted_way == old @hinted_way and search.explore never called
-  }
-
-  // It's counted, and changes nothing else but what's kept for later hints.
-  claim @hints == old @hints + 1 and @is_same_but_for_hints(old self)
-
-  @hints += 1
-  if @last_hinted_at != (@rules, @route) {
-    on_way = steps_in_common(@route, @hinted_way)
-    if search.quick(@room, @rules, @route) is some(found) {
-      if on_way < @route.size or found.size < @hinted_way.size { @hinted_way = found }
-    } else if search.backtracking(@room, @rules, @route, on_way + 1) is some(found) {
-      @hinted_way = found
-    }
-
-    @last_hinted_at = (@rules, @route)
-  }
-
-  shared = steps_in_common(@route, @hinted_way)
-  if shared == @route.size { :next(@hinted_way[shared]) } else { :back_up(@route.size - shared) }
-}
-
-fn steps_in_common(a: [Step], b: [Step]) -> Size {
-  claim result <= a.size and result <= b.size and a[..result] == b[..result]
-  claim if result < a.size and result < b.size { a[result] != b[result] }
-
-  var shared = 0
-  while shared < a.size and shared < b.size and a[shared] == b[shared] { shared += 1 }
-  shared
+  @hints.ask(Place { room: @room, rules: @rules, route: @route })
 }
 
 pub fn Game.snacks_left(self) -> Int {
@@ -308,11 +239,11 @@ pub fn Game.snacks_left(self) -> Int {
 
 pub fn Game.score(self) -> Score {
   require @is_won()
-  claim result.hints == @hints
+  claim result.hints == @hints.count
     and result.steps == @steps()
     and result.snacks_left == 3 - @traded.size
 
-  Score { hints: @hints, steps: @steps(), snacks_left: @snacks_left() }
+  Score { hints: @hints.count, steps: @steps(), snacks_left: @snacks_left() }
 }
 
 // Gives up a snack to be rid of the rule at this position. Returns false if there's no snack, or no
@@ -361,14 +292,14 @@ pub fn Game.trade_back(edit self) -> Objection? {
     is_traded_back(old @rules, old @traded, @rules, @traded)
       and @snacks_left() == old @snacks_left() + 1
       and not old @has_traded_back
+      and @hints.count == old @hints.count
       and identical(self, Game {
         ..old self,
         rules: @rules,
         traded: @traded,
         has_traded_back: true,
         way: @way,
-        hinted_way: @hinted_way,
-        last_hinted_at: @last_hinted_at,
+        hints: @hints,
         last_search: @last_search,
       })
   }
@@ -388,7 +319,7 @@ pub fn Game.trade_back(edit self) -> Objection? {
   @rules.push(rule)
   @traded.truncate(@traded.size - 1)
   @has_traded_back = true
-  if not obeys(@hinted_way, [rule]) { (@hinted_way, @last_hinted_at) = (way, none) }
+  if not obeys(@hints.way, [rule]) { @hints.switch_to(way) }
   @way = way
   none
 }
@@ -435,7 +366,7 @@ pub fn Game.rescue(edit self) -> Verdict {
   claim if result is :new_rule(rule, target) { sister.is_against(rule, target, old @route) }
 
   claim @rescued == old @rescued + 1 and @traded == old @traded and @route.is_empty()
-  claim @hints == old @hints and (result is :beaten) == (@rescued == 8)
+  claim @hints.count == old @hints.count and (result is :beaten) == (@rescued == 8)
   claim @has_traded_back == old @has_traded_back
 
   // The steps of this crossing still count, and only once.
@@ -448,7 +379,8 @@ pub fn Game.rescue(edit self) -> Verdict {
   ruling = sister.study(@room, taken, @rules, rules.left_after(@room, @traded), edit @rng)
     else return :stumped
   @rules.push(ruling.rule)
-  (@way, @hinted_way, @last_hinted_at) = (ruling.way, ruling.way, none)
+  @hints.switch_to(ruling.way)
+  @way = ruling.way
   :new_rule(ruling.rule, ruling.target)
 }
 

@@ -1,6 +1,7 @@
 import /test/exhaustive
 import /test/playing { by_basket, by_door, by_table, moves }
 import ./helpers { steps }
+import ./hints { uncounted }
 import ./room { Direction }
 import ./route { is_crossing }
 
@@ -12,7 +13,14 @@ pub fn game_with(in_force: List<Rule>, room: Room = :monday) -> Game {
   require in_force.size < animals.size, Set.of(in_force).size == in_force.size
 
   way = search.quick(room, in_force) else panic("these rules leave no way")
-  Game { room, rules: in_force, rescued: in_force.size, way, hinted_way: way, rng: random.new(1) }
+  Game {
+    room,
+    rules: in_force,
+    rescued: in_force.size,
+    way,
+    hints: Hints.new(way),
+    rng: random.new(1),
+  }
 }
 
 test "a refused step names each rule that it breaks, and changes nothing" {
@@ -119,7 +127,7 @@ test "a hint carries on from where he is, or says how far to back up" {
 fn Game.follow_hints(edit self) -> List<Step> {
   var suggested = List<Step>()
   while not @scene().has_arrived() {
-    expect @hints < 100
+    expect @hints.count < 100
     match @hint() {
       :next(step) => {
         expect @play(step.move) == :moved
@@ -287,7 +295,7 @@ test "in the other rooms too, a hint takes back just enough steps, and then lead
   var game = game_with([:limit(:toss, 2), :heading(:ride, :down), :zigzag(:swing)], room)
   var dead_ends = 0
   for ramble in helpers.rambles(0, room) + helpers.rambles(1, room) {
-    (game.route, game.hints) = ([], 0)
+    (game.route, game.hints) = ([], uncounted(game.hints))
     for step in ramble { _ = game.play(step.move) }
     if not game.scene().has_arrived() and game.count_down() > 0 { dead_ends += 1 }
   }
@@ -329,7 +337,7 @@ test "trading back returns the latest snack and its rule, once in a game" {
   game.play_all("^")
   expect game.trade_back() is none
   expect game.rules == [second, first] and game.traded == [third] and game.snacks_left() == 2
-  expect game.route == steps("^") and game.hints == 0
+  expect game.route == steps("^") and game.hints.count == 0
   expect game.trade_back() == :only_once and game.traded == [third]
   expect game.bargain(1) and game.trade_back() == :only_once and game.rules == [second]
 }

@@ -129,8 +129,10 @@ pub fn careful(room: Room, rules: [Rule]) -> List<Step>? {
 // share what they've seen, and one bound, however long the route is. Each may use half of what's
 // left of that, so that one vast dead end doesn't hide a way from the steps before it.
 pub fn backtracking(room: Room, rules: [Rule], route: [Step], fewest: Size) -> List<Step>? {
+  require fewest <= route.size
+
   claim if result is some(found) {
-    is_crossing(room, found, rules) and fewest <= route.size and route[..fewest].is_prefix_of(found)
+    is_crossing(room, found, rules) and route[..fewest].is_prefix_of(found)
   }
 
   // It gives up a step only after searching from there, and finding no way on.

@@ -1,6 +1,7 @@
 // The words under the picture of the room.
 import ./app { App, RoomList }
-import ./game { Game, Hint, Objection, Verdict, animals, snacks }
+import ./game { Game, Objection, Verdict, animals, snacks }
+import ./hints { Hint }
 import ./room { Room }
 import ./scene { Hitch, Perch, Step, Trick }
 import ./scoreboard { Saving, Standing }

@@ -13,6 +13,6 @@ test "every press of a held key counts, and so do the keys behind it" {
 
   app = new_game(1, :thursday)
   speech = type_in_view(edit app, "k 1h h 2h {"t".repeat(90)}").speech()
-  expect speech.ends_with("Take back 1 step.") and app.game.hints == 90
-  expect type_in_view(edit app, "u t m").has("YOUR BEST") and app.game.hints == 91
+  expect speech.ends_with("Take back 1 step.") and app.game.hints.count == 90
+  expect type_in_view(edit app, "u t m").has("YOUR BEST") and app.game.hints.count == 91
 }

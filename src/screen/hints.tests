@@ -61,7 +61,8 @@ test "at a dead end, the hint sends him back only as far as he needs to go" {
   (keys, count) = each(("k 2l j h j 1j k k l j l k 3j", 1), ("k 1k 2l 3j k h j j", 5))
   var app = new_game()
   speech = type_in_view(edit app, "{keys} t").speech()
-  expect speech.ends_with("Take back {count.with_noun("step", "steps")}.") and app.game.hints == 1
+  expect speech.ends_with("Take back {count.with_noun("step", "steps")}.")
+    and app.game.hints.count == 1
 
   expect type_in_view(edit app, "{"u".repeat(count - 1)} t").speech().ends_with("Take back 1 step.")
   type_in_view(edit app, "u t")

@@ -90,7 +90,7 @@ test "undo, restart, a hint, the help and a change of mind leave the rest of the
     ("su", ">v>", 1),
   )
   expect progress(type_in_view(edit app, keys)) == before and app.mode is :crossing
-  expect app.game.route == helpers.steps(left) and app.game.hints == hints
+  expect app.game.route == helpers.steps(left) and app.game.hints.count == hints
 }
 
 test "the screen counts the steps of the finished crossings, and of the one in progress" {

@@ -117,6 +117,6 @@ pub fn state_of(
     now.rules,
     now.traded,
     now.rescued,
-    now.hints,
+    now.hints.count,
   )
 }

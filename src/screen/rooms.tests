@@ -10,7 +10,7 @@ test "a whole game is won from the keyboard, and Enter starts another" {
   var app = new_game(each(1, 2, 3))
   speech = win_by_hints(edit app).speech()
   expect speech.contains(
-    "YOU WIN, with {app.game.hints} hints, {app.game.steps()} steps and 3 snacks left."
+    "YOU WIN, with {app.game.hints.count} hints, {app.game.steps()} steps and 3 snacks left."
   )
   expect type_in_view(edit app, "\r").text() == screen_after("").text()
 }
@@ -38,7 +38,7 @@ test "the same number again starts that room from nothing, and then she needn't 
   type_in_view(edit app, each("", "s1 t l"))
   screen = type_in_view(edit app, "m 3 3")
   expect screen.text() == screen_of(new_game(1, :wednesday)).text()
-  expect screen.caption() == "Wednesday, 0 steps" and app.game.hints == 0
+  expect screen.caption() == "Wednesday, 0 steps" and app.game.hints.count == 0
   expect type_in_view(edit app, "h m 5").caption() == "Friday, 0 steps"
 }
 
@@ -57,7 +57,7 @@ test "any other key closes the list, and leaves the game as it was" {
   expect type_in_view(edit app, "m").has("5 Friday")
   if app.game.rescued == 1 { type_in_view(edit app, each("", "2")) }
   key = each("\r", "\x1b", "\x7f", "l", "g", "u", "r", "s", "t", "w", "m", "0", "6")
-  expect type_in_view(edit app, key).text() == left and app.game.hints == 0
+  expect type_in_view(edit app, key).text() == left and app.game.hints.count == 0
 }
 
 test "q and ? work in the list, which is then as he left it" {

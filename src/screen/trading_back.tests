@@ -45,7 +45,7 @@ test "w returns the snack, and its rule is in force again" {
 test "he stays where he is when he trades back, and u and r don't reverse it" {
   var app = announcing()
   traded_back = type_in_view(edit app, "s1 ll w")
-  expect app.game.route == helpers.steps(">>") and app.game.hints == 0
+  expect app.game.route == helpers.steps(">>") and app.game.hints.count == 0
   expect traded_back.caption() == "Monday, 11 steps" and traded_back.snacks() == 3
   for (key, steps) in [("u", 10), ("r", 9)] {
     screen = type_in_view(edit app, key)
