@@ -34,14 +34,11 @@ pub type Game {
   way: List<Step>,          // The way across that she knows.
   rng: Rng,
 
-  // A key that's held repeats faster than a search can run, so w doesn't repeat its search.
-  last_search: (List<Rule>, List<Step>?)? = none,  // The rules that she tried, and what she found.
+  // Her latest search for a way to trade back.
+  last_search: search.Memory = search.Memory.new(),
 }
   // There's always a way across that obeys all of the rules together.
   claim is_crossing(@room, @way, @rules) and is_crossing(@room, @hints.way, @rules)
-
-  // What's remembered of a search is never out of date.
-  claim if @last_search is some((tried, found)) { found == search.careful(@room, tried) }
 
   // He never gets away with an impossible step, or with breaking a rule.
   claim is_possible(@room, @route) and obeys(@route, @rules)
@@ -329,11 +326,7 @@ fn Game.careful_way_with(edit self, rule: Rule) -> List<Step>? {
   claim if result is some(way) { sister.is_fair(@room, rule, @rules, way) }
 
   if obeys(@way, [rule]) { return @way }
-  wanted = @rules + [rule]
-  if @last_search is some((tried, found)) and tried == wanted { return found }
-  found = search.careful(@room, wanted)
-  @last_search = (wanted, found)
-  found
+  @last_search.careful(@room, @rules + [rule])
 }
 
 spec fn is_spared(trick: Trick, taken: List<Step>, verdict: Verdict) -> Bool {

@@ -122,6 +122,27 @@ pub fn careful(room: Room, rules: [Rule]) -> List<Step>? {
     else find_crossing(room, rules, [], max_exact_positions, :exact)
 }
 
+data Finding { room: Room, rules: List<Rule>, way: List<Step>? }
+
+// Remembers the latest careful search, since a key that's held repeats faster than that can run.
+pub type Memory { latest: Finding? }
+  // What's remembered is never out of date.
+  claim if @latest is some(finding) { finding.way == careful(finding.room, finding.rules) }
+
+pub fn Memory.new() -> Memory { Memory { latest: none } }
+
+pub fn Memory.careful(edit self, room: Room, rules: [Rule]) -> List<Step>? {
+  claim result == careful(room, rules)
+
+  if @latest is some(finding) and finding.room == room and finding.rules == rules {
+    return finding.way
+  }
+
+  way = careful(room, rules)
+  @latest = Finding { room, rules, way }
+  way
+}
+
 // Returns a crossing that keeps as many of the route's steps as it can, and at least `fewest`. It
 // searches with exact positions from the route's end, then from a step earlier, and so on.
 //
