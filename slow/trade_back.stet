@@ -30,7 +30,7 @@ fn Tally.try_trading_back(edit self, take played: Game) {
   if objection != :no_way { panic("she had no other reason to refuse") }
 
   @refused += 1
-  all_rules = copy played.rules + played.traded.last_items(1)
+  all_rules = copy played.rules + played.bought_off.last_items(1)
   if exhaustive.can_cross(all_rules, played.room) { @missed += 1 }
 }
 
@@ -41,7 +41,7 @@ fn check(room: Room) -> Bool {
     var played = Game.new(seed, room), rng = random.new(seed)
     for rescue in 1..animals.size {
       cross_by_hints(edit played)
-      if not played.traded.is_empty() { tally.try_trading_back(played) }
+      if not played.bought_off.is_empty() { tally.try_trading_back(played) }
       if not played.rules.is_empty() and (rescue == 1 + seed % 5 or rng.below(8) == 0) {
         _ = played.bargain(rng.below(played.rules.size))
       }

@@ -18,7 +18,7 @@ pub type Notice =
   | blocked(Hitch)
   | refused(Step, broken: List<Size>)
   | hint(Hint)
-  | traded
+  | bargained
   | no_snacks
   | no_rules
   | traded_back
@@ -132,19 +132,19 @@ pub fn App.press(edit self, key: Key) {
   // gets one back unless she says that she has traded back.
   claim if (old self).rule_chosen(key) is some(number) and old @game.snacks_left() > 0 {
     @game.rules == (old @game.rules)[..number - 1] + (old @game.rules)[number..]
-      and @game.traded == old @game.traded + [(old @game.rules)[number - 1]]
+      and @game.bought_off == old @game.bought_off + [(old @game.rules)[number - 1]]
       and @game.route == old @game.route
   } else if (old self).starts_over_in(key) is some(room) {
     @game.is_fresh() and @game.room == room and @mode is :crossing and @room_list is none
   } else if @notice is not some(:traded_back) {
-    @game.traded == old @game.traded and (old @game.rules).is_prefix_of(@game.rules)
+    @game.bought_off == old @game.bought_off and (old @game.rules).is_prefix_of(@game.rules)
   }
 
   // She trades back only when he asks, and only once in a game. He keeps his place, his steps and
   // his count of hints.
   claim if @notice is some(:traded_back) {
     (old self).asks_to_trade_back(key)
-      and is_traded_back(old @game.rules, old @game.traded, @game.rules, @game.traded)
+      and is_traded_back(old @game.rules, old @game.bought_off, @game.rules, @game.bought_off)
       and not old @game.has_traded_back
       and @game.has_traded_back
       and @game.route == old @game.route
@@ -334,7 +334,7 @@ fn App.press_while_bargaining(edit self, key: Key) {
   @mode = :crossing
   :char(typed) = key else return
   number = typed.to_digit(10) else return
-  if number >= 1 and @game.bargain(number - 1) { @notice = :traded }
+  if number >= 1 and @game.bargain(number - 1) { @notice = :bargained }
 }
 
 fn App.ask_to_trade_back(edit self) {

@@ -25,7 +25,7 @@ pub const snacks: [Str; 3] = ["cheese stick", "juice box", "last cookie"]
 pub type Game {
   pub readonly room: Room,
   pub readonly rules: List<Rule> = [],
-  pub readonly traded: List<Rule> = [],  // The rules that he bargained away, one for each snack.
+  pub readonly bought_off: List<Rule> = [],  // One for each snack that she holds.
   pub readonly has_traded_back: Bool = false,
   pub readonly route: List<Step> = [],
   pub readonly rescued: Size = 0,
@@ -45,10 +45,10 @@ pub type Game {
 
   // A rule that's bargained away isn't in force, and he can't spend snacks that he hasn't got.
   claim every rule in @rules {
-    not @traded.has(rule) and @rules.count(other => other == rule) == 1
+    not @bought_off.has(rule) and @rules.count(other => other == rule) == 1
   }
-  claim every rule in @traded { @traded.count(other => other == rule) == 1 }
-  claim @traded.size <= snacks.size
+  claim every rule in @bought_off { @bought_off.count(other => other == rule) == 1 }
+  claim @bought_off.size <= snacks.size
 
   // The latest bargain may be traded back, once in a game. Otherwise every bargain stands, and no
   // stricter form of its rule is added, though one that was already in force may stay.
@@ -57,10 +57,10 @@ pub type Game {
   }
   claim every method {
     if @has_traded_back and not old @has_traded_back {
-      is_traded_back(old @rules, old @traded, @rules, @traded)
+      is_traded_back(old @rules, old @bought_off, @rules, @bought_off)
     } else {
-      (old @traded).is_prefix_of(@traded) and every rule in @rules {
-        (old @rules).has(rule) or not @traded.any(bought => rule.takes_back(bought))
+      (old @bought_off).is_prefix_of(@bought_off) and every rule in @rules {
+        (old @rules).has(rule) or not @bought_off.any(bought => rule.takes_back(bought))
       }
     }
   }
@@ -78,7 +78,8 @@ pub type Game {
   claim every method { old @rescued <= @rescued }
 
   // There's at most one rule for each rescue, and none for the last.
-  claim @rescued <= animals.size and @rules.size + @traded.size <= min(@rescued, animals.size - 1)
+  claim @rescued <= animals.size
+    and @rules.size + @bought_off.size <= min(@rescued, animals.size - 1)
 
 // `breaks` has the positions of the rules that the step would break.
 pub type Outcome = moved | blocked(Hitch) | breaks(Step, List<Size>)
@@ -92,19 +93,19 @@ pub type Objection = only_once | holds_no_snack | no_way | broken(Size)
 // Whether just the latest rule that was bought off has gone back in force, at the end of her list.
 pub spec fn is_traded_back(
   old_rules: [Rule],
-  old_traded: [Rule],
+  old_bought_off: [Rule],
   new_rules: [Rule],
-  new_traded: [Rule],
+  new_bought_off: [Rule],
 ) -> Bool {
-  old_traded.last() is some(rule)
+  old_bought_off.last() is some(rule)
     and new_rules == old_rules + [rule]
-    and new_traded == old_traded[..old_traded.size - 1]
+    and new_bought_off == old_bought_off[..old_bought_off.size - 1]
 }
 
 // Whether nothing has happened yet.
 pub spec fn Game.is_fresh(self) -> Bool {
   @rules.is_empty()
-    and @traded.is_empty()
+    and @bought_off.is_empty()
     and not @has_traded_back
     and @route.is_empty()
     and @rescued == 0
@@ -229,16 +230,16 @@ pub fn Game.hint(edit self) -> Hint {
 
 pub fn Game.snacks_left(self) -> Int {
   // He starts with three, and each rule that he buys off costs one.
-  claim result == 3 - @traded.size
+  claim result == 3 - @bought_off.size
 
-  snacks.size - @traded.size
+  snacks.size - @bought_off.size
 }
 
 pub fn Game.score(self) -> Score {
   require @is_won()
   claim result.hints == @hints.count
     and result.steps == @steps()
-    and result.snacks_left == 3 - @traded.size
+    and result.snacks_left == 3 - @bought_off.size
 
   Score { hints: @hints.count, steps: @steps(), snacks_left: @snacks_left() }
 }
@@ -251,8 +252,8 @@ pub fn Game.bargain(edit self, at: Size) -> Bool {
   // It costs one snack, removes that rule, and changes nothing else.
   claim if result {
     @rules == (old @rules)[..at] + (old @rules)[at + 1..]
-      and @traded == old @traded + [(old @rules)[at]]
-      and identical(self, Game { ..old self, rules: @rules, traded: @traded })
+      and @bought_off == old @bought_off + [(old @rules)[at]]
+      and identical(self, Game { ..old self, rules: @rules, bought_off: @bought_off })
   } else {
     identical(self, old self)
   }
@@ -261,7 +262,7 @@ pub fn Game.bargain(edit self, at: Size) -> Bool {
   claim if result { obeys(@way, [(old @rules)[at]]) }
 
   if @snacks_left() == 0 or at >= @rules.size { return false }
-  @traded.push(@rules.remove(at))
+  @bought_off.push(@rules.remove(at))
   true
 }
 
@@ -269,12 +270,12 @@ pub fn Game.bargain(edit self, at: Size) -> Bool {
 pub spec fn Game.justifies(self, objection: Objection) -> Bool {
   match objection {
     :only_once => @has_traded_back
-    :holds_no_snack => @traded.is_empty()
-    :no_way => @traded.last() is some(rule)
+    :holds_no_snack => @bought_off.is_empty()
+    :no_way => @bought_off.last() is some(rule)
       and not obeys(@way, [rule])
       and search.careful(@room, @rules + [rule]) is none
     // Taking back that many steps leaves none that the rule forbids, and no fewer would.
-    :broken(count) => @traded.last() is some(rule)
+    :broken(count) => @bought_off.last() is some(rule)
       and 1 <= count <= @route.size
       and rule.forbids(@route[@route.size - count])
       and every step in @route[..@route.size - count] { not rule.forbids(step) }
@@ -286,14 +287,14 @@ pub fn Game.trade_back(edit self) -> Objection? {
   // It returns one snack and the rule that it bought, and changes nothing else but what's kept
   // from the searches.
   claim if result is none {
-    is_traded_back(old @rules, old @traded, @rules, @traded)
+    is_traded_back(old @rules, old @bought_off, @rules, @bought_off)
       and @snacks_left() == old @snacks_left() + 1
       and not old @has_traded_back
       and @hints.count == old @hints.count
       and identical(self, Game {
         ..old self,
         rules: @rules,
-        traded: @traded,
+        bought_off: @bought_off,
         has_traded_back: true,
         way: @way,
         hints: @hints,
@@ -307,14 +308,14 @@ pub fn Game.trade_back(edit self) -> Objection? {
   }
 
   if @has_traded_back { return :only_once }
-  rule = @traded.last() else return :holds_no_snack
+  rule = @bought_off.last() else return :holds_no_snack
 
   // Her later rules were made without this one, and so were his steps since the bargain.
   way = @careful_way_with(rule) else return :no_way
   if @route.find_where(step => rule.forbids(step)) is some(at) { return :broken(@route.size - at) }
 
   @rules.push(rule)
-  @traded.truncate(@traded.size - 1)
+  @bought_off.truncate(@bought_off.size - 1)
   @has_traded_back = true
   if not obeys(@hints.way, [rule]) { @hints.switch_to(way) }
   @way = way
@@ -352,13 +353,13 @@ pub fn Game.rescue(edit self) -> Verdict {
   // search finds no fair rule against it.
   claim every trick: Trick {
     if is_spared(trick, old @route, result) {
-      sister.cannot_stop(@room, trick, old @route, old @rules, rules.left_after(@room, @traded))
+      sister.cannot_stop(@room, trick, old @route, old @rules, rules.left_after(@room, @bought_off))
     }
   }
 
   claim if result is :new_rule(rule, target) { sister.is_against(rule, target, old @route) }
 
-  claim @rescued == old @rescued + 1 and @traded == old @traded and @route.is_empty()
+  claim @rescued == old @rescued + 1 and @bought_off == old @bought_off and @route.is_empty()
   claim @hints.count == old @hints.count and (result is :beaten) == (@rescued == 8)
   claim @has_traded_back == old @has_traded_back
 
@@ -369,7 +370,7 @@ pub fn Game.rescue(edit self) -> Verdict {
   @earlier_steps += taken.size
   @rescued += 1
   if @is_won() { return :beaten }
-  ruling = sister.study(@room, taken, @rules, rules.left_after(@room, @traded), edit @rng)
+  ruling = sister.study(@room, taken, @rules, rules.left_after(@room, @bought_off), edit @rng)
     else return :stumped
   @rules.push(ruling.rule)
   @hints.switch_to(ruling.way)

@@ -105,7 +105,7 @@ test "a rule that was bargained away never comes back, even against the same rou
     expect game.rescue() is :new_rule(_, :swing) and game.bargain(0)
   }
 
-  expect Set.of(game.traded).size == 3
+  expect Set.of(game.bought_off).size == 3
 }
 
 test "a hint carries on from where he is, or says how far to back up" {
@@ -215,7 +215,7 @@ test "a rule that was bargained away doesn't come back in other words" {
     expect game.rescue() is :new_rule(_, :swing) and game.bargain(0)
   }
 
-  expect game.traded.count(rule => bans_swinging.has(rule)) <= 1
+  expect game.bought_off.count(rule => bans_swinging.has(rule)) <= 1
 }
 
 // The limits on tossing that she makes after three tosses, in 30 games that go on from this one.
@@ -237,7 +237,7 @@ test "after a bargain she may make a looser limit, and a stricter one only in a 
   var game = game_with([bought])
   expect game.bargain(0)
   expect toss_limits_after(game) == left
-  expect not rules.left_after(:monday, game.traded).has(:limit(:toss, 0))
+  expect not rules.left_after(:monday, game.bought_off).has(:limit(:toss, 0))
   expect toss_limits_after(game.rematch(:monday)) == Set.of([one, two])
 }
 
@@ -336,9 +336,9 @@ test "trading back returns the latest snack and its rule, once in a game" {
   expect game.bargain(2) and game.bargain(0)
   game.play_all("^")
   expect game.trade_back() is none
-  expect game.rules == [second, first] and game.traded == [third] and game.snacks_left() == 2
+  expect game.rules == [second, first] and game.bought_off == [third] and game.snacks_left() == 2
   expect game.route == steps("^") and game.hints.count == 0
-  expect game.trade_back() == :only_once and game.traded == [third]
+  expect game.trade_back() == :only_once and game.bought_off == [third]
   expect game.bargain(1) and game.trade_back() == :only_once and game.rules == [second]
 }
 
@@ -359,13 +359,13 @@ test "she won't trade back a rule that this crossing has broken, until he takes 
 
 // He bought off one rule, and she has made these since.
 pub fn game_after_buying(bought: Rule, in_force: List<Rule>, room: Room = :monday) -> Game {
-  Game { ..game_with(in_force, room), traded: [bought], rescued: in_force.size + 1 }
+  Game { ..game_with(in_force, room), bought_off: [bought], rescued: in_force.size + 1 }
 }
 
 test "she won't trade back a rule that would leave no way across, and he keeps his chance" {
   var game = game_after_buying(:limit(:scoot, 0), [:limit(:swing, 0), :limit(:ride, 0)])
   game.play_all(each("", ">^"))  // Taking back that scoot wouldn't help, so she doesn't ask him to.
-  expect not exhaustive.can_cross(game.rules + game.traded)
+  expect not exhaustive.can_cross(game.rules + game.bought_off)
   expect game.trade_back() == :no_way and game.rules.size == 2 and game.snacks_left() == 2
   expect game.bargain(0) and game.trade_back() is none
 }
@@ -398,7 +398,7 @@ test "once a rule is traded back, she may make its stricter forms" {
 test "a rule is traded back even if it's stricter than one that stays bought off" {
   var game = game_with([:limit(:toss, 2), :limit(:toss, 1)])
   expect game.bargain(0) and game.bargain(0) and game.trade_back() is none
-  expect game.rules == [:limit(:toss, 1)] and game.traded == [:limit(:toss, 2)]
+  expect game.rules == [:limit(:toss, 1)] and game.bought_off == [:limit(:toss, 2)]
 }
 
 test "trading back at once leaves her to make the rule that she would have made anyway" {

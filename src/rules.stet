@@ -153,11 +153,11 @@ fn every_wording() -> List<Rule> {
 }
 
 // The rules that she may still make, once he has bought off these.
-pub fn left_after(room: Room, traded: [Rule]) -> List<Rule> {
+pub fn left_after(room: Room, bought_off: [Rule]) -> List<Rule> {
   claim every rule: Rule {
     result.has(rule)
-      == (catalog(room).has(rule) and not traded.any(bought => rule.takes_back(bought)))
+      == (catalog(room).has(rule) and not bought_off.any(bought => rule.takes_back(bought)))
   }
 
-  catalog(room).filter(rule => not traded.any(bought => rule.takes_back(bought)))
+  catalog(room).filter(rule => not bought_off.any(bought => rule.takes_back(bought)))
 }

@@ -20,7 +20,7 @@ pub fn speech(app: App) -> Speech {
     some(:blocked(hitch)) => Speech { text: hitch_text(hitch) }
     some(:refused(_, broken)) => Speech { text: refusal(app.game, broken), is_hers: true }
     some(:hint(hint)) => Speech { text: "{animals[app.game.rescued]} whispers: {hint_text(hint)}" }
-    some(:traded) => Speech { text: deal(app.game), is_hers: true }
+    some(:bargained) => Speech { text: deal(app.game), is_hers: true }
     some(:no_snacks) => Speech { text: "No snack, no deal.", is_hers: true }
     some(:no_rules) => Speech { text: "I haven't even made any rules. Yet.", is_hers: true }
     some(:traded_back) => Speech { text: deal_undone(app.game), is_hers: true }
@@ -34,7 +34,7 @@ pub fn speech(app: App) -> Speech {
         text: "Toss the {color.name} cushion which way? You'll hop onto it.",
       }
       :bargaining => Speech {
-        text: "Give me your {snacks[app.game.traded.size]}, and I'll drop one rule. Which number?",
+        text: "Give me your {snacks[app.game.bought_off.size]}, and I'll drop one rule. Which number?",
         is_hers: true,
       }
       :reviewing(route, verdict) => Speech { text: review(app.game, route, verdict), is_hers: true }
@@ -99,13 +99,13 @@ fn hint_text(hint: Hint) -> Text {
 }
 
 fn deal(game: Game) -> Text {
-  latest = game.traded.size - 1
-  "Mmm, your {snacks[latest]}. Deal. You can forget this one:\n{game.traded[latest].text()}."
+  latest = game.bought_off.size - 1
+  "Mmm, your {snacks[latest]}. Deal. You can forget this one:\n{game.bought_off[latest].text()}."
 }
 
 fn deal_undone(game: Game) -> Text {
   rule = game.rules[game.rules.size - 1]
-  "Fine, here's your {snacks[game.traded.size]}. This rule is back:\n{rule.text()}!"
+  "Fine, here's your {snacks[game.bought_off.size]}. This rule is back:\n{rule.text()}!"
 }
 
 fn objection_text(game: Game, objection: Objection) -> Text {
@@ -120,7 +120,7 @@ fn objection_text(game: Game, objection: Objection) -> Text {
   }
 }
 
-fn latest_bought(game: Game) -> Text { game.traded[game.traded.size - 1].text() }
+fn latest_bought(game: Game) -> Text { game.bought_off[game.bought_off.size - 1].text() }
 
 table complaint(trick: Trick) -> Str {
   :toss  => "you and those cushions"

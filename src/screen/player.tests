@@ -115,7 +115,7 @@ pub fn state_of(
     app.is_reading_help,
     now.route,
     now.rules,
-    now.traded,
+    now.bought_off,
     now.rescued,
     now.hints.count,
   )

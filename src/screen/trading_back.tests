@@ -62,7 +62,7 @@ test "w trades back the latest bargain, and the earlier one stands" {
   screen = type_in_view(edit app, "s2 s1 w")
   expect screen.speech() == "“Fine, here's your juice box. This rule is back: {no_long_rides}!”"
   expect screen.snacks() == 2 and screen.rules().map(it => it.words) == [no_long_rides]
-  expect app.game.traded == [:ticket(:toss, :piano)]
+  expect app.game.bought_off == [:ticket(:toss, :piano)]
 }
 
 test "the snack that's traded back counts in the ending, and in the room's best" {
