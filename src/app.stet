@@ -24,8 +24,10 @@ pub type Notice =
   | traded_back
   | no_trade_back(Objection)
 
-// The list of rooms is shown over the game, which waits behind it.
 pub type RoomList = choosing | confirming(Room)
+
+// Each of these covers the ones after it, which wait behind it as he left them.
+pub type Layer = quit_question | help | room_list(RoomList) | game
 
 pub data App {
   game: Game,
@@ -39,6 +41,13 @@ pub data App {
 }
 
 pub fn App.new(seed: Int, room: Room = :monday) -> App { App { game: Game.new(seed, room) } }
+
+// The layer that takes the next key, and that the words on the screen are about.
+pub fn App.front(self) -> Layer {
+  if @is_asked_to_quit { return :quit_question }
+  if @is_reading_help { return :help }
+  if @room_list is some(list) { :room_list(list) } else { :game }
+}
 
 table direction_for(key: Key) -> Direction? {
   :left or :char('h')  => :left
@@ -213,16 +222,12 @@ pub fn App.press(edit self, key: Key) {
   }
 
   @notice = none
-  if @is_asked_to_quit or key == :char('q') {
-    @press_about_quitting(key)
-  } else if @is_reading_help or key == :char('?') {
-    @is_reading_help = not @is_reading_help
-  } else if @room_list.take() is some(list) {
-    @press_in_room_list(key, list)
-  } else if key == :char('m') and @mode is :crossing | :reviewing(_, _) {
-    @room_list = :choosing
-  } else {
-    @press_in_game(key)
+  match (@front(), key) {
+    (:quit_question, _) | (_, :char('q')) => @press_about_quitting(key)
+    (:help, _) => @is_reading_help = false
+    (_, :char('?')) => @is_reading_help = true
+    (:room_list(list), _) => @press_in_room_list(key, list)
+    (:game, _) => @press_in_game(key)
   }
 }
 
@@ -251,8 +256,9 @@ pub fn App.press_about_quitting(edit self, key: Key) {
   @is_asked_to_quit = not @has_quit
 }
 
-// The list has been closed, and opens again only if she has to ask.
+// Any key closes the list, unless she has to ask.
 fn App.press_in_room_list(edit self, key: Key, list: RoomList) {
+  @room_list = none
   room = room_for(key) else return
   match list {
     :choosing if @game.has_much_to_lose() => @room_list = :confirming(room)
@@ -279,6 +285,7 @@ fn App.press_in_game(edit self, key: Key) {
 fn App.press_while_reviewing(edit self, key: Key) {
   match key {
     :enter | :char(' ') => if @game.is_won() { @start_over(@game.room) } else { @mode = :crossing }
+    :char('m') => @room_list = :choosing
     :char('s') if not @game.is_won() => {
       @mode = :crossing
       @offer_snack()
@@ -299,6 +306,7 @@ fn App.press_while_crossing(edit self, key: Key) {
     :char('r') => @game.restart_crossing()
     :char('s') => @offer_snack()
     :char('w') => @ask_to_trade_back()
+    :char('m') => @room_list = :choosing
     :char('t') => @notice = :hint(@game.hint())
     else => {}
   }

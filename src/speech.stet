@@ -11,11 +11,18 @@ import ./sister
 pub data Speech { text: Text, is_hers: Bool = false }
 
 pub fn speech(app: App) -> Speech {
-  if app.is_asked_to_quit {
-    return Speech { text: "Giving up? Then the animals are MINE. Press q again.", is_hers: true }
+  match app.front() {
+    :quit_question => Speech {
+      text: "Giving up? Then the animals are MINE. Press q again.",
+      is_hers: true,
+    }
+    :help => Speech { text: "" }  // It fills the screen.
+    :room_list(list) => about_rooms(list)
+    :game => about_game(app)
   }
+}
 
-  if app.room_list is some(list) { return about_rooms(list) }
+fn about_game(app: App) -> Speech {
   match app.notice {
     some(:blocked(hitch)) => Speech { text: hitch_text(hitch) }
     some(:refused(_, broken)) => Speech { text: refusal(app.game, broken), is_hers: true }

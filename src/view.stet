@@ -2,7 +2,7 @@
 import colors { ColorSupport }
 import extra/term_ui as ui
 import extra/tui { Frame, Run, Style }
-import ./app { App }
+import ./app { App, Mode }
 import ./board
 import ./game { animals }
 import ./room { Color, Room }
@@ -83,7 +83,7 @@ fn fits(size: (Int, Int)) -> Bool { size.0 >= width and size.1 >= height }
 
 fn draw_too_small(edit frame: Frame, app: App) {
   var row = 0
-  if app.is_asked_to_quit { row = put_speech(edit frame, 0, 0, frame.columns, app) }
+  if app.front() is :quit_question { row = put_speech(edit frame, 0, 0, frame.columns, app) }
   request = "Please make the window at least {width} by {height}."
   _ = put_wrapped(edit frame, 0, row, frame.columns, request, plain)
 }
@@ -92,11 +92,12 @@ fn draw(app: App, beats: Size, palette: ColorSupport = :ansi256) -> Frame {
   var frame = Frame.new((width, height))
   frame.put(1, height - 1, key_help(app), faint)
   frame.put(1, 0, "LITTLE SISTER'S LAVA", Style { color: :red, bold: true })
-  if app.is_reading_help and not app.is_asked_to_quit {
+  if app.front() is :help {
     _ = put_wrapped(edit frame, 1, 2, width - 2, help, plain)
     return frame
   }
 
+  // The question about quitting takes only the place of the speech, so the room or the list shows.
   draw_progress(edit frame, app)
   if app.room_list is none {
     draw_crossing(edit frame, app, beats, palette)
@@ -225,16 +226,18 @@ fn is_lit(app: App, at: Size) -> Bool {
 }
 
 fn key_help(app: App) -> Str {
-  if app.is_asked_to_quit { return "q quit  any other key to stay" }
-  if app.is_reading_help { return "Press any key to play" }
-  if app.room_list is some(list) {
-    return match list {
-      :choosing => "1-5 start a new game  Esc back to this one  ? help  q quit"
-      :confirming(_) => "The same number starts over  Esc back to this game  ? help  q quit"
-    }
+  match app.front() {
+    :quit_question => "q quit  any other key to stay"
+    :help => "Press any key to play"
+    :room_list(:choosing) => "1-5 start a new game  Esc back to this one  ? help  q quit"
+    :room_list(:confirming(_)) =>
+      "The same number starts over  Esc back to this game  ? help  q quit"
+    :game => key_help_in_game(app.mode)
   }
+}
 
-  match app.mode {
+fn key_help_in_game(mode: Mode) -> Str {
+  match mode {
     :crossing => "←↑↓→  1-3 toss  u undo  r restart  s bargain  t hint  m rooms  ? help  q quit"
     :aiming(_) => "←↑↓→ toss it  Esc keep it"
     :bargaining => "1-9 the rule to buy off  Esc keep the snack"
