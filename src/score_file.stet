@@ -31,13 +31,13 @@ fn read(file: Path) -> List<u8>? {
 pub fn save(file: Path, wins: Bests) -> Bests {
   claim never uses files except [io.update]
 
-  var found = Bests.new()
+  var held_before = Bests.new()
   io.update(file, max_bytes, f: contents => {
-    found = decode(contents)
-    with_wins(found, wins)
+    held_before = decode(contents)
+    with_wins(held_before, wins)
   })
 
-  found
+  held_before
 }
 
 fn with_wins(found: Bests, wins: Bests) -> List<u8> {

@@ -5,15 +5,15 @@ import ./room { Room }
 import ./score_file
 import ./scores { Bests, Score }
 
-// What became of a room's best. `no_file` means that the file can't be read, or doesn't hold
-// scores.
-pub type Saving = saved | failed | no_file
+// What became of a room's best. A file is unusable if it can't be read or doesn't hold scores, or
+// if there's nowhere to keep one. One that's merely missing is usable, and holds no bests yet.
+pub type Saving = saved | failed | unusable_file
 
 // How the latest win compares. `best` is the room's best, which is that win if `is_new`.
 pub data Standing { best: Score, is_new: Bool, saving: Saving }
 
 pub type Scoreboard {
-  saved: Bests? = none,          // What the file held when it was last read, if it held scores.
+  saved: Bests? = none,          // What the file held when it was last read, if it was usable.
   unsaved: Bests = Bests.new(),  // His wins that haven't reached the file.
   pub readonly standing: Standing? = none,
 }
@@ -29,7 +29,7 @@ fn Scoreboard.is_unsaved(self, room: Room) -> Bool {
   @unsaved.get(room) is some(score) and score.beats(@saved?.get(room))
 }
 
-pub fn Scoreboard.has_file(self) -> Bool { @saved is not none }
+pub fn Scoreboard.has_usable_file(self) -> Bool { @saved is not none }
 
 pub fn Scoreboard.reload(edit self, file: Path?) {
   @saved = if file is some(path) { score_file.load(path) } else { none }
@@ -64,27 +64,32 @@ pub fn Scoreboard.record_win(edit self, game: Game, file: Path?) {
   }
 
   (room, score) = (game.room, game.score())
-  var wins = copy @unsaved
+  earlier_wins = @unsaved
+  var wins = copy earlier_wins
   wins.record(room, score)
 
-  @reload(file)
-  found = if file is some(path) and @has_file() { try_to_save(path, wins) } else { none }
-  if found is not none { @saved = found }
-  is_new = score.beats(@best(room))
-  if found is some(bests) {
-    (@saved, @unsaved) = (bests.merged(wins), Bests.new())
-  } else {
-    @unsaved = wins
-  }
+  SaveAttempt { held_before, is_saved } = try_to_save(file, wins)
+  @saved = if is_saved { held_before?.merged(wins) } else { held_before }
+  @unsaved = if is_saved { Bests.new() } else { wins }
 
+  // A new best beats both the file's, which may be another game's, and his own that wasn't saved.
+  is_new = score.beats(held_before?.get(room)) and score.beats(earlier_wins.get(room))
   best = @best(room) else panic("the win wasn't recorded")
   @standing = Standing { best, is_new, saving: @saving(room) }
 }
 
-fn try_to_save(file: Path, wins: Bests) -> Bests? {
-  score_file.save(file, wins) catch _ { return none }
+// `held_before` has the bests that were in the file just before, and is none if it's unusable.
+data SaveAttempt { held_before: Bests?, is_saved: Bool = false }
+
+fn try_to_save(file: Path?, wins: Bests) -> SaveAttempt {
+  path = file else return SaveAttempt { held_before: none }
+
+  // Loading it first keeps the save away from an unusable file, such as a pipe.
+  loaded = score_file.load(path) else return SaveAttempt { held_before: none }
+  held_before = score_file.save(path, wins) catch _ { return SaveAttempt { held_before: loaded } }
+  SaveAttempt { held_before, is_saved: true }
 }
 
 pub fn Scoreboard.saving(self, room: Room) -> Saving {
-  if not @has_file() { :no_file } else if @is_unsaved(room) { :failed } else { :saved }
+  if not @has_usable_file() { :unusable_file } else if @is_unsaved(room) { :failed } else { :saved }
 }

@@ -163,7 +163,7 @@ pub fn standing_text(room: Room, standing: Standing) -> Text {
 }
 
 pub table saving_text(saving: Saving) -> Str {
-  :saved   => ""
-  :failed  => "But it wasn't saved."
-  :no_file => "Scores aren't being saved."
+  :saved         => ""
+  :failed        => "But it wasn't saved."
+  :unusable_file => "Scores aren't being saved."
 }

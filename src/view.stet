@@ -134,7 +134,7 @@ fn draw_room_list(edit frame: Frame, app: App) {
     if app.scores.saving(room) is :failed { frame.put(16, row + 1, "(not saved)", faint) }
   }
 
-  if not app.scores.has_file() { frame.put(1, 15, saving_text(:no_file), strong) }
+  if not app.scores.has_usable_file() { frame.put(1, 15, saving_text(:unusable_file), strong) }
 }
 
 fn shown_route(app: App) -> [Step] {
