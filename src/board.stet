@@ -1,7 +1,7 @@
 // The picture of the room, seen from above.
 import colors { ColorSupport }
 import extra/tui { Frame, Style }
-import ./room { Color, Obstacle, Room, Spot, columns, rows }
+import ./room { Color, Obstacle, Spot, Tile, columns, rows }
 import ./scene { Door, Perch, Scene, Step }
 
 const square_width = 5
@@ -11,16 +11,17 @@ const square_height = 2
 pub const width = columns * square_width + 2
 pub const height = rows * square_height + 2
 
-const lava = Style { color: :numbered(208), background: :numbered(124) }
 const wall = Style { color: :numbered(137) }
 const boy = Style { color: :numbered(231), background: :numbered(16), bold: true }
 const footprint = boy
 const sister = Style { color: :numbered(231), background: :numbered(163), bold: true }
 
-// With 16 colors, the nearest to both of the rug's own is the lava's red.
-table rug_style(palette: ColorSupport) -> Style {
-  :ansi16 => Style { color: :red, background: :black }
-  else    => Style { color: :numbered(131), background: :numbered(52) }
+// How the ground looks on a tile. With 16 colors, the nearest to both of the rug's own is the
+// lava's red.
+table ground_style(tile: Tile, palette: ColorSupport) -> Style {
+  :rug | :ansi16 => Style { color: :red, background: :black }
+  :rug | _       => Style { color: :numbered(131), background: :numbered(52) }
+  _    | _       => Style { color: :numbered(208), background: :numbered(124) }
 }
 
 table ink(color: Color?) -> tui.Color {
@@ -58,41 +59,44 @@ table obstacle_art(obstacle: Obstacle) -> [Str; 2] {
 }
 
 // Each beat moves the bubbles in the lava along.
-pub fn draw(scene: Scene, beat: Size, palette: ColorSupport = :ansi256) -> Frame {
-  rug = rug_style(palette)
+pub fn draw(scene: Scene, beat: Size, palette: ColorSupport) -> Frame {
   var frame = Frame.new((width, height))
   draw_walls(edit frame)
   for row in 0..rows {
     for column in 0..columns {
-      draw_tile(edit frame, scene.room, Spot { column, row }, beat, rug)
+      draw_square(edit frame, scene, Spot { column, row }, beat, palette)
     }
-  }
-
-  draw_door(edit frame, scene, rug)
-  for row in 0..rows {
-    for column in 0..columns { draw_perch(edit frame, scene, Spot { column, row }) }
   }
 
   put(edit frame, scene.boy, 1, 1, `\o/`, boy)
   frame
 }
 
-// The handle is drawn with the other things that he can stand on.
-fn draw_door(edit frame: Frame, scene: Scene, rug: Style) {
-  // The other places that the door can swing to are marked on the floor.
-  for door in Door.all {
-    handle = door.handle(scene.room)
-    put(edit frame, handle, 1, 1, "(·)", door_style(scene.room, handle, rug))
+// Draws a square from the ground up.
+fn draw_square(edit frame: Frame, scene: Scene, spot: Spot, beat: Size, palette: ColorSupport) {
+  tile = scene.room.tile(spot)
+  ground = ground_style(tile, palette)
+  match tile {
+    :floor => paint(edit frame, spot, [bubble(spot, beat), "  ·  "], ground)
+    :rug => paint(edit frame, spot, ["░░░░░", "░░·░░"], ground)
+    :furniture(_) => {}
+    :obstacle(obstacle) =>
+      paint(edit frame, spot, obstacle_art(obstacle), Style { ..ground, color: :numbered(255) })
   }
 
-  panel = scene.door.panel(scene.room)
-  art = if scene.door is :middle { ["  █  ", "  █  "] } else { ["▄▄▄▄▄", "▀▀▀▀▀"] }
-  paint(edit frame, panel, art, door_style(scene.room, panel, rug))
+  draw_door(edit frame, scene, spot, Style { ..ground, color: ink(Perch.door.color()) })
+  draw_perch(edit frame, scene, spot)
 }
 
-fn door_style(room: Room, spot: Spot, rug: Style) -> Style {
-  floor = if room.tile(spot) is :rug { rug } else { lava }
-  Style { ..floor, color: ink(Perch.door.color()) }
+// Draws the door's panel if it's on this square, or a mark if the door can swing here. The handle
+// is drawn over its mark, with the other things that he can stand on.
+fn draw_door(edit frame: Frame, scene: Scene, spot: Spot, style: Style) {
+  if spot == scene.door.panel(scene.room) {
+    art = if scene.door is :middle { ["  █  ", "  █  "] } else { ["▄▄▄▄▄", "▀▀▀▀▀"] }
+    paint(edit frame, spot, art, style)
+  } else if Door.all.any(door => door.handle(scene.room) == spot) {
+    put(edit frame, spot, 1, 1, "(·)", style)
+  }
 }
 
 // Leaves an arrow on each square that a step set out from.
@@ -113,16 +117,6 @@ fn draw_walls(edit frame: Frame) {
   for row in 1..height - 1 {
     frame.put(0, row, "▐", wall)
     frame.put(width - 1, row, "▌", wall)
-  }
-}
-
-fn draw_tile(edit frame: Frame, room: Room, spot: Spot, beat: Size, rug: Style) {
-  match room.tile(spot) {
-    :floor => paint(edit frame, spot, [bubble(spot, beat), "  ·  "], lava)
-    :rug => paint(edit frame, spot, ["░░░░░", "░░·░░"], rug)
-    :furniture(_) => {}
-    :obstacle(obstacle) =>
-      paint(edit frame, spot, obstacle_art(obstacle), Style { ..lava, color: :numbered(255) })
   }
 }
 

@@ -1,20 +1,23 @@
 import ./helpers { rambles, steps }
 import ./referee
+import ./room { Room }
+
+fn picture(scene: Scene) -> Frame { draw(scene, 0, :ansi256) }
 
 test "the room shows its furniture, each with its color's initial" {
-  lines = draw(Scene.start(:monday), 0).text().lines().map(line => Text(line))
+  lines = picture(Scene.start(:monday)).text().lines().map(line => Text(line))
   expect lines.size == 16
   expect lines[5].starts_with("▐sofa ") and lines[6].starts_with("▐b    ")
   expect lines[1].contains("piano") and lines[5].ends_with("stair▌")
 }
 
 test "the lava bubbles" {
-  expect draw(Scene.start(:monday), 0).text() != draw(Scene.start(:monday), 1).text()
+  expect picture(Scene.start(:monday)).text() != draw(Scene.start(:monday), 1, :ansi256).text()
 }
 
 test "the boy is drawn on what he's standing on, with his footprints behind him" {
   route = steps("^ g>")
-  var frame = draw(route[1].after, 0)
+  var frame = picture(route[1].after)
   draw_footprints(edit frame, route)
   lines = frame.text().lines().map(line => Text(line))
   expect lines[5].starts_with("▐sofa (~~~)") and lines[6].starts_with(`▐b →  g\o/ `)
@@ -27,7 +30,7 @@ test "whatever he stands on is drawn with the name and the color that the refere
   walks = Room.all.flat_map(room => rambles(0, room) + rambles(1, room) + rambles(2, room))
   for step in walks.join([]) {
     (thing, spot) = (referee.thing_under(step.after), step.after.boy)
-    lines = draw(step.after, 0).text().lines().map(line => line.char_list())
+    lines = picture(step.after).text().lines().map(line => line.char_list())
     (left, top) = (1 + spot.column * 5, 1 + spot.row * 2)
     expect "{lines[top + 1][left]}" == (referee.color_of(thing)?.first_bytes(1) else "▁")
 
@@ -67,14 +70,14 @@ const full_labels: List<Text> = [
 ]
 
 test "a label is shortened only while it has another right behind it" {
-  expect draw(Scene.start(:monday), 0).text().contains("chai door ")
-  expect draw(steps(">^^^")[3].after, 0).text().contains("stoo chai door ")
-  expect draw(steps(">^^^>>>")[6].after, 0).text().contains("stoo chair")
+  expect picture(Scene.start(:monday)).text().contains("chai door ")
+  expect picture(steps(">^^^")[3].after).text().contains("stoo chai door ")
+  expect picture(steps(">^^^>>>")[6].after).text().contains("stoo chair")
 }
 
 test "no label runs into its neighbor's" {
   for step in rambles(each(0..3), each(Room.all)).join([]) {
-    lines = draw(step.after, 0).text().lines().map(line => line.char_list())
+    lines = picture(step.after).text().lines().map(line => line.char_list())
     for row in 0..rows {
       for column in 1..columns {
         pair = [Spot { column: column - 1, row }, Spot { column, row }]
@@ -87,9 +90,8 @@ test "no label runs into its neighbor's" {
 }
 
 test "the door stands on the rug or on the floor, whichever is there" {
-  (room, script, floor) =
-    each((Room.tuesday, "<<^<", rug_style(:ansi256)), (Room.friday, "^>>", lava))
+  (room, script, tile) = each((Room.tuesday, "<<^<", Tile.rug), (Room.friday, "^>>", Tile.floor))
   swung = steps(script, room).last() else panic("no moves")
-  panel = draw(swung.after, 0).runs()[3].filter(run => run.text.contains("█"))
-  expect panel.map(run => run.style.background) == [floor.background]
+  panel = picture(swung.after).runs()[3].filter(run => run.text.contains("█"))
+  expect panel.map(run => run.style.background) == [ground_style(tile, :ansi256).background]
 }

@@ -88,7 +88,7 @@ fn draw_too_small(edit frame: Frame, app: App) {
   _ = put_wrapped(edit frame, 0, row, frame.columns, request, plain)
 }
 
-fn draw(app: App, beats: Size, palette: ColorSupport = :ansi256) -> Frame {
+fn draw(app: App, beats: Size, palette: ColorSupport) -> Frame {
   var frame = Frame.new((width, height))
   frame.put(1, height - 1, key_help(app), faint)
   frame.put(1, 0, "LITTLE SISTER'S LAVA", Style { color: :red, bold: true })

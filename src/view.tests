@@ -34,7 +34,7 @@ test "no keys can break the screen" (picks: List<u8>) {
   keys = "hjklllbgy0129urstwm?q\r".char_list()
   for pick in picks {
     press_without_view(edit app, "{keys[pick % keys.size]}")
-    expect draw(app, 0).rows == height
+    expect draw(app, 0, :ansi256).rows == height
     expect_speech_fits(app)
   }
 }
