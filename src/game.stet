@@ -225,7 +225,7 @@ pub fn Game.hint(edit self) -> Hint {
   // It's counted, and changes nothing but the hints.
   claim @hints.count == old @hints.count + 1 and @is_same_but_for_hints(old self)
 
-  @hints.ask(Place { room: @room, rules: @rules, route: @route })
+  @hints.ask(@room, @rules, @route)
 }
 
 pub fn Game.snacks_left(self) -> Int {

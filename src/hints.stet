@@ -62,13 +62,20 @@ pub spec fn is_as_good_as_searching(way: [Step], earlier: [Step], place: Place) 
 }
 
 // Game.hint claims what this promises.
-pub fn Hints.ask(edit self, take place: Place) -> Hint {
-  is_repeat = @last_asked_at == place
-  if not is_repeat and better_way(@way, place) is some(found) { @way = found }
-  hint = hint_along(@way, place.route)
+pub fn Hints.ask(edit self, room: Room, rules: [Rule], route: [Step]) -> Hint {
   @count += 1
-  @last_asked_at = place
-  hint
+  if not @was_last_asked_at(room, rules, route) {
+    place = Place { room, rules, route }
+    if better_way(@way, place) is some(found) { @way = found }
+    @last_asked_at = place
+  }
+
+  hint_along(@way, route)
+}
+
+// This takes the parts of a place, so that a held t doesn't copy a long route for each press.
+fn Hints.was_last_asked_at(self, room: Room, rules: [Rule], route: [Step]) -> Bool {
+  @last_asked_at is some(last) and last.room == room and last.rules == rules and last.route == route
 }
 
 // A new hint searches afresh, since the way that's kept may have a detour that he has since undone,
