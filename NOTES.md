@@ -28,7 +28,7 @@ These hold in each of the five rooms.
 11. A room's best is a game that I really won in that room, and only a better one replaces it.
 12. A saved best is never lost, even if the program is killed while saving, or two games are open.
 13. Trading back returns exactly one snack, and exactly the rule that it bought, at most once in a
-    game. Nothing else changes, and if she refuses, nothing does. She refuses if she finds no way
+    game. Nothing else changes, and a refusal changes nothing. She refuses if she finds no way
     across with that rule, or if this crossing has broken it, and the owner wants both of those. But
     she never refuses for want of a way if she has made no new rule since my latest bargain, or if
     there's a way that needs no cushion.
