@@ -1,7 +1,7 @@
 // Types into the built program, PROGRAM, on a terminal of its own, and checks what it draws.
 //
 // This is for what the fakes can't show: real speed, and the real disk within the program's limits.
-// Whole screens are tested in src/view.tests.
+// Whole screens are tested in src/screen/.
 import exec
 import net
 import settings
